@@ -1,0 +1,67 @@
+// A stable radix sort of draw calls, which takes their keys a byte at a time, lowest byte first.
+
+import ./key { Key }
+
+// The id is the caller's, and is usually the index of what to draw. Sorting an index and not the
+// mesh or transform behind it keeps a call to eight bytes, which every pass has to move.
+pub data DrawCall { key: Key, id: u32 }
+
+const key_bytes = 4
+
+// Which byte of a key, where 0 is the least significant.
+type BytePlace = Int where 0 <= it < key_bytes
+
+// How many keys have each value of one byte.
+type Histogram = [Int; 256]
+
+// Sorts the calls by key. What's in the scratch space doesn't matter, before or after.
+pub fn sort(edit calls: [DrawCall], edit scratch: [DrawCall]) {
+  require scratch.size == calls.size
+  tested claim calls == (old calls).sorted_by(key_bits)
+  claim never allocates
+  claim terminates
+
+  histograms = count_bytes(calls)
+  for place in 0..key_bytes by 2 {
+    scatter(calls, edit scratch, place, histograms[place])
+    scatter(scratch, edit calls, place + 1, histograms[place + 1])
+  }
+}
+
+fn key_bits(call: DrawCall) -> u32 { call.key.bits }
+
+fn byte_of(key: Key, place: BytePlace) -> u8 { u8.wrap(key.bits >> (8 * place)) }
+
+// Counts all the bytes in one pass. Reordering the calls doesn't change the counts, so they're
+// still right when each byte's turn comes.
+fn count_bytes(calls: [DrawCall]) -> [Histogram; key_bytes] {
+  var histograms = [[0; 256]; key_bytes]
+  for call in calls {
+    for place in 0..key_bytes { histograms[place][byte_of(call.key, place)] += 1 }
+  }
+
+  histograms
+}
+
+// Copies the calls in order of one byte. Those that tie on it stay in the order they were in, which
+// keeps both the work of the earlier passes and the order of arrival.
+fn scatter(from: [DrawCall], edit to: [DrawCall], place: BytePlace, histogram: Histogram) {
+  var next_slot = bucket_starts(histogram)
+  for call in from {
+    byte = byte_of(call.key, place)
+    slot = next_slot[byte]
+    to[slot] = call
+    next_slot[byte] = slot + 1
+  }
+}
+
+// For each value of a byte, returns how many keys have a smaller one.
+fn bucket_starts(histogram: Histogram) -> [Int; 256] {
+  var starts = [0; 256], total = 0
+  for byte, count in histogram {
+    starts[byte] = total
+    total += count
+  }
+
+  starts
+}
