@@ -17,6 +17,18 @@ pub fn sorted_calls_for(sprites: [Sprite]) -> List<DrawCall> {
   order.map(i => call_for(sprites, i))
 }
 
+// How many of the two bytes of the layer, and the two of the material, differ between sprites.
+pub fn varying_bytes(sprites: [Sprite]) -> Int {
+  columns = [
+    sprites.map(sprite => sprite.layer / 256),
+    sprites.map(sprite => sprite.layer % 256),
+    sprites.map(sprite => sprite.material / 256),
+    sprites.map(sprite => sprite.material % 256),
+  ]
+
+  columns.count(column => Set.of(column).size > 1)
+}
+
 fn is_drawn_before(a: Sprite, b: Sprite) -> Bool {
   if a.layer != b.layer { a.layer < b.layer } else { a.material < b.material }
 }

@@ -14,18 +14,34 @@ type BytePlace = Int where 0 <= it < key_bytes
 // How many keys have each value of one byte.
 type Histogram = [Int; 256]
 
-// Sorts the calls by key. What's in the scratch space doesn't matter, before or after.
-pub fn sort(edit calls: [DrawCall], edit scratch: [DrawCall]) {
+// Sorts the calls by key, and returns how many bytes needed a pass. What's in the scratch space
+// doesn't matter, before or after.
+pub fn sort(edit calls: [DrawCall], edit scratch: [DrawCall]) -> Int {
   require scratch.size == calls.size
   tested claim calls == (old calls).sorted_by(key_bits)
   claim never allocates
   claim terminates
 
+  if calls.is_empty() { return 0 }
   histograms = count_bytes(calls)
-  for place in 0..key_bytes by 2 {
-    scatter(calls, edit scratch, place, histograms[place])
-    scatter(scratch, edit calls, place + 1, histograms[place + 1])
+  first_key = calls[0].key
+
+  // The calls move to the scratch space and back in turn, so they're there after an odd pass.
+  var passes = 0
+  for place, histogram in histograms {
+    is_same_in_every_key = histogram[byte_of(first_key, place)] == calls.size
+    if is_same_in_every_key { continue }
+    if passes % 2 == 0 {
+      scatter(calls, edit scratch, place, histogram)
+    } else {
+      scatter(scratch, edit calls, place, histogram)
+    }
+
+    passes += 1
   }
+
+  if passes % 2 == 1 { calls.copy_from(scratch) }
+  passes
 }
 
 fn key_bits(call: DrawCall) -> u32 { call.key.bits }

@@ -1,10 +1,12 @@
-import ./plain { Sprite, calls_for, sorted_calls_for }
+import random
+import ./plain { Sprite, calls_for, sorted_calls_for, varying_bytes }
 
-// The scratch space starts full of a call that mustn't turn up in the result.
+// Also checks that each byte that varies got a pass, and no other. The scratch space starts full of
+// a call that mustn't turn up in the result.
 fn radix_sorted(sprites: [Sprite]) -> List<DrawCall> {
   stale = DrawCall { key: Key(7, 7), id: 0xffff_ffff }
   var calls = calls_for(sprites), scratch = List.filled(sprites.size, stale)
-  sort(edit calls, edit scratch)
+  expect sort(edit calls, edit scratch) == varying_bytes(sprites)
   calls
 }
 
@@ -28,5 +30,31 @@ test "every frame of up to four calls, on either side of a byte's edge, matches 
   }))
 
   sprites = List.filled_by(each(1..=4), _ => kinds[each(0..4)])
+  expect radix_sorted(sprites) == sorted_calls_for(sprites)
+}
+
+// The bytes are in the key's order, least significant first.
+fn sprite_of(bytes: [u8]) -> Sprite {
+  Sprite { layer: u16(bytes[3]) * 256 + bytes[2], material: u16(bytes[1]) * 256 + bytes[0] }
+}
+
+test "the result is the same whichever bytes are skipped" {
+  varying_places = each(0..16)  // One bit for each byte.
+  shared_value = each(u8(0), 0x5a, 0xff)
+  values = each(2, 256)  // With two, most keys tie. With 256, every bucket is used.
+  var rng = random.new(varying_places)
+  sprites = List.filled_by(600, _ => sprite_of(List.filled_by(4, place => {
+    if ((varying_places >> place) & 1) == 1 { u8(rng.below(values)) } else { shared_value }
+  })))
+
+  expect varying_bytes(sprites) == u8(varying_places).count_ones()
+  expect radix_sorted(sprites) == sorted_calls_for(sprites)
+}
+
+test "a byte isn't skipped if just one key differs in it" {
+  var odd_one_out = [u8(9); 4], sprites = List.filled(258, sprite_of([9, 9, 9, 9]))
+  odd_one_out[each(0..4)] = each(u8(8), 10)
+  sprites[each(0, 100, 257)] = sprite_of(odd_one_out)
+  expect varying_bytes(sprites) == 1
   expect radix_sorted(sprites) == sorted_calls_for(sprites)
 }
