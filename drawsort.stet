@@ -1,11 +1,36 @@
 // Puts a frame's draw calls in order, by layer and then by material.
+//
+//     var sorter = Sorter()  // Keep this from one frame to the next.
+//     var calls = [DrawCall { key: Key(1, 40), id: 0 }, DrawCall { key: Key(0, 7), id: 1 }]
+//     sorter.sort(edit calls)
 
 pub module
 
 import ./key
+import ./radix
 
 pub type Key = key.Key
 pub type KeyError = key.KeyError
+pub type DrawCall = radix.DrawCall
 
 pub const max_layer = key.max_layer
 pub const max_material = key.max_material
+
+// Holds the scratch space that sorting needs, which grows to fit the largest frame so far.
+pub type Sorter { scratch: List<DrawCall> }
+
+// Frames of up to `capacity` calls are sorted without allocating, even the first. It isn't a limit.
+pub fn Sorter.new(capacity: Size = 0) -> Sorter {
+  var scratch = List<DrawCall>()
+  scratch.reserve(capacity)
+  Sorter { scratch }
+}
+
+// Sorts the calls by layer and then by material. Those with equal keys stay in the order they were
+// in. Returns how many of the key's four bytes needed a pass, for a profiler to show.
+pub fn Sorter.sort(edit self, edit calls: [DrawCall]) -> ignorable Int {
+  // Any call will do to fill the new space, since it's overwritten before it's read.
+  filler = calls.first() else return 0
+  @scratch.grow_to(calls.size, filler)
+  radix.sort(edit calls, edit @scratch[..calls.size])
+}

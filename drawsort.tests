@@ -1,0 +1,61 @@
+import random
+import sim
+import ./plain { Sprite, calls_for, sorted_calls_for, varying_bytes }
+
+fn random_sprites(count: Size) -> List<Sprite> {
+  var rng = random.new(count)
+  List.filled_by(count, _ => Sprite { layer: u16(rng.below(5)), material: u16(rng.below(700)) })
+}
+
+fn Sorter.bytes_allocated_to_sort(edit self, count: Size) -> Int {
+  var calls = calls_for(random_sprites(count))
+  sim.bytes_allocated(() => { @sort(edit calls) })
+}
+
+test "one frame leaves nothing behind in the next" (capacity: u8, frames: List<List<Sprite>>) {
+  var sorter = Sorter(capacity)
+  for sprites in frames {
+    var calls = calls_for(sprites)
+    expect sorter.sort(edit calls) == varying_bytes(sprites)
+    expect calls == sorted_calls_for(sprites)
+  }
+}
+
+test "part of a list can be sorted, and the rest is left alone" {
+  var sorter = Sorter()
+  var calls = calls_for([4, 3, 2, 1].map(layer => Sprite { layer: u16(layer), material: 0 }))
+  sorter.sort(edit calls[1..3])
+  expect calls.map(call => call.id) == [0, 2, 1, 3]
+}
+
+// A count that was kept in 16 bits would go wrong here.
+test "a frame of 100,000 calls, most of them in one bucket, matches the plain sort" {
+  var sprites = random_sprites(100_000)
+  for i, edit sprite in sprites {
+    if i % 10 != 0 { sprite.layer = 2 }
+  }
+
+  var sorter = Sorter(), calls = calls_for(sprites)
+  expect sorter.sort(edit calls) == 3
+  expect calls == sorted_calls_for(sprites)
+}
+
+test "a frame that's no larger than an earlier one allocates nothing" {
+  var sorter = Sorter()
+  expect sorter.bytes_allocated_to_sort(1000) > 0
+  for count in [1000, 10, 0, 999, 1000] { expect sorter.bytes_allocated_to_sort(count) == 0 }
+}
+
+test "a frame within the capacity allocates nothing, even the first" {
+  var sorter = Sorter(capacity: 1000)
+  for count in [1, 500, 1000] { expect sorter.bytes_allocated_to_sort(count) == 0 }
+}
+
+test "a city that grows a little in every frame seldom allocates" {
+  var sorter = Sorter(), allocating_frames = 0
+  for count in 500..800 {
+    if sorter.bytes_allocated_to_sort(count) > 0 { allocating_frames += 1 }
+  }
+
+  expect allocating_frames <= 2
+}
