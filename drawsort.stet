@@ -20,17 +20,16 @@ pub const max_material = key.max_material
 pub type Sorter { scratch: List<DrawCall> }
 
 // Frames of up to `capacity` calls are sorted without allocating, even the first. It isn't a limit.
-pub fn Sorter.new(capacity: Size = 0) -> Sorter {
-  var scratch = List<DrawCall>()
-  scratch.reserve(capacity)
-  Sorter { scratch }
-}
+pub fn Sorter.new(capacity: Size = 0) -> Sorter { Sorter { scratch: new_scratch(capacity) } }
 
 // Sorts the calls by layer and then by material. Those with equal keys stay in the order they were
 // in. Returns how many of the key's four bytes needed a pass, for a profiler to show.
 pub fn Sorter.sort(edit self, edit calls: [DrawCall]) -> ignorable Int {
-  // Any call will do to fill the new space, since it's overwritten before it's read.
-  filler = calls.first() else return 0
-  @scratch.grow_to(calls.size, filler)
+  // Frames vary in size, so without room to spare the next one would often allocate again.
+  if calls.size > @scratch.size { @scratch = new_scratch(calls.size + calls.size / 2) }
   radix.sort(edit calls, edit @scratch[..calls.size])
+}
+
+fn new_scratch(size: Size) -> List<DrawCall> {
+  List.filled(size, DrawCall { key: key.lowest, id: 0 })
 }

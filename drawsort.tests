@@ -46,6 +46,12 @@ test "a frame that's no larger than an earlier one allocates nothing" {
   for count in [1000, 10, 0, 999, 1000] { expect sorter.bytes_allocated_to_sort(count) == 0 }
 }
 
+test "a frame that's up to half again as large as the first allocates nothing" {
+  var sorter = Sorter()
+  expect sorter.bytes_allocated_to_sort(1000) > 0
+  for count in [1001, 1500] { expect sorter.bytes_allocated_to_sort(count) == 0 }
+}
+
 test "a frame within the capacity allocates nothing, even the first" {
   var sorter = Sorter(capacity: 1000)
   for count in [1, 500, 1000] { expect sorter.bytes_allocated_to_sort(count) == 0 }

@@ -15,6 +15,8 @@ pub type Key { pub readonly bits: u32 }
 
 Key is Equal
 
+pub const lowest = Key { bits: 0 }
+
 // Each case holds the value that was refused.
 pub type KeyError = layer_out_of_range(Int) | material_out_of_range(Int)
 
