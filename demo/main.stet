@@ -1,0 +1,62 @@
+// Sorts 300 frames of a made-up city, and checks and times each against a plain comparison sort.
+
+import drawsort { DrawCall, Sorter }
+import ./city
+
+data Totals {
+  calls: Int = 0,
+  passes: Int = 0,
+  switches_before: Int = 0,
+  switches_after: Int = 0,
+  radix_time: Duration = 0s,
+  plain_time: Duration = 0s,
+}
+
+fn main() {
+  frames = 300
+  totals = play(frames)
+  Console.print("{frames} frames matched a stable comparison sort. The average frame:")
+  print_row("draw calls", totals.calls / frames)
+  print_row("passes, out of 4", totals.passes / frames)
+  print_row("material switches, unsorted", totals.switches_before / frames)
+  print_row("material switches, sorted", totals.switches_after / frames)
+  print_row("radix sort, microseconds", totals.radix_time.micros() / frames)
+  print_row("comparison sort, microseconds", totals.plain_time.micros() / frames)
+}
+
+fn print_row(label: Str, value: Int) {
+  Console.print("  {label.pad_end(30)}{value.with_commas().pad_start(8)}")
+}
+
+fn play(frames: Int) -> Totals {
+  // The sorter and the list outlive the frames, so that their memory is reused.
+  var sorter = Sorter(), calls = List<DrawCall>(), totals = Totals {}
+  for frame in 0..frames {
+    city.emit_calls(frame, edit calls)
+    totals.calls += calls.size
+    totals.switches_before += material_switches(calls)
+
+    plain_start = Clock.monotonic()
+    expected = calls.sorted_by(call => (call.key.layer(), call.key.material()))
+    totals.plain_time += Clock.monotonic() - plain_start
+
+    radix_start = Clock.monotonic()
+    totals.passes += sorter.sort(edit calls)
+    totals.radix_time += Clock.monotonic() - radix_start
+
+    if calls != expected { panic("the two sorts disagree on frame {frame}") }
+    totals.switches_after += material_switches(calls)  // A game would draw the calls here.
+  }
+
+  totals
+}
+
+// How often a renderer that drew the calls in this order would have to change its material.
+fn material_switches(calls: [DrawCall]) -> Int {
+  var switches = 0
+  for i in 1..calls.size {
+    switches += Int(calls[i].key.material() != calls[i - 1].key.material())
+  }
+
+  switches
+}
