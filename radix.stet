@@ -51,12 +51,25 @@ fn byte_of(key: Key, place: BytePlace) -> u8 { u8.wrap(key.bits >> (8 * place)) 
 // Counts all the bytes in one pass. Reordering the calls doesn't change the counts, so they're
 // still right when each byte's turn comes.
 fn count_bytes(calls: [DrawCall]) -> [Histogram; key_bytes] {
-  var histograms = [[0; 256]; key_bytes]
-  for call in calls {
-    for place in 0..key_bytes { histograms[place][byte_of(call.key, place)] += 1 }
+  // Neighbouring calls often share a byte, and then each increment has to wait for the one before.
+  // Counting the two halves side by side, in separate tables, lets those waits overlap.
+  var histograms = [[0; 256]; key_bytes], second_half = [[0; 256]; key_bytes]
+  half = calls.size / 2
+  for i in 0..half {
+    count_key(edit histograms, calls[i].key)
+    count_key(edit second_half, calls[half + i].key)
+  }
+
+  if calls.size % 2 == 1 { count_key(edit second_half, calls[calls.size - 1].key) }
+  for place in 0..key_bytes {
+    for byte in 0..256 { histograms[place][byte] += second_half[place][byte] }
   }
 
   histograms
+}
+
+fn count_key(edit histograms: [Histogram; key_bytes], key: Key) {
+  for place in 0..key_bytes { histograms[place][byte_of(key, place)] += 1 }
 }
 
 // Copies the calls in order of one byte. Those that tie on it stay in the order they were in, which

@@ -52,9 +52,9 @@ test "the result is the same whichever bytes are skipped" {
 }
 
 test "a byte isn't skipped if just one key differs in it" {
-  var odd_one_out = [u8(9); 4], sprites = List.filled(258, sprite_of([9, 9, 9, 9]))
+  var odd_one_out = [u8(9); 4], sprites = List.filled(each(258, 259), sprite_of([9, 9, 9, 9]))
   odd_one_out[each(0..4)] = each(u8(8), 10)
-  sprites[each(0, 100, 257)] = sprite_of(odd_one_out)
+  sprites[each(0, 100, 128, 129, 257, sprites.size - 1)] = sprite_of(odd_one_out)
   expect varying_bytes(sprites) == 1
   expect radix_sorted(sprites) == sorted_calls_for(sprites)
 }
