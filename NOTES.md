@@ -13,3 +13,6 @@ None.
    other part. Every value that fits is accepted.
 5. A byte that's the same in every key costs no pass, and skipping it never changes the result.
 6. Sorting a frame that's no larger than an earlier one allocates nothing.
+
+## Other rules
+- If a layer and a material are both out of range, the error names the layer.
