@@ -1,0 +1,99 @@
+// Times the package as a game would call it, on a city and on frames that are nothing like one.
+//
+//     stet build bench/main.stet -o tmp/bench && tmp/bench city 30
+//
+// That sorts 30 runs of 300 frames. It logs the times, and prints a checksum to compare builds by.
+
+import drawsort { DrawCall, Key, Sorter }
+import random
+import ./city { City, Sprite }
+
+const frames_per_run = 300
+
+table Load   | size: Int? {
+  city       | none
+  mixed_city | none     // The ground and the buildings share their materials.
+  large_ids  | none     // The city, with ids that use all 32 bits.
+  random     | 100_000  // Every byte of the key takes every value.
+  sorted     | 100_000  // Random keys that are already in order.
+  equal      | 100_000  // One key, so every byte is skipped.
+  small      | 1000
+  tiny       | 10
+}
+
+// Packs and sorts frames, and keeps track of the time that it takes.
+type Renderer {
+  id_step: u32,
+  sorter: Sorter = Sorter(),
+  calls: List<DrawCall> = [],
+  packing: Duration = 0s,
+  sorting: Duration = 0s,
+  checksum: u64 = 0,
+}
+
+fn Renderer.draw(edit self, sprites: [Sprite]) {
+  start = Clock.monotonic()
+  pack(sprites, @id_step, edit @calls)
+  packed = Clock.monotonic()
+  passes = @sorter.sort(edit @calls)
+  @sorting += Clock.monotonic() - packed
+  @packing += packed - start
+
+  // A sample is enough here, since the tests compare whole frames.
+  for i in 0..@calls.size by 97 {
+    @checksum = @checksum *% 31 +% u64(@calls[i].key.bits ^ @calls[i].id) +% u64(passes)
+  }
+}
+
+fn pack(sprites: [Sprite], id_step: u32, edit calls: List<DrawCall>) {
+  calls.clear()
+  for i, sprite in sprites {
+    calls.push(DrawCall { key: Key(sprite.layer, sprite.material), id: u32(i) *% id_step })
+  }
+}
+
+// The loads that aren't a city sort the same frame every time.
+fn fixed_frame(load: Load, city: City) -> List<Sprite>? {
+  size = try load.size
+  var rng = random.new(2)
+  any_sprites = List.filled_by(size, _ => Sprite {
+    layer: i32(rng.below(1 << 16)),
+    material: i32(rng.below(1 << 16)),
+  })
+
+  match load {
+    :random => any_sprites
+    :sorted => any_sprites.sorted_by(sprite => (sprite.layer, sprite.material))
+    :equal => List.filled(size, any_sprites[0])
+    else => city.view(0)[..size].list()
+  }
+}
+
+type Usage {}
+
+Usage is Shown {
+  fn text(self) -> Text {
+    "usage: bench {Load.all.map(load => load.name).join("|")} RUNS"
+  }
+}
+
+fn main() {
+  [name, count] = Env.args() else fail Usage {}
+  load = Load.from_name("{name}") else fail Usage {}
+  runs = count.to_int() else fail Usage {}
+  if runs < 1 { fail Usage {} }
+
+  city = City(frames_per_run, mixes_materials: load is :mixed_city)
+  fixed = fixed_frame(load, city)
+  var renderer = Renderer { id_step: if load is :large_ids { 0x9e37_79b1 } else { 1 } }
+  for _ in 0..runs {
+    for frame in 0..frames_per_run {
+      renderer.draw(if fixed is some(sprites) { sprites[..] } else { city.view(frame) })
+    }
+  }
+
+  frames = runs * frames_per_run
+  Console.print("{load.name}: {renderer.calls.size} calls, checksum {renderer.checksum}")
+  Log.line("packing takes {renderer.packing.micros() * 1000 / frames} ns a frame")
+  Log.line("sorting takes {renderer.sorting.micros() * 1000 / frames} ns a frame")
+}
