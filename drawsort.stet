@@ -6,18 +6,19 @@
 
 pub module
 
+import ./call { words_per_call }
 import ./key
 import ./radix
 
 pub type Key = key.Key
 pub type KeyError = key.KeyError
-pub type DrawCall = radix.DrawCall
+pub type DrawCall = call.DrawCall
 
 pub const max_layer = key.max_layer
 pub const max_material = key.max_material
 
 // Holds the scratch space that sorting needs, which grows to fit the largest frame so far.
-pub type Sorter { scratch: List<DrawCall> }
+pub type Sorter { scratch: List<u32> }
 
 // Frames of up to `capacity` calls are sorted without allocating, even the first. It isn't a limit.
 pub fn Sorter.new(capacity: Size = 0) -> Sorter { Sorter { scratch: new_scratch(capacity) } }
@@ -25,11 +26,11 @@ pub fn Sorter.new(capacity: Size = 0) -> Sorter { Sorter { scratch: new_scratch(
 // Sorts the calls by layer and then by material. Those with equal keys stay in the order they were
 // in. Returns how many of the key's four bytes needed a pass, for a profiler to show.
 pub fn Sorter.sort(edit self, edit calls: [DrawCall]) -> ignorable Int {
+  words = words_per_call * calls.size
+
   // Frames vary in size, so without room to spare the next one would often allocate again.
-  if calls.size > @scratch.size { @scratch = new_scratch(calls.size + calls.size / 2) }
-  radix.sort(edit calls, edit @scratch[..calls.size])
+  if words > @scratch.size { @scratch = new_scratch(calls.size + calls.size / 2) }
+  radix.sort(edit calls, edit @scratch[..words])
 }
 
-fn new_scratch(size: Size) -> List<DrawCall> {
-  List.filled(size, DrawCall { key: key.lowest, id: 0 })
-}
+fn new_scratch(calls: Size) -> List<u32> { List.filled(words_per_call * calls, 0) }

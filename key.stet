@@ -10,12 +10,13 @@ const material_bits = 16
 pub const max_layer = 0xffff
 pub const max_material = 0xffff
 
-// Only this module can set the bits, so every key has been through the checks in `new`.
+// Only this module can set the bits, so a caller's keys have all been through the checks in `new`.
 pub type Key { pub readonly bits: u32 }
 
 Key is Equal
 
-pub const lowest = Key { bits: 0 }
+// Remakes a key that the sort has taken apart. Every u32 is the key of some layer and material.
+pub fn of_bits(bits: u32) -> Key { Key { bits } }
 
 // Each case holds the value that was refused.
 pub type KeyError = layer_out_of_range(Int) | material_out_of_range(Int)

@@ -1,7 +1,7 @@
 // The plain version that the tests compare with. It knows nothing of how keys are packed.
 
+import ./call { DrawCall }
 import ./key { Key }
-import ./radix { DrawCall }
 
 pub data Sprite { layer: u16, material: u16 }
 

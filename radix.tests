@@ -2,10 +2,9 @@ import random
 import ./plain { Sprite, calls_for, sorted_calls_for, varying_bytes }
 
 // Also checks that each byte that varies got a pass, and no other. The scratch space starts full of
-// a call that mustn't turn up in the result.
+// words that mustn't turn up in the result.
 fn radix_sorted(sprites: [Sprite]) -> List<DrawCall> {
-  stale = DrawCall { key: Key(7, 7), id: 0xffff_ffff }
-  var calls = calls_for(sprites), scratch = List.filled(sprites.size, stale)
+  var calls = calls_for(sprites), scratch = List.filled(2 * sprites.size, u32(0xffff_ffff))
   expect sort(edit calls, edit scratch) == varying_bytes(sprites)
   calls
 }
