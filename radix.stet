@@ -2,22 +2,50 @@
 
 import ./call { DrawCall, words_per_call }
 import ./histogram { Histograms, byte_of, count_bytes, key_bytes }
+import ./narrow
 import ./wide
 
+// Below this size, the narrow passes spend more on their larger tables than they save.
+const smallest_narrow_frame = 2500
+
 // Sorts the calls by key, and returns how many bytes needed a pass. What's in the scratch space
-// doesn't matter, before or after.
-pub fn sort(edit calls: [DrawCall], edit scratch: [u32]) -> Int {
+// doesn't matter, before or after. Nor does `narrow_from`, which lets tests use small frames.
+pub fn sort(
+  edit calls: [DrawCall],
+  edit scratch: [u32],
+  narrow_from: Size = smallest_narrow_frame,
+) -> Int {
   require scratch.size == words_per_call * calls.size
   tested claim calls == (old calls).sorted_by(key_bits)
   claim never allocates
   claim terminates
 
   if calls.is_empty() { return 0 }
+  if narrow_from <= calls.size <= narrow.max_calls { return sort_large(edit calls, edit scratch) }
+
   var histograms = [[0; 256]; key_bytes]
   count_bytes(calls, edit histograms)
   varies = varying_places(calls, histograms)
   wide.sort(edit calls, edit scratch, histograms, varies)
-  varies.count(it_varies => it_varies)
+  varies.count(is_varied => is_varied)
+}
+
+// Uses the narrow passes if the calls turn out to suit them.
+fn sort_large(edit calls: [DrawCall], edit scratch: [u32]) -> Int {
+  // There's still just one opening pass, since `count_bytes` goes on from where the tally stopped.
+  tally = narrow.Tally.of(calls)
+  var histograms = tally.histograms()
+  count_bytes(calls[tally.size..], edit histograms)
+  varies = varying_places(calls, histograms)
+
+  // The narrow passes can't skip either low byte.
+  if tally.size == calls.size and tally.ids_fit() and varies[0] and varies[2] {
+    narrow.sort(edit calls, edit scratch[..calls.size], tally, histograms)
+  } else {
+    wide.sort(edit calls, edit scratch, histograms, varies)
+  }
+
+  varies.count(is_varied => is_varied)
 }
 
 fn key_bits(call: DrawCall) -> u32 { call.key.bits }

@@ -1,12 +1,18 @@
 import random
 import ./plain { Sprite, calls_for, sorted_calls_for, varying_bytes }
 
-// Also checks that each byte that varies got a pass, and no other. The scratch space starts full of
-// words that mustn't turn up in the result.
+// Also checks that each byte that varies got a pass, and no other, and that the result is the same
+// if the narrow passes take frames of any size. The scratch space starts full of words that mustn't
+// turn up in the result.
 fn radix_sorted(sprites: [Sprite]) -> List<DrawCall> {
-  var calls = calls_for(sprites), scratch = List.filled(2 * sprites.size, u32(0xffff_ffff))
-  expect sort(edit calls, edit scratch) == varying_bytes(sprites)
-  calls
+  results = [0, smallest_narrow_frame].map(narrow_from => {
+    var calls = calls_for(sprites), scratch = List.filled(2 * sprites.size, u32(0xffff_ffff))
+    expect sort(edit calls, edit scratch, narrow_from) == varying_bytes(sprites)
+    calls
+  })
+
+  expect results[0] == results[1]
+  results[0]
 }
 
 test "ground goes down before buildings, and ties keep their order" {
@@ -55,5 +61,52 @@ test "a byte isn't skipped if just one key differs in it" {
   odd_one_out[each(0..4)] = each(u8(8), 10)
   sprites[each(0, 100, 128, 129, 257, sprites.size - 1)] = sprite_of(odd_one_out)
   expect varying_bytes(sprites) == 1
+  expect radix_sorted(sprites) == sorted_calls_for(sprites)
+}
+
+// These fit the narrow passes. Half of the layers are one of two, and half of the materials share
+// their low byte with others, so that there are many ties, and both pure and mixed buckets.
+fn small_sprites(count: Size, seed: Int) -> List<Sprite> {
+  var rng = random.new(seed)
+  List.filled_by(count, _ => Sprite {
+    layer: u16(if rng.chance(0.5) { 255 * rng.below(2) } else { rng.below(256) }),
+    material: u16(if rng.chance(0.5) { 256 * rng.below(8) + 255 } else { rng.below(2048) }),
+  })
+}
+
+test "any frame of small keys matches the plain sort" (count: u8, seed: u16) {
+  sprites = small_sprites(count, seed)
+  expect radix_sorted(sprites) == sorted_calls_for(sprites)
+}
+
+test "one key that's just small enough for a word, or just too large, may come anywhere" {
+  var sprites = small_sprites(21, seed: 1)
+  (layer, material) = each((255, 2047), (256, 0), (0, 2048), (32_768, 0), (0, 32_768))
+  sprites[each(0, 7, 8, 15, 16, 20)] = Sprite { layer: u16(layer), material: u16(material) }
+  expect radix_sorted(sprites) == sorted_calls_for(sprites)
+}
+
+test "one id that's just small enough for a word, or just too large, may come anywhere" {
+  sprites = small_sprites(21, seed: 2)
+  position = each(0, 7, 8, 15, 16, 20)
+  id = u32(each((1 << 21) - 1, 1 << 21, 0xffff_ffff))
+  var calls = calls_for(sprites), expected = sorted_calls_for(sprites)
+  calls[position].id = id
+  for edit call in expected {
+    if call.id == position { call.id = id }
+  }
+
+  var scratch = List.filled(2 * calls.size, u32(0))
+  _ = sort(edit calls, edit scratch, narrow_from: 0)
+  expect calls == expected
+}
+
+test "a bucket of small keys may end on either side of a batch's edge" {
+  high_bytes = each(1, 3)
+  var sprites = small_sprites(each(1024, 1025, 1026, 2060), seed: 3)
+  for i, edit sprite in sprites {
+    sprite.material = u16(if i == 0 { 8 } else { 256 * (i % high_bytes) + 7 })
+  }
+
   expect radix_sorted(sprites) == sorted_calls_for(sprites)
 }
