@@ -9,8 +9,8 @@
 // the bucket that a word is in.
 
 import ./call { DrawCall }
-import ./histogram { Histograms, bucket_starts }
-import ./key
+import ./histogram { Histogram, Histograms, bucket_starts }
+import ./key { Key }
 import ./rows { row_size }
 
 const layers = 256
@@ -23,8 +23,13 @@ const id_shift = 11
 // A word has room for this many ids.
 pub const max_calls = 1 << (32 - id_shift)
 
+type SmallId = u32 where it < max_calls
+
 // The key's bits that a word has no room for.
 const wide_key_bits = ~((layer_field << 16) | u32(materials - 1))
+
+// The opening pass checks this many keys at once.
+const group_size = 4
 
 // The last two passes hand on this many words at a time, which stay in the nearest cache.
 const batch_size = 1024
@@ -46,33 +51,36 @@ pub type Tally {
 pub simd fn Tally.of(calls: [DrawCall]) -> Tally {
   require calls.size <= max_calls
 
-  var tally = Tally {}, at: Size = 0, id_bits = [u32(0); row_size]
-  while at + row_size <= calls.size {
+  var tally = Tally {}, at: Size = 0, id_bits: u32 = 0
+  while at + group_size <= calls.size {
     calls.prefetch(at + 128)
-    row = calls[at..at + row_size]
-    if rows.lanes_where(k => not fits(row[k].key)) != 0 { break }
-    for k in 0..row_size { id_bits[k] |= row[k].id }
-    for k in 0..row_size { tally.count(row[k].key, k) }
-    at += row_size
+    group = calls[at..at + group_size]
+    var key_bits: u32 = 0
+    for k in 0..group_size { key_bits |= group[k].key.bits }
+    if (key_bits & wide_key_bits) != 0 { break }
+    for k in 0..group_size {
+      tally.count(group[k].key, turn: k)
+      id_bits |= group[k].id
+    }
+
+    at += group_size
   }
 
-  for bits in id_bits { tally.id_bits |= bits }
-  while at < calls.size and fits(calls[at].key) {
-    tally.id_bits |= calls[at].id
-    tally.count(calls[at].key, 0)
+  while at < calls.size and (calls[at].key.bits & wide_key_bits) == 0 {
+    tally.count(calls[at].key, turn: 0)
+    id_bits |= calls[at].id
     at += 1
   }
 
   tally.size = at
+  tally.id_bits = id_bits
   tally
 }
 
-fn fits(call_key: key.Key) -> Bool { (call_key.bits & wide_key_bits) == 0 }
-
-// The key has to fit.
-inline fn Tally.count(edit self, call_key: key.Key, turn: Size) {
-  @by_material[turn % 2][call_key.bits % materials] += 1
-  @by_layer[turn % 4][u8.wrap(call_key.bits >> 16)] += 1
+// The key has to fit in a word.
+inline fn Tally.count(edit self, small_key: Key, turn: Size) {
+  @by_material[turn % 2][small_key.bits % materials] += 1
+  @by_layer[turn % 4][u8.wrap(small_key.bits >> 16)] += 1
 }
 
 fn Tally.calls_with(self, material: Int) -> Int {
@@ -111,7 +119,7 @@ pub simd fn sort(edit calls: [DrawCall], edit words: [u32], tally: Tally, histog
 
   // The second pass takes the high byte's few values in turn, and picks each one's words out of the
   // buckets, keeping their order. It hands them straight to the third, so it needs no space.
-  var next_slot = bucket_starts(histograms[2]), picked: Batch = [0; batch_size + row_size]
+  var last_pass = LayerPass(histograms[2]), picked: Batch = [0; batch_size + row_size]
   for high in 0..materials / 256 {
     if histograms[1][high] == 0 { continue }
     for low in 0..256 {
@@ -127,7 +135,7 @@ pub simd fn sort(edit calls: [DrawCall], edit words: [u32], tally: Tally, histog
           picked[..size]
         }
 
-        scatter_by_layer(matching, u16(material), edit calls, edit next_slot)
+        last_pass.put(matching, u16(material), edit calls)
       }
     }
   }
@@ -147,10 +155,11 @@ simd fn scatter_by_low_byte(calls: [DrawCall], edit words: [u32], starts: [Int; 
 
 inline fn put_word(call: DrawCall, edit words: [u32], edit next_slot: [Int; 257]) {
   bits = call.key.bits
+  id: SmallId = call.id
   slot = next_slot[u8.wrap(bits)]
-  words[slot] = (call.id << id_shift) | (bits & high_byte_field) | (bits >> 16)
+  words[slot] = (id << id_shift) | (bits & high_byte_field) | (bits >> 16)
   next_slot[u8.wrap(bits)] = slot + 1
-  words.prefetch(slot + 8)
+  words.prefetch(slot + 16)
 }
 
 // The second pass, on one batch. Returns how many words it picked.
@@ -172,7 +181,67 @@ simd fn pick_high_byte(words: [u32], high: u8, edit picked: Batch) -> Size {
   size
 }
 
-// The third pass, on words of one material. It makes them into calls again.
+// The third pass, which makes the words into calls again. One layer, such as the ground, often has
+// most of them. Put in one at a time, each of those would wait for the last, so they go in runs.
+type LayerPass {
+  next_slot: [Int; 257],
+  busiest: u8,
+  on_busiest: Batch = [0; batch_size + row_size],
+  elsewhere: Batch = [0; batch_size + row_size],
+}
+
+fn LayerPass.new(histogram: Histogram) -> LayerPass {
+  var busiest = 0
+  for layer, count in histogram {
+    if count > histogram[busiest] { busiest = layer }
+  }
+
+  LayerPass { next_slot: bucket_starts(histogram), busiest: u8(busiest) }
+}
+
+// Takes a batch of words that have one material.
+simd fn LayerPass.put(edit self, words: [u32], material: u16, edit calls: [DrawCall]) {
+  // Most materials are used either just on the ground or just above it, and need no splitting.
+  busiest = @busiest
+  run_size = words.count(word => (word & layer_field) == busiest)
+  start = @next_slot[busiest]
+  if run_size == 0 {
+    scatter_by_layer(words, material, edit calls, edit @next_slot)
+  } else if run_size == words.size {
+    copy_run(words, busiest, material, edit calls[start..start + run_size])
+  } else {
+    split(words, busiest, edit @on_busiest, edit @elsewhere)
+    copy_run(@on_busiest[..run_size], busiest, material, edit calls[start..start + run_size])
+    scatter_by_layer(@elsewhere[..words.size - run_size], material, edit calls, edit @next_slot)
+  }
+
+  @next_slot[busiest] = start + run_size
+}
+
+simd fn split(words: [u32], layer: u8, edit on_layer: Batch, edit elsewhere: Batch) {
+  var on: Size = 0, off: Size = 0, at: Size = 0
+  while at + row_size <= words.size {
+    row = rows.load(words, at)
+    lanes = rows.lanes_where(k => (row[k] & layer_field) == layer)
+    on += rows.store_lanes(row, lanes, edit on_layer, on)
+    off += rows.store_lanes(row, ~lanes, edit elsewhere, off)
+    at += row_size
+  }
+
+  for word in words[at..] {
+    on_layer[on] = word
+    elsewhere[off] = word
+    on += Int((word & layer_field) == layer)
+    off += Int((word & layer_field) != layer)
+  }
+}
+
+simd fn copy_run(words: [u32], layer: u8, material: u16, edit calls: [DrawCall]) {
+  require calls.size == words.size
+
+  for i in 0..words.size { calls[i] = call_of(words[i], layer, material) }
+}
+
 simd fn scatter_by_layer(
   words: [u32],
   material: u16,

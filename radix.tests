@@ -110,3 +110,18 @@ test "a bucket of small keys may end on either side of a batch's edge" {
 
   expect radix_sorted(sprites) == sorted_calls_for(sprites)
 }
+
+test "a material may be on the busiest layer in none, some or all of its calls" {
+  busiest = u16(each(0, 100, 255))
+  var sprites = small_sprites(each(96, 101), seed: 4)
+  for i, edit sprite in sprites {
+    sprite.material = [u16(5), 261, 6][i % 3]
+    if i % 3 == 0 or (i % 3 == 1 and i % 5 < 2) {
+      sprite.layer = busiest
+    } else if sprite.layer == busiest {
+      sprite.layer = 50
+    }
+  }
+
+  expect radix_sorted(sprites) == sorted_calls_for(sprites)
+}
