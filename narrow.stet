@@ -1,40 +1,47 @@
 // The passes for a large frame of small keys, which is what a game usually has. They carry each
 // call in one word, so there's half as much to move, and it's likelier to stay in the cache.
 //
-//     bits 31 to 11   id
-//     bits 10 to 8    the material's high byte
-//     bits 7 to 0     layer
+//     bits 31 to 29   the material's high byte
+//     bits 28 to 21   layer
+//     bits 20 to 0    id
 //
 // The material's low byte is left out. The first pass sorts by it, and from then on it's known from
 // the bucket that a word is in.
 
 import ./call { DrawCall }
-import ./histogram { Histogram, Histograms, bucket_starts }
+import ./histogram { Histogram, Histograms, bucket_starts, byte_of }
 import ./key { Key }
 import ./rows { row_size }
 
 const layers = 256
 const materials = 2048
 
-const layer_field = u32(layers - 1)
-const high_byte_field = u32(materials - 256)
-const id_shift = 11
+const layer_shift = 21
+const high_byte_shift = 29
 
 // A word has room for this many ids.
-pub const max_calls = 1 << (32 - id_shift)
-
-type SmallId = u32 where it < max_calls
+pub const max_calls = 1 << layer_shift
 
 // The key's bits that a word has no room for.
-const wide_key_bits = ~((layer_field << 16) | u32(materials - 1))
-
-// The opening pass checks this many keys at once.
-const group_size = 4
+const wide_key_bits = ~u32(((layers - 1) << 16) | (materials - 1))
 
 // The last two passes hand on this many words at a time, which stay in the nearest cache.
 const batch_size = 1024
 
 type Batch = [u32; batch_size + row_size]
+
+// Reversing the key's bytes puts the low one on top, where the shift drops it.
+fn word_of(call: DrawCall) -> u32 { (call.key.bits.swap_bytes() <<% (layer_shift - 8)) | call.id }
+
+fn high_byte_of(word: u32) -> u32 { word >> high_byte_shift }
+
+fn layer_of(word: u32) -> u32 { (word >> layer_shift) % layers }
+
+fn call_of(word: u32, layer: u32, material: u16) -> DrawCall {
+  require layer < layers
+
+  DrawCall { key: key.of_bits((layer << 16) | material), id: word % max_calls }
+}
 
 // The counts of a frame's first `size` calls. One count of a material serves both of its bytes.
 //
@@ -52,18 +59,18 @@ pub simd fn Tally.of(calls: [DrawCall]) -> Tally {
   require calls.size <= max_calls
 
   var tally = Tally {}, at: Size = 0, id_bits: u32 = 0
-  while at + group_size <= calls.size {
+  while at + row_size <= calls.size {
     calls.prefetch(at + 128)
-    group = calls[at..at + group_size]
+    row = calls[at..at + row_size]
     var key_bits: u32 = 0
-    for k in 0..group_size { key_bits |= group[k].key.bits }
+    for k in 0..row_size { key_bits |= row[k].key.bits }
     if (key_bits & wide_key_bits) != 0 { break }
-    for k in 0..group_size {
-      tally.count(group[k].key, turn: k)
-      id_bits |= group[k].id
+    for k in 0..row_size {
+      tally.count(row[k].key, turn: k)
+      id_bits |= row[k].id
     }
 
-    at += group_size
+    at += row_size
   }
 
   while at < calls.size and (calls[at].key.bits & wide_key_bits) == 0 {
@@ -80,7 +87,7 @@ pub simd fn Tally.of(calls: [DrawCall]) -> Tally {
 // The key has to fit in a word.
 inline fn Tally.count(edit self, small_key: Key, turn: Size) {
   @by_material[turn % 2][small_key.bits % materials] += 1
-  @by_layer[turn % 4][u8.wrap(small_key.bits >> 16)] += 1
+  @by_layer[turn % 4][byte_of(small_key, 2)] += 1
 }
 
 fn Tally.calls_with(self, material: Int) -> Int {
@@ -154,28 +161,26 @@ simd fn scatter_by_low_byte(calls: [DrawCall], edit words: [u32], starts: [Int; 
 }
 
 inline fn put_word(call: DrawCall, edit words: [u32], edit next_slot: [Int; 257]) {
-  bits = call.key.bits
-  id: SmallId = call.id
-  slot = next_slot[u8.wrap(bits)]
-  words[slot] = (id << id_shift) | (bits & high_byte_field) | (bits >> 16)
-  next_slot[u8.wrap(bits)] = slot + 1
-  words.prefetch(slot + 16)
+  low = byte_of(call.key, 0)
+  slot = next_slot[low]
+  words[slot] = word_of(call)
+  next_slot[low] = slot + 1
+  words.prefetch(slot + 8)
 }
 
 // The second pass, on one batch. Returns how many words it picked.
 simd fn pick_high_byte(words: [u32], high: u8, edit picked: Batch) -> Size {
-  wanted = u32(high) << 8
   var size: Size = 0, at: Size = 0
   while at + row_size <= words.size {
     row = rows.load(words, at)
-    lanes = rows.lanes_where(k => (row[k] & high_byte_field) == wanted)
+    lanes = rows.lanes_where(k => high_byte_of(row[k]) == high)
     size += rows.store_lanes(row, lanes, edit picked, size)
     at += row_size
   }
 
   for word in words[at..] {
     picked[size] = word
-    size += Int((word & high_byte_field) == wanted)
+    size += Int(high_byte_of(word) == high)
   }
 
   size
@@ -203,7 +208,7 @@ fn LayerPass.new(histogram: Histogram) -> LayerPass {
 simd fn LayerPass.put(edit self, words: [u32], material: u16, edit calls: [DrawCall]) {
   // Most materials are used either just on the ground or just above it, and need no splitting.
   busiest = @busiest
-  run_size = words.count(word => (word & layer_field) == busiest)
+  run_size = words.count(word => layer_of(word) == busiest)
   start = @next_slot[busiest]
   if run_size == 0 {
     scatter_by_layer(words, material, edit calls, edit @next_slot)
@@ -222,7 +227,7 @@ simd fn split(words: [u32], layer: u8, edit on_layer: Batch, edit elsewhere: Bat
   var on: Size = 0, off: Size = 0, at: Size = 0
   while at + row_size <= words.size {
     row = rows.load(words, at)
-    lanes = rows.lanes_where(k => (row[k] & layer_field) == layer)
+    lanes = rows.lanes_where(k => layer_of(row[k]) == layer)
     on += rows.store_lanes(row, lanes, edit on_layer, on)
     off += rows.store_lanes(row, ~lanes, edit elsewhere, off)
     at += row_size
@@ -231,8 +236,8 @@ simd fn split(words: [u32], layer: u8, edit on_layer: Batch, edit elsewhere: Bat
   for word in words[at..] {
     on_layer[on] = word
     elsewhere[off] = word
-    on += Int((word & layer_field) == layer)
-    off += Int((word & layer_field) != layer)
+    on += Int(layer_of(word) == layer)
+    off += Int(layer_of(word) != layer)
   }
 }
 
@@ -249,14 +254,10 @@ simd fn scatter_by_layer(
   edit next_slot: [Int; 257],
 ) {
   for word in words {
-    layer = u8.wrap(word)
+    layer = layer_of(word)
     slot = next_slot[layer]
     calls[slot] = call_of(word, layer, material)
     next_slot[layer] = slot + 1
     calls.prefetch(slot + 4)
   }
-}
-
-inline fn call_of(word: u32, layer: u8, material: u16) -> DrawCall {
-  DrawCall { key: key.of_bits((u32(layer) << 16) | material), id: word >> id_shift }
 }
