@@ -96,6 +96,13 @@ fn Tally.calls_with(self, material: Int) -> Int {
 
 pub fn Tally.ids_fit(self) -> Bool { @id_bits < max_calls }
 
+// The last two passes start afresh for each material, which costs what they save on about 20 calls.
+pub simd fn Tally.is_worthwhile(self) -> Bool {
+  var materials_used = 0
+  for material in 0..materials { materials_used += Int(@calls_with(material) > 0) }
+  @size >= 20 * materials_used
+}
+
 pub simd fn Tally.histograms(self) -> Histograms {
   var histograms = [[0; 256]; 4]
   for high in 0..materials / 256 {

@@ -9,19 +9,18 @@ import ./wide
 const smallest_narrow_frame = 2500
 
 // Sorts the calls by key, and returns how many bytes needed a pass. What's in the scratch space
-// doesn't matter, before or after. Nor does `narrow_from`, which lets tests use small frames.
-pub fn sort(
-  edit calls: [DrawCall],
-  edit scratch: [u32],
-  narrow_from: Size = smallest_narrow_frame,
-) -> Int {
+// doesn't matter, before or after. With `prefer_narrow`, tests get the narrow passes even for a
+// frame that's too small to gain by them.
+pub fn sort(edit calls: [DrawCall], edit scratch: [u32], prefer_narrow: Bool = false) -> Int {
   require scratch.size == words_per_call * calls.size
   tested claim calls == (old calls).sorted_by(key_bits)
   claim never allocates
   claim terminates
 
   if calls.is_empty() { return 0 }
-  if narrow_from <= calls.size <= narrow.max_calls { return sort_large(edit calls, edit scratch) }
+  if (prefer_narrow or calls.size >= smallest_narrow_frame) and calls.size <= narrow.max_calls {
+    return sort_large(edit calls, edit scratch, prefer_narrow)
+  }
 
   var histograms = [[0; 256]; key_bytes]
   count_bytes(calls, edit histograms)
@@ -31,7 +30,7 @@ pub fn sort(
 }
 
 // Uses the narrow passes if the calls turn out to suit them.
-fn sort_large(edit calls: [DrawCall], edit scratch: [u32]) -> Int {
+fn sort_large(edit calls: [DrawCall], edit scratch: [u32], prefer_narrow: Bool) -> Int {
   // There's still just one opening pass, since `count_bytes` goes on from where the tally stopped.
   tally = narrow.Tally.of(calls)
   var histograms = tally.histograms()
@@ -39,7 +38,8 @@ fn sort_large(edit calls: [DrawCall], edit scratch: [u32]) -> Int {
   varies = varying_places(calls, histograms)
 
   // The narrow passes can't skip either low byte.
-  if tally.size == calls.size and tally.ids_fit() and varies[0] and varies[2] {
+  can_be_narrow = tally.size == calls.size and tally.ids_fit() and varies[0] and varies[2]
+  if can_be_narrow and (prefer_narrow or tally.is_worthwhile()) {
     narrow.sort(edit calls, edit scratch[..calls.size], tally, histograms)
   } else {
     wide.sort(edit calls, edit scratch, histograms, varies)

@@ -5,9 +5,9 @@ import ./plain { Sprite, calls_for, sorted_calls_for, varying_bytes }
 // if the narrow passes take frames of any size. The scratch space starts full of words that mustn't
 // turn up in the result.
 fn radix_sorted(sprites: [Sprite]) -> List<DrawCall> {
-  results = [0, smallest_narrow_frame].map(narrow_from => {
+  results = [true, false].map(prefer_narrow => {
     var calls = calls_for(sprites), scratch = List.filled(2 * sprites.size, u32(0xffff_ffff))
-    expect sort(edit calls, edit scratch, narrow_from) == varying_bytes(sprites)
+    expect sort(edit calls, edit scratch, prefer_narrow) == varying_bytes(sprites)
     calls
   })
 
@@ -97,7 +97,7 @@ test "one id that's just small enough for a word, or just too large, may come an
   }
 
   var scratch = List.filled(2 * calls.size, u32(0))
-  _ = sort(edit calls, edit scratch, narrow_from: 0)
+  _ = sort(edit calls, edit scratch, prefer_narrow: true)
   expect calls == expected
 }
 
@@ -123,5 +123,13 @@ test "a material may be on the busiest layer in none, some or all of its calls" 
     }
   }
 
+  expect radix_sorted(sprites) == sorted_calls_for(sprites)
+}
+
+test "a large frame matches the plain sort, with few materials or with too many to go narrow" {
+  materials = u16(each(40, 2048))
+  var sprites = small_sprites(smallest_narrow_frame, seed: 5)
+  for edit sprite in sprites { sprite.material %= materials }
+  expect narrow.Tally.of(calls_for(sprites)).is_worthwhile() == (materials == 40)
   expect radix_sorted(sprites) == sorted_calls_for(sprites)
 }

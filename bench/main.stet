@@ -17,6 +17,7 @@ table Load   | size: Int? {
   random     | 100_000  // Every byte of the key takes every value.
   sorted     | 100_000  // Random keys that are already in order.
   equal      | 100_000  // One key, so every byte is skipped.
+  varied     | 5000     // Small keys, with almost as many materials as a frame could have.
   small      | 1000
   tiny       | 10
 }
@@ -64,6 +65,10 @@ fn fixed_frame(load: Load, city: City) -> List<Sprite>? {
   match load {
     :random => any_sprites
     :sorted => any_sprites.sorted_by(sprite => (sprite.layer, sprite.material))
+    :varied => any_sprites.map(sprite => Sprite {
+      layer: sprite.layer % 256,
+      material: sprite.material % 2048,
+    })
     :equal => List.filled(size, any_sprites[0])
     else => city.view(0)[..size].list()
   }
