@@ -8,7 +8,7 @@
 // The material's low byte is left out. The first pass sorts by it, and from then on it's known from
 // the bucket that a word is in.
 
-import ./call { DrawCall }
+import ./call { DrawCall, words_per_call }
 import ./histogram { Histogram, Histograms, bucket_starts, byte_of }
 import ./key { Key }
 import ./rows { row_size }
@@ -94,8 +94,6 @@ fn Tally.calls_with(self, material: Int) -> Int {
   Int(@by_material[0][material]) + @by_material[1][material]
 }
 
-pub fn Tally.ids_fit(self) -> Bool { @id_bits < max_calls }
-
 // The last two passes start afresh for each material, which costs what they save on about 20 calls.
 pub simd fn Tally.is_worthwhile(self) -> Bool {
   var materials_used = 0
@@ -124,9 +122,42 @@ pub simd fn Tally.histograms(self) -> Histograms {
   histograms
 }
 
-// Sorts calls that were all counted in the tally, and whose ids fit.
-pub simd fn sort(edit calls: [DrawCall], edit words: [u32], tally: Tally, histograms: Histograms) {
-  require words.size == calls.size, tally.size == calls.size, tally.ids_fit()
+// Sorts calls that were all counted in the tally.
+pub simd fn sort(
+  edit calls: [DrawCall],
+  edit scratch: [u32],
+  tally: Tally,
+  histograms: Histograms,
+) {
+  require scratch.size == words_per_call * calls.size, tally.size == calls.size <= max_calls
+
+  // Ids that are too large wait in the other half of the scratch space, and positions stand in.
+  size = calls.size
+  ids_fit = tally.id_bits < max_calls
+  if not ids_fit { set_ids_aside(edit calls, edit scratch[size..]) }
+  make_passes(edit calls, edit scratch[..size], tally, histograms)
+  if not ids_fit {
+    ids = scratch[size..]
+    for edit call in calls { call.id = ids[call.id] }
+  }
+}
+
+simd fn set_ids_aside(edit calls: [DrawCall], edit ids: [u32]) {
+  require ids.size == calls.size <= max_calls
+
+  // As one loop, this takes twice as long.
+  for i in 0..calls.size { ids[i] = calls[i].id }
+  for i in 0..calls.size { calls[i].id = u32(i) }
+}
+
+// Every id has to fit in a word.
+simd fn make_passes(
+  edit calls: [DrawCall],
+  edit words: [u32],
+  tally: Tally,
+  histograms: Histograms,
+) {
+  require words.size == calls.size
 
   starts = bucket_starts(histograms[0])
   scatter_by_low_byte(calls, edit words, starts)

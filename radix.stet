@@ -38,9 +38,9 @@ fn sort_large(edit calls: [DrawCall], edit scratch: [u32], prefer_narrow: Bool) 
   varies = varying_places(calls, histograms)
 
   // The narrow passes can't skip either low byte.
-  can_be_narrow = tally.size == calls.size and tally.ids_fit() and varies[0] and varies[2]
+  can_be_narrow = tally.size == calls.size and varies[0] and varies[2]
   if can_be_narrow and (prefer_narrow or tally.is_worthwhile()) {
-    narrow.sort(edit calls, edit scratch[..calls.size], tally, histograms)
+    narrow.sort(edit calls, edit scratch, tally, histograms)
   } else {
     wide.sort(edit calls, edit scratch, histograms, varies)
   }

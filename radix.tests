@@ -133,3 +133,14 @@ test "a large frame matches the plain sort, with few materials or with too many 
   expect narrow.Tally.of(calls_for(sprites)).is_worthwhile() == (materials == 40)
   expect radix_sorted(sprites) == sorted_calls_for(sprites)
 }
+
+test "any ids come back unchanged, and have no effect on the order" (ids: List<u32>, seed: u16) {
+  sprites = small_sprites(ids.size, seed)
+  var calls = calls_for(sprites), expected = sorted_calls_for(sprites)
+  for edit call in calls { call.id = ids[call.id] }
+  for edit call in expected { call.id = ids[call.id] }
+
+  var scratch = List.filled(2 * calls.size, u32(0))
+  _ = sort(edit calls, edit scratch, prefer_narrow: true)
+  expect calls == expected
+}
