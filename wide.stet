@@ -81,10 +81,8 @@ inline fn scatter(
 ) {
   // A call has to wait for the last one that went in its bucket. So the first half fills each
   // bucket from the front while the second half fills it from the back, and their waits overlap.
-  starts = bucket_starts(histogram)
-  var fronts = [0; 256], backs = [0; 256]
-  fronts.copy_from(starts[..256])
-  backs.copy_from(starts[1..])
+  var fronts = bucket_starts(histogram), backs = [0; 256]
+  backs.copy_from(fronts[1..])
   for i in 0..size / 2 {
     early = call_at(i)
     front = fronts[byte_of(early.key, place)]
