@@ -47,13 +47,37 @@ fn main() {
 calls again. The space is freed with the sorter. Keeping all layers below 256 saves a pass, and so
 does keeping all materials below 256.
 
+## Speed
+
+The sort runs on the calling thread, and its tables take some tens of kilobytes of stack.
+
+It's fastest on a frame of 2,500 to 2 million calls whose layers are below 256 and whose materials
+are below 2,048. There each call is carried through the passes in four bytes (narrow.stet), and if
+the ids are below 2^21 too, only half of the scratch space is touched. Such a frame needs at least
+20 calls for each material that it uses, and more than one layer and low byte of material. Any other
+frame is moved as whole calls (wide.stet), with the same result.
+
+    stet build bench/main.stet -o tmp/bench && tmp/bench city 30
+
+These are the times to sort a frame on one core of an Intel Xeon (Emerald Rapids). Packing 100,000
+keys takes the caller another 0.1 ms.
+
+| Load | The frame | Time |
+|-|-|-|
+| `city` | 100,000 calls, over half on the ground, with 201 layers and 336 materials | 0.31 ms |
+| `mixed_city` | The same, but the ground and the buildings share their materials | 0.35 ms |
+| `large_ids` | The city, with ids that use all 32 bits | 0.42 ms |
+| `random` | 100,000 random keys, which need all four passes | 0.75 ms |
+| `small` | 1,000 calls of the city | 7 µs |
+| `tiny` | 10 calls of the city | 0.8 µs |
+
 ## The demo
 
     stet build demo/main.stet -o tmp/city && tmp/city
 
 It pans across a made-up city for 300 frames of about 100,000 calls, and checks each against a
-comparison sort. On one core of an AMD EPYC, a frame sorts in about 0.4 ms, against 1.8 ms for the
-comparison sort, and the whole demo takes under a second.
+comparison sort. On the same machine, a frame sorts in about 0.27 ms, against 2.2 ms for the
+comparison sort, and the whole demo takes about a second.
 
 ## What's proved, and what isn't
 
@@ -65,7 +89,9 @@ Proved:
 
 Only tested:
 - The result is that of a stable comparison sort: each call appears once, and ties keep their order.
-  The tests cover generated frames, all 16 choices of skipped bytes, and the demo's 300 frames.
+  The tests cover generated frames on both kinds of pass, keys and ids on either side of what four
+  bytes can hold, all 16 choices of skipped bytes, and the demo's 300 frames. The vector
+  instructions are tested on 1,000 more frames in an optimized build.
 - The bytes that get a pass are exactly those that differ between keys.
 - The sorter only allocates when a frame outgrows its scratch space.
 
