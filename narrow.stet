@@ -122,24 +122,26 @@ pub simd fn Tally.histograms(self) -> Histograms {
   histograms
 }
 
-// Sorts calls that were all counted in the tally.
+// Sorts calls that were all counted in the tally, and returns how many passes it made.
 pub simd fn sort(
   edit calls: [DrawCall],
   edit scratch: [u32],
   tally: Tally,
   histograms: Histograms,
-) {
+) -> Int {
   require scratch.size == words_per_call * calls.size, tally.size == calls.size <= max_calls
 
   // Ids that are too large wait in the other half of the scratch space, and positions stand in.
   size = calls.size
   ids_fit = tally.id_bits < max_calls
   if not ids_fit { set_ids_aside(edit calls, edit scratch[size..]) }
-  make_passes(edit calls, edit scratch[..size], tally, histograms)
+  passes = make_passes(edit calls, edit scratch[..size], tally, histograms)
   if not ids_fit {
     ids = scratch[size..]
     for edit call in calls { call.id = ids[call.id] }
   }
+
+  passes
 }
 
 simd fn set_ids_aside(edit calls: [DrawCall], edit ids: [u32]) {
@@ -150,13 +152,13 @@ simd fn set_ids_aside(edit calls: [DrawCall], edit ids: [u32]) {
   for i in 0..calls.size { calls[i].id = u32(i) }
 }
 
-// Every id has to fit in a word.
+// Every id has to fit in a word. Returns how many passes it made.
 simd fn make_passes(
   edit calls: [DrawCall],
   edit words: [u32],
   tally: Tally,
   histograms: Histograms,
-) {
+) -> Int {
   require words.size == calls.size
 
   starts = bucket_starts(histograms[0])
@@ -165,8 +167,10 @@ simd fn make_passes(
   // The second pass takes the high byte's few values in turn, and picks each one's words out of the
   // buckets, keeping their order. It hands them straight to the third, so it needs no space.
   var last_pass = LayerPass(histograms[2]), picked: Batch = [0; batch_size + row_size]
+  var sweeps = 0
   for high in 0..materials / 256 {
     if histograms[1][high] == 0 { continue }
+    sweeps += 1
     for low in 0..256 {
       material = 256 * high + low
       count = tally.calls_with(material)
@@ -184,6 +188,9 @@ simd fn make_passes(
       }
     }
   }
+
+  // If one sweep took every word, nothing was picked, and the third pass read the first's buckets.
+  if sweeps > 1 { 3 } else { 2 }
 }
 
 // The first pass.

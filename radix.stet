@@ -8,7 +8,7 @@ import ./wide
 // Below this size, the narrow passes spend more on their larger tables than they save.
 const smallest_narrow_frame = 2500
 
-// Sorts the calls by key, and returns how many bytes needed a pass. What's in the scratch space
+// Sorts the calls by key, and returns how many passes it made. What's in the scratch space
 // doesn't matter, before or after. With `prefer_narrow`, tests get the narrow passes even for a
 // frame that's too small to gain by them.
 pub fn sort(edit calls: [DrawCall], edit scratch: [u32], prefer_narrow: Bool = false) -> Int {
@@ -26,7 +26,6 @@ pub fn sort(edit calls: [DrawCall], edit scratch: [u32], prefer_narrow: Bool = f
   count_bytes(calls, edit histograms)
   varies = varying_places(calls, histograms)
   wide.sort(edit calls, edit scratch, histograms, varies)
-  varies.count(is_varied => is_varied)
 }
 
 // Uses the narrow passes if the calls turn out to suit them.
@@ -44,8 +43,6 @@ fn sort_large(edit calls: [DrawCall], edit scratch: [u32], prefer_narrow: Bool) 
   } else {
     wide.sort(edit calls, edit scratch, histograms, varies)
   }
-
-  varies.count(is_varied => is_varied)
 }
 
 fn key_bits(call: DrawCall) -> u32 { call.key.bits }

@@ -56,6 +56,28 @@ test "the result is the same whichever bytes are skipped" {
   expect radix_sorted(sprites) == sorted_calls_for(sprites)
 }
 
+// This looks for a pass's traces, and doesn't rely on the number that `sort` returns.
+test "a frame with just one key isn't moved at all" {
+  size = each(1, 30, smallest_narrow_frame)
+  var calls = calls_for(List.filled(size, Sprite { layer: each(u16(3), 300), material: 700 }))
+  var scratch = List.filled(2 * size, u32(0xffff_ffff))
+  _ = sort(edit calls, edit scratch, prefer_narrow: each(true, false))
+  expect scratch.all(word => word == 0xffff_ffff)
+}
+
+test "a frame of small keys gets no pass for a byte that they share" {
+  varying_places = each(0..8)  // One bit for each byte, and the layer's high one is always 0.
+  var sprites = small_sprites(100, seed: 6)
+  for edit sprite in sprites {
+    if (varying_places & 1) == 0 { sprite.material = sprite.material / 256 * 256 + 9 }
+    if (varying_places & 2) == 0 { sprite.material = 3 * 256 + sprite.material % 256 }
+    if (varying_places & 4) == 0 { sprite.layer = 9 }
+  }
+
+  expect varying_bytes(sprites) == u8(varying_places).count_ones()
+  expect radix_sorted(sprites) == sorted_calls_for(sprites)
+}
+
 test "a byte isn't skipped if just one key differs in it" {
   var odd_one_out = [u8(9); 4], sprites = List.filled(each(258, 259), sprite_of([9, 9, 9, 9]))
   odd_one_out[each(0..4)] = each(u8(8), 10)

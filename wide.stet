@@ -4,28 +4,30 @@ import ./call { DrawCall, words_per_call }
 import ./histogram { BytePlace, Histogram, Histograms, bucket_starts, byte_of, key_bytes }
 import ./key
 
-// Makes a pass for each byte that varies.
+// Makes a pass for each byte that varies, and returns how many it made.
 pub fn sort(
   edit calls: [DrawCall],
   edit scratch: [u32],
   histograms: Histograms,
   varies: [Bool; key_bytes],
-) {
+) -> Int {
   require scratch.size == words_per_call * calls.size
 
-  var is_in_scratch = false
+  // After an odd number of passes, the calls are in the scratch space.
+  var passes = 0
   for place, histogram in histograms {
     if not varies[place] { continue }
-    if is_in_scratch {
+    if passes % 2 == 1 {
       scatter_from_scratch(scratch, edit calls, place, histogram)
     } else {
       scatter_to_scratch(calls, edit scratch, place, histogram)
     }
 
-    is_in_scratch = not is_in_scratch
+    passes += 1
   }
 
-  if is_in_scratch { copy_back(scratch, edit calls) }
+  if passes % 2 == 1 { copy_back(scratch, edit calls) }
+  passes
 }
 
 simd fn scatter_to_scratch(
