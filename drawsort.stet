@@ -6,6 +6,7 @@
 
 pub module
 
+import cost
 import ./call { words_per_call }
 import ./key
 import ./radix
@@ -19,13 +20,26 @@ pub const max_material = key.max_material
 
 // Holds the scratch space that sorting needs, which grows to fit the largest frame so far.
 pub type Sorter { scratch: List<u32> }
+  // Room that one frame needed is still there for every later frame.
+  claim every method { @capacity() >= (old self).capacity() }
+
+// The most calls that a frame can have and still be sorted without allocating.
+pub spec fn Sorter.capacity(self) -> Int { @scratch.size / words_per_call }
 
 // Frames of up to `capacity` calls are sorted without allocating, even the first. It isn't a limit.
-pub fn Sorter.new(capacity: Size = 0) -> Sorter { Sorter { scratch: new_scratch(capacity) } }
+pub fn Sorter.new(capacity: Size = 0) -> Sorter {
+  claim result.capacity() == capacity
+
+  Sorter { scratch: new_scratch(capacity) }
+}
 
 // Sorts the calls by layer and then by material. Those with equal keys stay in the order they were
 // in. Returns how many of the key's four bytes needed a pass, for a profiler to show.
 pub fn Sorter.sort(edit self, edit calls: [DrawCall]) -> ignorable Int {
+  claim @capacity() >= calls.size
+  claim if calls.size <= (old self).capacity() { new_scratch never called }
+  claim if calls.size <= (old self).capacity() { cost.memory() == 0 }
+
   words = words_per_call * calls.size
 
   // Frames vary in size, so without room to spare the next one would often allocate again.
