@@ -1,0 +1,63 @@
+// What the passes are meant to do, for claims to compare the real ones with. None of it runs.
+
+part proofs/stability
+
+import ./call { DrawCall }
+
+// One byte of a call's key, where place 0 is the least significant.
+pub spec fn digit(call: DrawCall, place: Int) -> Int {
+  claim 0 <= result < 256
+
+  bits = Int(call.key.bits)
+  match place {
+    0 => bits % 256
+    1 => bits / 256 % 256
+    2 => bits / 65_536 % 256
+    else => bits / 16_777_216
+  }
+}
+
+// The calls that have this value at the place, in the order that they're in.
+pub spec fn bucket(calls: [DrawCall], place: Int, value: Int) -> [DrawCall] {
+  claim every call in result { digit(call, place) == value }
+
+  calls.filter(call => digit(call, place) == value)
+}
+
+pub spec fn buckets_below(calls: [DrawCall], place: Int, limit: Int) -> [DrawCall] {
+  decreases limit
+  claim every call in result { digit(call, place) < limit }
+
+  if limit <= 0 { return [] }
+  buckets_below(calls, place, limit - 1) + bucket(calls, place, limit - 1)
+}
+
+// A pass lays the buckets end to end.
+pub spec fn after_pass(calls: [DrawCall], place: Int) -> [DrawCall] {
+  opaque
+  buckets_below(calls, place, 256)
+}
+
+// The calls after a pass for each of their lowest bytes, with none skipped.
+pub spec fn after_passes(calls: [DrawCall], bytes: Int) -> [DrawCall] {
+  decreases bytes
+
+  if bytes <= 0 { calls } else { after_pass(after_passes(calls, bytes - 1), bytes - 1) }
+}
+
+pub proof fn four_passes_are_a_stable_sort(calls: [DrawCall]) {
+  claim after_passes(calls, 4) == calls.sorted_by(call => call.key.bits)
+
+  tagged = tagged_after_passes(calls, 4)
+  sources = tagged.map(each => each.arrival)
+  sorted = after_passes(calls, 4)
+  tags_follow_passes(calls, 4)
+  tags_are_sources(calls, tagged)
+  keeps_ties_by_indexes(sorted, calls, sources, (a, b) => a.key.bits < b.key.bits)
+  stable_sorts_agree(
+    sorted,
+    calls.sorted_by(call => call.key.bits),
+    calls,
+    (a, b) => a.key.bits < b.key.bits,
+  )
+}

@@ -1,0 +1,145 @@
+// Why four passes make a stable sort. Each call is tagged with its position in the order of
+// arrival, and after n passes the calls are in order of their n lowest bytes and then their tags.
+
+part of model
+
+spec data Tagged { call: DrawCall, arrival: Int }
+
+spec fn with_tags(calls: [DrawCall]) -> [Tagged] {
+  decreases calls.size
+  claim result.size == calls.size
+  claim every i in 0..calls.size { result[i].call == calls[i] and result[i].arrival == i }
+
+  call = calls.last() else return []
+  with_tags(calls[..calls.size - 1]) + [Tagged { call, arrival: calls.size - 1 }]
+}
+
+spec fn without_tags(tagged: [Tagged]) -> [DrawCall] { tagged.map(each => each.call) }
+
+spec fn tagged_bucket(tagged: [Tagged], place: Int, value: Int) -> [Tagged] {
+  tagged.filter(each => digit(each.call, place) == value)
+}
+
+spec fn tagged_below(tagged: [Tagged], place: Int, limit: Int) -> [Tagged] {
+  decreases limit
+  claim every each in result { digit(each.call, place) < limit }
+
+  if limit <= 0 { return [] }
+  tagged_below(tagged, place, limit - 1) + tagged_bucket(tagged, place, limit - 1)
+}
+
+spec fn tagged_after_passes(calls: [DrawCall], bytes: Int) -> [Tagged] {
+  decreases bytes
+
+  if bytes <= 0 { return with_tags(calls) }
+  tagged_below(tagged_after_passes(calls, bytes - 1), bytes - 1, 256)
+}
+
+// Compares by the lowest bytes, and then by arrival.
+spec fn precedes(a: Tagged, b: Tagged, bytes: Int) -> Bool {
+  decreases bytes
+
+  if bytes <= 0 { return a.arrival < b.arrival }
+  if digit(a.call, bytes - 1) == digit(b.call, bytes - 1) { return precedes(a, b, bytes - 1) }
+  digit(a.call, bytes - 1) < digit(b.call, bytes - 1)
+}
+
+spec fn is_ordered(tagged: [Tagged], bytes: Int) -> Bool {
+  every j in 0..tagged.size {
+    every i in 0..j { precedes(tagged[i], tagged[j], bytes) }
+  }
+}
+
+proof fn tags_follow_bucket(tagged: [Tagged], place: Int, value: Int) {
+  claim without_tags(tagged_bucket(tagged, place, value))
+    == bucket(without_tags(tagged), place, value)
+}
+
+proof fn tags_follow_pass(tagged: [Tagged], place: Int, limit: Int) {
+  decreases limit
+  claim without_tags(tagged_below(tagged, place, limit))
+    == buckets_below(without_tags(tagged), place, limit)
+
+  if limit > 0 {
+    tags_follow_pass(tagged, place, limit - 1)
+    tags_follow_bucket(tagged, place, limit - 1)
+  }
+}
+
+proof fn pass_keeps_tagged(tagged: [Tagged], place: Int, limit: Int, one: Tagged) {
+  claim tagged_below(tagged, place, limit).count_of(one)
+    == if digit(one.call, place) < limit { tagged.count_of(one) } else { 0 }
+}
+
+proof fn pass_orders_one_more_byte(tagged: [Tagged], place: Int, limit: Int) {
+  require place >= 0, is_ordered(tagged, place)
+  decreases limit
+  claim is_ordered(tagged_below(tagged, place, limit), place + 1)
+
+  if limit > 0 {
+    pass_orders_one_more_byte(tagged, place, limit - 1)
+    prove is_ordered(tagged_bucket(tagged, place, limit - 1), place)
+    prove is_ordered(tagged_bucket(tagged, place, limit - 1), place + 1)
+  }
+}
+
+proof fn tags_follow_passes(calls: [DrawCall], bytes: Int) {
+  require bytes >= 0
+  decreases bytes
+  claim without_tags(tagged_after_passes(calls, bytes)) == after_passes(calls, bytes)
+  claim is_permutation(tagged_after_passes(calls, bytes), with_tags(calls))
+  claim is_ordered(tagged_after_passes(calls, bytes), bytes)
+
+  if bytes > 0 {
+    earlier = tagged_after_passes(calls, bytes - 1)
+    later = tagged_below(earlier, bytes - 1, 256)
+    tags_follow_passes(calls, bytes - 1)
+    tags_follow_pass(earlier, bytes - 1, 256)
+    pass_orders_one_more_byte(earlier, bytes - 1, 256)
+    prove every one in later + earlier { later.count_of(one) == earlier.count_of(one) } by {
+      pass_keeps_tagged(earlier, bytes - 1, 256, one)
+    }
+
+    permutation_transitive(later, earlier, with_tags(calls))
+    unfold after_pass(after_passes(calls, bytes - 1), bytes - 1)
+  }
+}
+
+proof fn arrivals_are_distinct(size: Int, arrival: Int) {
+  claim range_list(0, size).count_of(arrival) == Int(0 <= arrival < size)
+}
+
+proof fn four_bytes_are_the_key(a: Tagged, b: Tagged) {
+  require precedes(a, b, 4)
+  claim a.call.key.bits < b.call.key.bits
+    or (a.call.key.bits == b.call.key.bits and a.arrival < b.arrival)
+
+  unfold precedes(a, b, 4) 5
+}
+
+proof fn tags_are_sources(calls: [DrawCall], tagged: [Tagged]) {
+  require is_permutation(tagged, with_tags(calls)), is_ordered(tagged, 4)
+  claim is_gathered(without_tags(tagged), calls, tagged.map(each => each.arrival))
+  claim every j in 0..tagged.size {
+    every i in 0..j {
+      tagged[i].call.key.bits < tagged[j].call.key.bits
+        or (tagged[i].call.key.bits == tagged[j].call.key.bits
+          and tagged[i].arrival < tagged[j].arrival)
+    }
+  } by {
+    four_bytes_are_the_key(tagged[i], tagged[j])
+  }
+
+  sources = tagged.map(each => each.arrival)
+  permutation_size(tagged, with_tags(calls))
+  permutation_map(tagged, with_tags(calls), each => each.arrival)
+  prove with_tags(calls).map(each => each.arrival) == range_list(0, calls.size)
+  prove every source in 0..calls.size { sources.count_of(source) == 1 } by {
+    permutation_count_of(sources, range_list(0, calls.size), source)
+    arrivals_are_distinct(calls.size, source)
+  }
+
+  prove every each in tagged {
+    0 <= each.arrival < calls.size and calls[each.arrival] == each.call
+  }
+}
