@@ -1,6 +1,6 @@
 // What the passes are meant to do, for claims to compare the real ones with. None of it runs.
 
-part proofs/stability
+part proofs/counts, proofs/stability
 
 import ./call { DrawCall }
 
@@ -15,6 +15,22 @@ pub spec fn digit(call: DrawCall, place: Int) -> Int {
     2 => bits / 65_536 % 256
     else => bits / 16_777_216
   }
+}
+
+// Whether the keys differ in this byte.
+pub spec fn byte_varies(calls: [DrawCall], place: Int) -> Bool {
+  any a in calls {
+    any b in calls { digit(a, place) != digit(b, place) }
+  }
+}
+
+pub spec fn bucket_size(calls: [DrawCall], place: Int, value: Int) -> Int {
+  calls.count(call => digit(call, place) == value)
+}
+
+// Where a bucket starts, once a pass has laid them end to end.
+pub spec fn bucket_start(calls: [DrawCall], place: Int, value: Int) -> Int {
+  calls.count(call => digit(call, place) < value)
 }
 
 // The calls that have this value at the place, in the order that they're in.

@@ -8,9 +8,12 @@
 // The material's low byte is left out. The first pass sorts by it, and from then on it's known from
 // the bucket that a word is in.
 
+part proofs/tally
+
 import ./call { DrawCall, words_per_call }
-import ./histogram { Histogram, Histograms, bucket_starts, byte_of }
-import ./key { Key }
+import ./histogram { Histogram, Histograms, are_histograms, bucket_starts, byte_of, is_histogram }
+import ./key
+import ./model { bucket_size, digit }
 import ./rows { row_size }
 
 const layers = 256
@@ -43,30 +46,81 @@ fn call_of(word: u32, layer: u32, material: u16) -> DrawCall {
   DrawCall { key: key.of_bits((layer << 16) | material), id: word % max_calls }
 }
 
-// The counts of a frame's first `size` calls. One count of a material serves both of its bytes.
-//
+spec fn has_small_key(call: DrawCall) -> Bool {
+  digit(call, 1) < materials / 256 and digit(call, 3) == 0
+}
+
+spec fn material_count(calls: [DrawCall], high: Int, low: Int) -> Int {
+  calls.count(call => digit(call, 1) == high and digit(call, 0) == low)
+}
+
 // Neighbouring calls often share a layer or a material, and then each increment has to wait for the
 // one before. Taking turns between several tables lets those waits overlap.
-pub type Tally {
-  pub readonly size: Size = 0,
-  id_bits: u32 = 0,
+type Tables {
   by_material: [[u32; materials]; 2] = [[0; materials]; 2],
   by_layer: [[u32; layers]; 4] = [[0; layers]; 4],
 }
 
+spec fn Tables.have_counted(self, calls: [DrawCall]) -> Bool {
+  (every call in calls { has_small_key(call) })
+    and (every material in 0..materials {
+      @by_material[0][material] + @by_material[1][material]
+        == material_count(calls, material / 256, material % 256)
+    })
+    and every layer in 0..layers {
+      @by_layer[0][layer] + @by_layer[1][layer] + @by_layer[2][layer] + @by_layer[3][layer]
+        == bucket_size(calls, 2, layer)
+    }
+}
+
+inline fn Tables.count(edit self, call: DrawCall, turn: Size, earlier: ProofOnly<List<DrawCall>>) {
+  proved require has_small_key(call), earlier.size < max_calls, @have_counted(earlier)
+  claim @have_counted(earlier + [call])
+
+  @by_material[turn % 2][call.key.bits % materials] += 1
+  @by_layer[turn % 4][byte_of(call, 2)] += 1
+}
+
+// The counts of a frame's first `size` calls. One count of a material serves both of its bytes.
+pub type Tally {
+  pub readonly size: Size = 0,
+  pub readonly counted: ProofOnly<List<DrawCall>> = proof_only([]),
+  id_bits: u32 = 0,
+  tables: Tables = Tables {},
+}
+  claim @size == @counted.size <= max_calls
+  claim @tables.have_counted(@counted)
+  claim every call in @counted { call.id <= @id_bits }
+
 // Counts the calls up to the first whose key is too large for a word.
 pub simd fn Tally.of(calls: [DrawCall]) -> Tally {
   require calls.size <= max_calls
+  claim result.size <= calls.size and result.counted == calls[..result.size]
+  claim result.size == calls.size or not has_small_key(calls[result.size])
+  claim never panics
 
   var tally = Tally {}, at: Size = 0, id_bits: u32 = 0
   while at + row_size <= calls.size {
+    invariant at <= calls.size and tally.tables.have_counted(calls[..at])
+    invariant every i in 0..at { calls[i].id <= id_bits }
+
     calls.prefetch(at + 128)
     row = calls[at..at + row_size]
     var key_bits: u32 = 0
-    for k in 0..row_size { key_bits |= row[k].key.bits }
+    for k in 0..row_size {
+      invariant (key_bits & wide_key_bits) != 0 or every i in 0..k { has_small_key(row[i]) }
+
+      proof mask_finds_wide_keys(key_bits, row[k])
+      key_bits |= row[k].key.bits
+    }
+
     if (key_bits & wide_key_bits) != 0 { break }
     for k in 0..row_size {
-      tally.count(row[k].key, turn: k)
+      invariant tally.tables.have_counted(calls[..at + k])
+      invariant every i in 0..at + k { calls[i].id <= id_bits }
+
+      prove calls[..at + k + 1] == calls[..at + k] + [row[k]]
+      tally.tables.count(row[k], turn: k, earlier: proof_only(calls[..at + k]))
       id_bits |= row[k].id
     }
 
@@ -74,24 +128,28 @@ pub simd fn Tally.of(calls: [DrawCall]) -> Tally {
   }
 
   while at < calls.size and (calls[at].key.bits & wide_key_bits) == 0 {
-    tally.count(calls[at].key, turn: 0)
+    invariant at <= calls.size and tally.tables.have_counted(calls[..at])
+    invariant every i in 0..at { calls[i].id <= id_bits }
+
+    proof mask_finds_wide_keys(0, calls[at])
+    prove calls[..at + 1] == calls[..at] + [calls[at]]
+    tally.tables.count(calls[at], turn: 0, earlier: proof_only(calls[..at]))
     id_bits |= calls[at].id
     at += 1
   }
 
+  proof if at < calls.size { mask_finds_wide_keys(0, calls[at]) }
   tally.size = at
+  tally.counted = proof_only(calls[..at])
   tally.id_bits = id_bits
   tally
 }
 
-// The key has to fit in a word.
-inline fn Tally.count(edit self, small_key: Key, turn: Size) {
-  @by_material[turn % 2][small_key.bits % materials] += 1
-  @by_layer[turn % 4][byte_of(small_key, 2)] += 1
-}
-
 fn Tally.calls_with(self, material: Int) -> Int {
-  Int(@by_material[0][material]) + @by_material[1][material]
+  require 0 <= material < materials
+  claim result == material_count(@counted, material / 256, material % 256)
+
+  Int(@tables.by_material[0][material]) + @tables.by_material[1][material]
 }
 
 // The last two passes start afresh for each material, which costs what they save on about 20 calls.
@@ -102,11 +160,33 @@ pub simd fn Tally.is_worthwhile(self) -> Bool {
 }
 
 pub simd fn Tally.histograms(self) -> Histograms {
+  claim are_histograms(result, @counted)
+  claim never panics
+
   var histograms = [[0; 256]; 4]
   for high in 0..materials / 256 {
+    invariant every v in 0..256 { histograms[0][v] == count_of_highs_below(@counted, high, v) }
+    invariant every v in 0..256 {
+      histograms[1][v] == if v < high { bucket_size(@counted, 1, v) } else { 0 }
+    }
+
+    invariant every v in 0..256 { histograms[2][v] == 0 and histograms[3][v] == 0 }
+
     var total = 0
     for low in 0..256 {
+      invariant every v in 0..256 {
+        histograms[0][v] == count_of_highs_below(@counted, high + Int(v < low), v)
+      }
+
+      invariant every v in 0..256 {
+        histograms[1][v] == if v < high { bucket_size(@counted, 1, v) } else { 0 }
+      }
+
+      invariant every v in 0..256 { histograms[2][v] == 0 and histograms[3][v] == 0 }
+      invariant total == count_of_lows_below(@counted, high, low)
+
       count = @calls_with(256 * high + low)
+      proof material_counts_add_up(@counted, high, low)
       histograms[0][low] += count
       total += count
     }
@@ -114,11 +194,30 @@ pub simd fn Tally.histograms(self) -> Histograms {
     histograms[1][high] = total
   }
 
-  for counts in @by_layer {
-    for layer in 0..layers { histograms[2][layer] += counts[layer] }
+  prove is_histogram(histograms[0], @counted, 0)
+  prove is_histogram(histograms[1], @counted, 1)
+  spec so_far = histograms
+  for turn, counts in @tables.by_layer {
+    invariant histograms[0] == so_far[0]
+      and histograms[1] == so_far[1]
+      and histograms[3] == so_far[3]
+    invariant every v in 0..layers { histograms[2][v] == @tables.layer_count(turn, v) }
+
+    for layer in 0..layers {
+      invariant histograms[0] == so_far[0]
+        and histograms[1] == so_far[1]
+        and histograms[3] == so_far[3]
+      invariant every v in 0..layers {
+        histograms[2][v] == @tables.layer_count(turn + Int(v < layer), v)
+      }
+
+      histograms[2][layer] += counts[layer]
+    }
   }
 
   histograms[3][0] = @size
+  prove is_histogram(histograms[2], @counted, 2)
+  prove is_histogram(histograms[3], @counted, 3)
   histograms
 }
 
@@ -206,7 +305,7 @@ simd fn scatter_by_low_byte(calls: [DrawCall], edit words: [u32], starts: [Int; 
 }
 
 inline fn put_word(call: DrawCall, edit words: [u32], edit next_slot: [Int; 257]) {
-  low = byte_of(call.key, 0)
+  low = byte_of(call, 0)
   slot = next_slot[low]
   words[slot] = word_of(call)
   next_slot[low] = slot + 1

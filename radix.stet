@@ -1,7 +1,8 @@
 // A stable radix sort of draw calls, which takes their keys a byte at a time, lowest byte first.
 
 import ./call { DrawCall, words_per_call }
-import ./histogram { Histograms, byte_of, count_bytes, key_bytes }
+import ./histogram { Histograms, are_histograms, byte_of, count_bytes, key_bytes }
+import ./model { byte_varies }
 import ./narrow
 import ./wide
 
@@ -30,6 +31,8 @@ pub fn sort(edit calls: [DrawCall], edit scratch: [u32], prefer_narrow: Bool = f
 
 // Uses the narrow passes if the calls turn out to suit them.
 fn sort_large(edit calls: [DrawCall], edit scratch: [u32], prefer_narrow: Bool) -> Int {
+  require scratch.size == words_per_call * calls.size, 0 < calls.size <= narrow.max_calls
+
   // There's still just one opening pass, since `count_bytes` goes on from where the tally stopped.
   tally = narrow.Tally.of(calls)
   var histograms = tally.histograms()
@@ -50,10 +53,15 @@ fn key_bits(call: DrawCall) -> u32 { call.key.bits }
 // A byte is the same in every key if they're all in the first one's bucket.
 fn varying_places(calls: [DrawCall], histograms: Histograms) -> [Bool; key_bytes] {
   require not calls.is_empty()
+  proved require are_histograms(histograms, calls)
+  claim every place in 0..key_bytes { result[place] == byte_varies(calls, place) }
 
   var varies = [false; key_bytes]
   for place, histogram in histograms {
-    varies[place] = histogram[byte_of(calls[0].key, place)] != calls.size
+    invariant every p in 0..place { varies[p] == byte_varies(calls, p) }
+
+    proof model.one_bucket_has_all(calls, place)
+    varies[place] = histogram[byte_of(calls[0], place)] != calls.size
   }
 
   varies

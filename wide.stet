@@ -87,19 +87,19 @@ inline fn scatter(
   backs.copy_from(fronts[1..])
   for i in 0..size / 2 {
     early = call_at(i)
-    front = fronts[byte_of(early.key, place)]
+    front = fronts[byte_of(early, place)]
     put(early, front, 4)
-    fronts[byte_of(early.key, place)] = front + 1
+    fronts[byte_of(early, place)] = front + 1
 
     late = call_at(size - 1 - i)
-    back = backs[byte_of(late.key, place)] - 1
+    back = backs[byte_of(late, place)] - 1
     put(late, back, -4)
-    backs[byte_of(late.key, place)] = back
+    backs[byte_of(late, place)] = back
   }
 
   if size % 2 == 1 {
     middle = call_at(size / 2)
-    slot = fronts[byte_of(middle.key, place)]
+    slot = fronts[byte_of(middle, place)]
     put(middle, slot, 0)
   }
 }
