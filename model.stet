@@ -1,6 +1,6 @@
 // What the passes are meant to do, for claims to compare the real ones with. None of it runs.
 
-part proofs/counts, proofs/stability
+part proofs/counts, proofs/pass, proofs/stability
 
 import ./call { DrawCall }
 
@@ -51,6 +51,9 @@ pub spec fn buckets_below(calls: [DrawCall], place: Int, limit: Int) -> [DrawCal
 // A pass lays the buckets end to end.
 pub spec fn after_pass(calls: [DrawCall], place: Int) -> [DrawCall] {
   opaque
+
+  claim result.size == calls.size by { buckets_end_at_next_start(calls, place, 256) }
+
   buckets_below(calls, place, 256)
 }
 
