@@ -99,9 +99,20 @@ fn count_key(edit histograms: Histograms, call: DrawCall) {
 }
 
 // The bucket for the value v goes from `starts[v]` up to `starts[v + 1]`.
-pub fn bucket_starts(histogram: Histogram) -> [Int; 257] {
+pub fn bucket_starts(
+  histogram: Histogram,
+  calls: ProofOnly<List<DrawCall>>,
+  place: ProofOnly<Int>,
+) -> [Int; 257] {
+  proved require calls.size <= 1 << 56, is_histogram(histogram, calls, place)
+  claim every value in 0..257 { result[value] == bucket_start(calls, place, value) }
+
   var starts = [0; 257], total = 0
   for byte, count in histogram {
+    invariant total == bucket_start(calls, place, byte)
+    invariant every value in 0..byte + 1 { starts[value] == bucket_start(calls, place, value) }
+
+    proof model.starts_step(calls, place, byte)
     total += count
     starts[byte + 1] = total
   }

@@ -24,6 +24,17 @@ pub spec fn byte_varies(calls: [DrawCall], place: Int) -> Bool {
   }
 }
 
+// How many of the lowest bytes vary.
+pub spec fn varying_bytes(calls: [DrawCall], bytes: Int) -> Int {
+  decreases bytes
+
+  if bytes <= 0 {
+    0
+  } else {
+    varying_bytes(calls, bytes - 1) + Int(byte_varies(calls, bytes - 1))
+  }
+}
+
 pub spec fn bucket_size(calls: [DrawCall], place: Int, value: Int) -> Int {
   calls.count(call => digit(call, place) == value)
 }

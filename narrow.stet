@@ -229,6 +229,7 @@ pub simd fn sort(
   histograms: Histograms,
 ) -> Int {
   require scratch.size == words_per_call * calls.size, tally.size == calls.size <= max_calls
+  proved require are_histograms(histograms, tally.counted)
 
   // Ids that are too large wait in the other half of the scratch space, and positions stand in.
   size = calls.size
@@ -259,13 +260,15 @@ simd fn make_passes(
   histograms: Histograms,
 ) -> Int {
   require words.size == calls.size
+  proved require tally.size == calls.size, are_histograms(histograms, tally.counted)
 
-  starts = bucket_starts(histograms[0])
+  starts = bucket_starts(histograms[0], tally.counted, proof_only(0))
   scatter_by_low_byte(calls, edit words, starts)
 
   // The second pass takes the high byte's few values in turn, and picks each one's words out of the
   // buckets, keeping their order. It hands them straight to the third, so it needs no space.
-  var last_pass = LayerPass(histograms[2]), picked: Batch = [0; batch_size + row_size]
+  var last_pass = LayerPass(histograms[2], tally.counted)
+  var picked: Batch = [0; batch_size + row_size]
   var sweeps = 0
   for high in 0..materials / 256 {
     if histograms[1][high] == 0 { continue }
@@ -339,13 +342,15 @@ type LayerPass {
   elsewhere: Batch = [0; batch_size + row_size],
 }
 
-fn LayerPass.new(histogram: Histogram) -> LayerPass {
+fn LayerPass.new(histogram: Histogram, input: ProofOnly<List<DrawCall>>) -> LayerPass {
+  proved require input.size <= max_calls, is_histogram(histogram, input, 2)
+
   var busiest = 0
   for layer, count in histogram {
     if count > histogram[busiest] { busiest = layer }
   }
 
-  LayerPass { next_slot: bucket_starts(histogram), busiest: u8(busiest) }
+  LayerPass { next_slot: bucket_starts(histogram, input, proof_only(2)), busiest: u8(busiest) }
 }
 
 // Takes a batch of words that have one material.

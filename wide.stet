@@ -1,8 +1,14 @@
 // The passes that suit any frame. They move whole calls to the scratch space and back.
 
 import ./call { DrawCall, words_per_call }
-import ./histogram { BytePlace, Histogram, Histograms, bucket_starts, byte_of, key_bytes }
+import ./histogram {
+  BytePlace, Histogram, Histograms, are_histograms, bucket_starts, byte_of, is_histogram, key_bytes,
+}
 import ./key
+import ./model { after_pass, after_passes, byte_varies, digit, slot_for, varying_bytes }
+
+// Where the calls are, between passes.
+type Side = in_calls | in_scratch
 
 // Makes a pass for each byte that varies, and returns how many it made.
 pub fn sort(
@@ -12,15 +18,32 @@ pub fn sort(
   varies: [Bool; key_bytes],
 ) -> Int {
   require scratch.size == words_per_call * calls.size
+  proved require are_histograms(histograms, calls)
+  proved require every place in 0..key_bytes { varies[place] == byte_varies(calls, place) }
+  claim calls == after_passes(old calls, key_bytes)
+  claim result == varying_bytes(old calls, key_bytes)
+  claim never panics
 
   // After an odd number of passes, the calls are in the scratch space.
   var passes = 0
   for place, histogram in histograms {
-    if not varies[place] { continue }
+    spec so_far = after_passes(old calls, place)
+
+    invariant 0 <= passes <= place and passes == varying_bytes(old calls, place)
+    invariant so_far == if passes % 2 == 1 { stored(scratch) } else { calls }
+    invariant are_histograms(histograms, so_far)
+    invariant every other in 0..key_bytes { varies[other] == byte_varies(so_far, other) }
+
+    proof model.pass_keeps_counts(so_far, place)
+    if not varies[place] {
+      proof model.constant_byte_needs_no_pass(so_far, place)
+      continue
+    }
+
     if passes % 2 == 1 {
-      scatter_from_scratch(scratch, edit calls, place, histogram)
+      scatter_from_scratch(edit calls, edit scratch, place, histogram)
     } else {
-      scatter_to_scratch(calls, edit scratch, place, histogram)
+      scatter_to_scratch(edit calls, edit scratch, place, histogram)
     }
 
     passes += 1
@@ -31,93 +54,169 @@ pub fn sort(
 }
 
 simd fn scatter_to_scratch(
-  calls: [DrawCall],
+  edit calls: [DrawCall],
   edit scratch: [u32],
   place: BytePlace,
   histogram: Histogram,
 ) {
   require scratch.size == words_per_call * calls.size
+  proved require is_histogram(histogram, calls, place), byte_varies(calls, place)
+  claim stored(scratch) == after_pass(old calls, place)
 
-  scatter(
-    calls.size,
-    place,
-    histogram,
-    i => calls[i],
-    (call, slot, ahead) => {
-      store(edit scratch, slot, call)
-      scratch.prefetch(words_per_call * (slot + ahead))
-    },
-  )
+  scatter(edit calls, edit scratch, :in_calls, place, histogram)
 }
 
 simd fn scatter_from_scratch(
-  scratch: [u32],
   edit calls: [DrawCall],
+  edit scratch: [u32],
   place: BytePlace,
   histogram: Histogram,
 ) {
   require scratch.size == words_per_call * calls.size
+  proved require is_histogram(histogram, stored(scratch), place),
+    byte_varies(stored(scratch), place)
+  claim calls == after_pass(stored(old scratch), place)
 
-  scatter(
-    calls.size,
-    place,
-    histogram,
-    i => load(scratch, i),
-    (call, slot, ahead) => {
-      calls[slot] = call
-      calls.prefetch(slot + ahead)
-    },
-  )
+  scatter(edit calls, edit scratch, :in_scratch, place, histogram)
 }
 
-// Copies the calls in order of one byte. Those that tie on it stay in the order they were in, which
-// keeps both the work of the earlier passes and the order of arrival.
-//
-// There are more buckets than the processor can follow, so `put` is told how far ahead to prefetch.
+// Copies the calls to the other side, in order of one byte. Those that tie on it stay in the order
+// they were in, which keeps both the work of the earlier passes and the order of arrival.
 inline fn scatter(
-  size: Size,
+  edit calls: [DrawCall],
+  edit scratch: [u32],
+  from: Side,
   place: BytePlace,
   histogram: Histogram,
-  call_at: fn(Int) -> DrawCall,
-  put: fn(DrawCall, Int, Int),
 ) {
+  spec input = source(old calls, old scratch, from)
+  spec goal = after_pass(input, place)
+  require scratch.size == words_per_call * calls.size
+  proved require is_histogram(histogram, input, place)
+  proved require byte_varies(input, place)  // No pass is spent on a byte that every key shares.
+  claim target(calls, scratch, from) == goal
+
   // A call has to wait for the last one that went in its bucket. So the first half fills each
   // bucket from the front while the second half fills it from the back, and their waits overlap.
-  var fronts = bucket_starts(histogram), backs = [0; 256]
+  size = calls.size
+  var fronts = bucket_starts(histogram, proof_only(input), proof_only(place)), backs = [0; 256]
   backs.copy_from(fronts[1..])
+  proof model.slots_span_the_buckets(input, place)
+  proof model.buckets_cover_slots(input, place)
   for i in 0..size / 2 {
-    early = call_at(i)
-    front = fronts[byte_of(early, place)]
-    put(early, front, 4)
-    fronts[byte_of(early, place)] = front + 1
+    invariant source(calls, scratch, from) == input
+    invariant every value in 0..256 { fronts[value] == slot_for(input, place, i, value) }
+    invariant every value in 0..256 { backs[value] == slot_for(input, place, size - i, value) }
+    invariant has_ends(target(calls, scratch, from), goal, place, fronts, backs)
 
-    late = call_at(size - 1 - i)
+    proof model.call_goes_to_its_slot(input, place, i)
+    early = get(calls, scratch, from, i)
+    front = fronts[byte_of(early, place)]
+    put(edit calls, edit scratch, from, early, front, ahead: 4)
+    fronts[byte_of(early, place)] = front + 1
+    prove has_ends(target(calls, scratch, from), goal, place, fronts, backs)
+
+    proof model.call_goes_to_its_slot(input, place, size - 1 - i)
+    late = get(calls, scratch, from, size - 1 - i)
     back = backs[byte_of(late, place)] - 1
-    put(late, back, -4)
+    put(edit calls, edit scratch, from, late, back, ahead: -4)
     backs[byte_of(late, place)] = back
   }
 
   if size % 2 == 1 {
-    middle = call_at(size / 2)
+    proof model.call_goes_to_its_slot(input, place, size / 2)
+    middle = get(calls, scratch, from, size / 2)
     slot = fronts[byte_of(middle, place)]
-    put(middle, slot, 0)
+    put(edit calls, edit scratch, from, middle, slot, ahead: 0)
+  }
+}
+
+// Each bucket has its final calls, apart from those between its front and its back.
+spec fn has_ends(
+  out: [DrawCall],
+  goal: [DrawCall],
+  place: Int,
+  fronts: [Int; 257],
+  backs: [Int; 256],
+) -> Bool {
+  out.size == goal.size and every slot, call in goal {
+    fronts[digit(call, place)] <= slot < backs[digit(call, place)] or out[slot] == call
+  }
+}
+
+spec fn source(calls: [DrawCall], scratch: [u32], from: Side) -> [DrawCall] {
+  if from is :in_calls { calls } else { stored(scratch) }
+}
+
+spec fn target(calls: [DrawCall], scratch: [u32], from: Side) -> [DrawCall] {
+  if from is :in_calls { stored(scratch) } else { calls }
+}
+
+inline fn get(calls: [DrawCall], scratch: [u32], from: Side, at: Int) -> DrawCall {
+  require scratch.size == words_per_call * calls.size, 0 <= at < calls.size
+  claim result == source(calls, scratch, from)[at]
+
+  if from is :in_calls { calls[at] } else { load(scratch, at) }
+}
+
+// There are more buckets than the processor can follow, so this is told how far ahead to prefetch.
+inline fn put(
+  edit calls: [DrawCall],
+  edit scratch: [u32],
+  from: Side,
+  call: DrawCall,
+  slot: Int,
+  ahead: i8,
+) {
+  require scratch.size == words_per_call * calls.size, 0 <= slot < calls.size
+  claim source(calls, scratch, from) == source(old calls, old scratch, from)
+  claim target(calls, scratch, from)
+    == target(old calls, old scratch, from).with_item_at(slot, call)
+
+  if from is :in_calls {
+    store(edit scratch, slot, call)
+    scratch.prefetch(words_per_call * (slot + ahead))
+  } else {
+    calls[slot] = call
+    calls.prefetch(slot + ahead)
   }
 }
 
 simd fn copy_back(scratch: [u32], edit calls: [DrawCall]) {
   require scratch.size == words_per_call * calls.size
+  claim calls == stored(scratch)
 
   for i in 0..calls.size { calls[i] = load(scratch, i) }
 }
 
+// The calls that the scratch space holds.
+spec fn stored(scratch: [u32]) -> [DrawCall] {
+  opaque
+
+  claim result.size == scratch.size / words_per_call
+  claim every slot, call in result {
+    call.key.bits == scratch[words_per_call * slot]
+      and call.id == scratch[words_per_call * slot + 1]
+  }
+
+  range_list(0, scratch.size / words_per_call).map(slot => DrawCall {
+    key: key.of_bits(scratch[words_per_call * slot]),
+    id: scratch[words_per_call * slot + 1],
+  })
+}
+
 inline fn store(edit scratch: [u32], slot: Int, call: DrawCall) {
   require 0 <= slot < scratch.size / words_per_call
+  claim stored(scratch) == stored(old scratch).with_item_at(slot, call)
 
   scratch[words_per_call * slot] = call.key.bits
   scratch[words_per_call * slot + 1] = call.id
 }
 
 inline fn load(scratch: [u32], slot: Int) -> DrawCall {
+  require 0 <= slot < scratch.size / words_per_call
+  claim result == stored(scratch)[slot]
+
   DrawCall {
     key: key.of_bits(scratch[words_per_call * slot]),
     id: scratch[words_per_call * slot + 1],
