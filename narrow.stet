@@ -315,17 +315,32 @@ inline fn put_word(call: DrawCall, edit words: [u32], edit next_slot: [Int; 257]
   words.prefetch(slot + 8)
 }
 
+spec fn with_high_byte(words: [u32], high: Int) -> [u32] {
+  words.filter(word => high_byte_of(word) == high)
+}
+
 // The second pass, on one batch. Returns how many words it picked.
 simd fn pick_high_byte(words: [u32], high: u8, edit picked: Batch) -> Size {
+  require words.size <= batch_size
+  claim result <= words.size and picked[..result] == with_high_byte(words, high)
+  claim never panics
+
   var size: Size = 0, at: Size = 0
   while at + row_size <= words.size {
+    invariant size <= at <= words.size and picked[..size] == with_high_byte(words[..at], high)
+
     row = rows.load(words, at)
     lanes = rows.lanes_where(k => high_byte_of(row[k]) == high)
+    proof rows.lanes_are_a_filter(row, lanes, row_size, word => high_byte_of(word) == high)
+    prove words[..at + row_size] == words[..at] + row
     size += rows.store_lanes(row, lanes, edit picked, size)
     at += row_size
   }
 
-  for word in words[at..] {
+  for k, word in words[at..] {
+    invariant size <= at + k and picked[..size] == with_high_byte(words[..at + k], high)
+
+    prove words[..at + k + 1] == words[..at + k] + [word]
     picked[size] = word
     size += Int(high_byte_of(word) == high)
   }
@@ -372,17 +387,44 @@ simd fn LayerPass.put(edit self, words: [u32], material: u16, edit calls: [DrawC
   @next_slot[busiest] = start + run_size
 }
 
+spec fn with_layer(words: [u32], layer: Int) -> [u32] {
+  words.filter(word => layer_of(word) == layer)
+}
+
+spec fn without_layer(words: [u32], layer: Int) -> [u32] {
+  words.filter(word => layer_of(word) != layer)
+}
+
 simd fn split(words: [u32], layer: u8, edit on_layer: Batch, edit elsewhere: Batch) {
+  spec run_size = with_layer(words, layer).size
+  require words.size <= batch_size
+  claim on_layer[..run_size] == with_layer(words, layer)
+  claim elsewhere[..words.size - run_size] == without_layer(words, layer)
+  claim never panics
+
   var on: Size = 0, off: Size = 0, at: Size = 0
   while at + row_size <= words.size {
+    invariant on + off == at <= words.size
+    invariant on_layer[..on] == with_layer(words[..at], layer)
+    invariant elsewhere[..off] == without_layer(words[..at], layer)
+
     row = rows.load(words, at)
     lanes = rows.lanes_where(k => layer_of(row[k]) == layer)
+    proof rows.lanes_are_a_filter(row, lanes, row_size, word => layer_of(word) == layer)
+    prove every k in 0..row_size { rows.has_lane(~lanes, k) != rows.has_lane(lanes, k) }
+    proof rows.lanes_are_a_filter(row, ~lanes, row_size, word => layer_of(word) != layer)
+    prove words[..at + row_size] == words[..at] + row
     on += rows.store_lanes(row, lanes, edit on_layer, on)
     off += rows.store_lanes(row, ~lanes, edit elsewhere, off)
     at += row_size
   }
 
-  for word in words[at..] {
+  for k, word in words[at..] {
+    invariant on + off == at + k
+    invariant on_layer[..on] == with_layer(words[..at + k], layer)
+    invariant elsewhere[..off] == without_layer(words[..at + k], layer)
+
+    prove words[..at + k + 1] == words[..at + k] + [word]
     on_layer[on] = word
     elsewhere[off] = word
     on += Int(layer_of(word) == layer)
