@@ -8,12 +8,12 @@
 // The material's low byte is left out. The first pass sorts by it, and from then on it's known from
 // the bucket that a word is in.
 
-part proofs/tally
+part proofs/ids, proofs/tally
 
 import ./call { DrawCall, words_per_call }
 import ./histogram { Histogram, Histograms, are_histograms, bucket_starts, byte_of, is_histogram }
 import ./key
-import ./model { bucket_size, digit }
+import ./model { after_pass, bucket_size, bucket_start, byte_varies, digit, slot_for }
 import ./rows { row_size }
 
 const layers = 256
@@ -49,6 +49,10 @@ fn call_of(word: u32, layer: u32, material: u16) -> DrawCall {
 spec fn has_small_key(call: DrawCall) -> Bool {
   digit(call, 1) < materials / 256 and digit(call, 3) == 0
 }
+
+spec fn fits_a_word(call: DrawCall) -> Bool { has_small_key(call) and call.id < max_calls }
+
+spec fn words_for(calls: [DrawCall]) -> [u32] { calls.map(call => word_of(call)) }
 
 spec fn material_count(calls: [DrawCall], high: Int, low: Int) -> Int {
   calls.count(call => digit(call, 1) == high and digit(call, 0) == low)
@@ -229,12 +233,17 @@ pub simd fn sort(
   histograms: Histograms,
 ) -> Int {
   require scratch.size == words_per_call * calls.size, tally.size == calls.size <= max_calls
-  proved require are_histograms(histograms, tally.counted)
+  proved require tally.counted == calls, are_histograms(histograms, calls)
+  proved require byte_varies(calls, 0), byte_varies(calls, 2)
 
   // Ids that are too large wait in the other half of the scratch space, and positions stand in.
   size = calls.size
   ids_fit = tally.id_bits < max_calls
-  if not ids_fit { set_ids_aside(edit calls, edit scratch[size..]) }
+  if not ids_fit {
+    set_ids_aside(edit calls, edit scratch[size..])
+    proof ids_leave_counts_alone(calls, scratch[size..])
+  }
+
   passes = make_passes(edit calls, edit scratch[..size], tally, histograms)
   if not ids_fit {
     ids = scratch[size..]
@@ -246,13 +255,20 @@ pub simd fn sort(
 
 simd fn set_ids_aside(edit calls: [DrawCall], edit ids: [u32]) {
   require ids.size == calls.size <= max_calls
+  claim every i, call in calls { call.id == i and call.key == (old calls)[i].key }
+  claim with_ids(calls, ids) == old calls
 
   // As one loop, this takes twice as long.
   for i in 0..calls.size { ids[i] = calls[i].id }
   for i in 0..calls.size { calls[i].id = u32(i) }
 }
 
-// Every id has to fit in a word. Returns how many passes it made.
+// The calls with their own ids in place of the positions that stood in for them.
+spec fn with_ids(calls: [DrawCall], ids: [u32]) -> [DrawCall] {
+  calls.map(call => DrawCall { key: call.key, id: ids.get(call.id) else 0 })
+}
+
+// Returns how many passes it made.
 simd fn make_passes(
   edit calls: [DrawCall],
   edit words: [u32],
@@ -260,14 +276,16 @@ simd fn make_passes(
   histograms: Histograms,
 ) -> Int {
   require words.size == calls.size
-  proved require tally.size == calls.size, are_histograms(histograms, tally.counted)
+  proved require tally.size == calls.size, have_same_materials(tally.counted, calls)
+  proved require are_histograms(histograms, calls), every call in calls { fits_a_word(call) }
+  proved require byte_varies(calls, 0), byte_varies(calls, 2)
 
-  starts = bucket_starts(histograms[0], tally.counted, proof_only(0))
+  starts = bucket_starts(histograms[0], proof_only(calls), proof_only(0))
   scatter_by_low_byte(calls, edit words, starts)
 
   // The second pass takes the high byte's few values in turn, and picks each one's words out of the
   // buckets, keeping their order. It hands them straight to the third, so it needs no space.
-  var last_pass = LayerPass(histograms[2], tally.counted)
+  var last_pass = LayerPass(histograms[2], proof_only(calls))
   var picked: Batch = [0; batch_size + row_size]
   var sweeps = 0
   for high in 0..materials / 256 {
@@ -297,17 +315,52 @@ simd fn make_passes(
 
 // The first pass.
 simd fn scatter_by_low_byte(calls: [DrawCall], edit words: [u32], starts: [Int; 257]) {
+  require words.size == calls.size
+  proved require every low in 0..256 { starts[low] == bucket_start(calls, 0, low) }
+  proved require byte_varies(calls, 0)  // No pass is spent on a byte that every key shares.
+  claim words == words_for(after_pass(calls, 0))
+  claim never panics
+
+  proof model.slots_span_the_buckets(calls, 0)
+  proof model.buckets_cover_slots(calls, 0)
   var next_slot = starts, at: Size = 0
   while at + row_size <= calls.size {
+    invariant at <= calls.size and has_scattered(calls, at, words, next_slot)
+
     calls.prefetch(at + 128)
-    for k in 0..row_size { put_word(calls[at + k], edit words, edit next_slot) }
+    for k in 0..row_size {
+      invariant has_scattered(calls, at + k, words, next_slot)
+
+      put_word(calls, at + k, edit words, edit next_slot)
+    }
+
     at += row_size
   }
 
-  for call in calls[at..] { put_word(call, edit words, edit next_slot) }
+  for i in at..calls.size {
+    invariant has_scattered(calls, i, words, next_slot)
+
+    put_word(calls, i, edit words, edit next_slot)
+  }
 }
 
-inline fn put_word(call: DrawCall, edit words: [u32], edit next_slot: [Int; 257]) {
+// The first few calls have been put in their buckets.
+spec fn has_scattered(calls: [DrawCall], done: Int, words: [u32], next_slot: [Int; 257]) -> Bool {
+  0 <= done <= calls.size
+    and words.size == calls.size
+    and (every low in 0..256 { next_slot[low] == slot_for(calls, 0, done, low) })
+    and every slot, call in after_pass(calls, 0) {
+      if slot < next_slot[digit(call, 0)] { words[slot] == word_of(call) }
+    }
+}
+
+inline fn put_word(calls: [DrawCall], at: Size, edit words: [u32], edit next_slot: [Int; 257]) {
+  require at < calls.size
+  proved require has_scattered(calls, at, words, next_slot)
+  claim has_scattered(calls, at + 1, words, next_slot)
+
+  proof model.call_goes_to_its_slot(calls, 0, at)
+  call = calls[at]
   low = byte_of(call, 0)
   slot = next_slot[low]
   words[slot] = word_of(call)
