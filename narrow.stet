@@ -8,12 +8,15 @@
 // The material's low byte is left out. The first pass sorts by it, and from then on it's known from
 // the bucket that a word is in.
 
-part proofs/ids, proofs/tally
+part proofs/batches, proofs/ids, proofs/tally, proofs/words
 
 import ./call { DrawCall, words_per_call }
 import ./histogram { Histogram, Histograms, are_histograms, bucket_starts, byte_of, is_histogram }
 import ./key
-import ./model { after_pass, bucket_size, bucket_start, byte_varies, digit, slot_for }
+import ./model {
+  after_pass, after_passes, bucket, bucket_size, bucket_start, byte_varies, digit, slot_for,
+  varying_bytes,
+}
 import ./rows { row_size }
 
 const layers = 256
@@ -279,38 +282,108 @@ simd fn make_passes(
   proved require tally.size == calls.size, have_same_materials(tally.counted, calls)
   proved require are_histograms(histograms, calls), every call in calls { fits_a_word(call) }
   proved require byte_varies(calls, 0), byte_varies(calls, 2)
+  claim calls == after_pass(after_pass(after_pass(old calls, 0), 1), 2)
+  claim result == 2 + Int(byte_varies(old calls, 1))
+  claim before pick_high_byte(_) { byte_varies(old calls, 1) }
+  claim never panics
 
-  starts = bucket_starts(histograms[0], proof_only(calls), proof_only(0))
+  spec input = calls
+  spec first = after_pass(input, 0)
+  spec second = after_pass(first, 1)
+  starts = bucket_starts(histograms[0], proof_only(input), proof_only(0))
   scatter_by_low_byte(calls, edit words, starts)
+  proof {
+    model.pass_keeps_counts(input, 0)
+    model.pass_keeps_counts(first, 1)
+    model.slots_span_the_buckets(first, 1)
+    model.buckets_cover_slots(second, 2)
+    model.slots_span_the_buckets(second, 2)
+  }
 
   // The second pass takes the high byte's few values in turn, and picks each one's words out of the
   // buckets, keeping their order. It hands them straight to the third, so it needs no space.
-  var last_pass = LayerPass(histograms[2], proof_only(calls))
-  var picked: Batch = [0; batch_size + row_size]
-  var sweeps = 0
+  var last_pass = LayerPass(histograms[2], proof_only(second))
+  var picked: Batch = [0; batch_size + row_size], sweeps = 0
   for high in 0..materials / 256 {
+    invariant last_pass.input == second and last_pass.has_filled(calls)
+    invariant last_pass.done == bucket_start(first, 1, high)
+    invariant 0 <= sweeps <= high and sweeps == high_bytes_below(input, high)
+
+    proof model.starts_step(first, 1, high)
     if histograms[1][high] == 0 { continue }
     sweeps += 1
     for low in 0..256 {
+      invariant last_pass.input == second and last_pass.has_filled(calls)
+      invariant last_pass.done == slot_for(first, 1, bucket_start(input, 0, low), high)
+
+      proof material_comes_next(input, high, low)
       material = 256 * high + low
       count = tally.calls_with(material)
       if count == 0 { continue }
-      bucket = words[starts[low]..starts[low + 1]]
-      for batch in bucket.chunks(batch_size) {
-        matching = if count == bucket.size {
-          batch
-        } else {
-          size = pick_high_byte(batch, u8(high), edit picked)
-          picked[..size]
-        }
-
-        last_pass.put(matching, u16(material), edit calls)
-      }
+      low_bucket = words[starts[low]..starts[low + 1]]
+      hand_on(
+        low_bucket,
+        proof_only(bucket(input, 0, low)),
+        material,
+        count,
+        edit picked,
+        edit last_pass,
+        edit calls,
+      )
     }
   }
 
+  proof one_high_byte_is_constant(input)
+  prove last_pass.done == second.size
+
   // If one sweep took every word, nothing was picked, and the third pass read the first's buckets.
   if sweeps > 1 { 3 } else { 2 }
+}
+
+// Gives the third pass the `count` words of a bucket that have this material.
+inline fn hand_on(
+  words: [u32],
+  originals: ProofOnly<List<DrawCall>>,
+  material: Int,
+  count: Int,
+  edit picked: Batch,
+  edit last_pass: LayerPass,
+  edit calls: [DrawCall],
+) {
+  spec high = material / 256
+  spec start = old last_pass.done
+  require 0 <= material < materials
+  proved require words == words_for(originals)
+  proved require every call in originals { fits_a_word(call) and digit(call, 0) == material % 256 }
+  proved require count == bucket_size(originals, 1, high), last_pass.has_filled(calls)
+  proved require has_at(last_pass.input, start, bucket(originals, 1, high))
+  claim last_pass.input == old last_pass.input and last_pass.done == start + count
+  claim last_pass.has_filled(calls)
+
+  var at: Size = 0
+  while at < words.size {
+    invariant at <= words.size and last_pass.done == start + bucket_size(originals[..at], 1, high)
+    invariant last_pass.input == old last_pass.input and last_pass.has_filled(calls)
+
+    end = min(at + batch_size, words.size)
+    batch = words[at..end]
+    spec wanted = bucket(originals[at..end], 1, high)
+    proof batch_comes_next(originals, at, end, high, last_pass.input, start)
+    matching = if count == words.size {
+      batch
+    } else {
+      size = pick_high_byte(batch, u8(material / 256), edit picked)
+      picked[..size]
+    }
+
+    prove matching == words_for(wanted)
+    last_pass.put(matching, proof_only(wanted), u16(material), edit calls)
+    at = end
+  }
+}
+
+spec fn has_at(whole: [DrawCall], start: Int, piece: [DrawCall]) -> Bool {
+  0 <= start <= whole.size - piece.size and whole[start..start + piece.size] == piece
 }
 
 // The first pass.
@@ -404,40 +477,108 @@ simd fn pick_high_byte(words: [u32], high: u8, edit picked: Batch) -> Size {
 // The third pass, which makes the words into calls again. One layer, such as the ground, often has
 // most of them. Put in one at a time, each of those would wait for the last, so they go in runs.
 type LayerPass {
+  input: ProofOnly<List<DrawCall>>,      // All that it will be given, in order.
+  done: ProofOnly<Int> = proof_only(0),  // How much of that it has had.
   next_slot: [Int; 257],
   busiest: u8,
   on_busiest: Batch = [0; batch_size + row_size],
   elsewhere: Batch = [0; batch_size + row_size],
 }
 
+spec fn LayerPass.has_filled(self, calls: [DrawCall]) -> Bool {
+  0 <= @done <= @input.size
+    and (every layer in 0..layers { @next_slot[layer] == slot_for(@input, 2, @done, layer) })
+    and is_filled(calls, after_pass(@input, 2), @next_slot)
+}
+
+// Each layer has its final calls, up to its next slot.
+spec fn is_filled(calls: [DrawCall], goal: [DrawCall], next_slot: [Int; 257]) -> Bool {
+  calls.size == goal.size and every slot, call in goal {
+    if slot < next_slot[digit(call, 2)] { calls[slot] == call }
+  }
+}
+
+// The words stand for the calls, which all have this material.
+spec fn stand_for(words: [u32], calls: [DrawCall], material: Int) -> Bool {
+  words == words_for(calls) and every call in calls {
+    fits_a_word(call) and 256 * digit(call, 1) + digit(call, 0) == material
+  }
+}
+
 fn LayerPass.new(histogram: Histogram, input: ProofOnly<List<DrawCall>>) -> LayerPass {
   proved require input.size <= max_calls, is_histogram(histogram, input, 2)
+  proved require byte_varies(input, 2)  // No pass is spent on a byte that every key shares.
+  claim result.input == input and result.done == 0
+  claim every layer in 0..layers { result.next_slot[layer] == bucket_start(input, 2, layer) }
 
   var busiest = 0
   for layer, count in histogram {
     if count > histogram[busiest] { busiest = layer }
   }
 
-  LayerPass { next_slot: bucket_starts(histogram, input, proof_only(2)), busiest: u8(busiest) }
+  next_slot = bucket_starts(histogram, input, proof_only(2))
+  LayerPass { input, next_slot, busiest: u8(busiest) }
 }
 
 // Takes a batch of words that have one material.
-simd fn LayerPass.put(edit self, words: [u32], material: u16, edit calls: [DrawCall]) {
+simd fn LayerPass.put(
+  edit self,
+  words: [u32],
+  batch: ProofOnly<List<DrawCall>>,
+  material: u16,
+  edit calls: [DrawCall],
+) {
+  require words.size <= batch_size
+  proved require stand_for(words, batch, material), has_at(@input, @done, batch), @has_filled(calls)
+  claim @input == old @input and @done == old @done + words.size and @has_filled(calls)
+  claim never panics
+
+  spec goal = after_pass(@input, 2)
+  spec run = bucket(batch, 2, @busiest)
+  spec rest = off_layer(batch, @busiest)
+  proof {
+    batch_goes_to_next_slots(@input, @done, batch, @next_slot)
+    splitting_words_splits_calls(batch, @busiest)
+    rest_keeps_other_layers(batch, @busiest)
+  }
+
   // Most materials are used either just on the ground or just above it, and need no splitting.
   busiest = @busiest
   run_size = words.count(word => layer_of(word) == busiest)
+  prove run_size == run.size
   start = @next_slot[busiest]
+  prove has_at(goal, start, run) and stand_for(words_for(run), run, material)
+  prove stand_for(words_for(rest), rest, material)
+  @next_slot[busiest] = start + run_size
+  prove go_next(rest, goal, @next_slot)
   if run_size == 0 {
-    scatter_by_layer(words, material, edit calls, edit @next_slot)
+    prove rest == batch
+    scatter_by_layer(words, batch, material, edit calls, proof_only(goal), edit @next_slot)
   } else if run_size == words.size {
-    copy_run(words, busiest, material, edit calls[start..start + run_size])
+    prove run == batch and rest.size == 0
+    copy_run(words, batch, busiest, material, edit calls[start..start + run_size])
+    prove is_filled(calls, goal, @next_slot)
   } else {
     split(words, busiest, edit @on_busiest, edit @elsewhere)
-    copy_run(@on_busiest[..run_size], busiest, material, edit calls[start..start + run_size])
-    scatter_by_layer(@elsewhere[..words.size - run_size], material, edit calls, edit @next_slot)
+    copy_run(
+      @on_busiest[..run_size],
+      proof_only(run),
+      busiest,
+      material,
+      edit calls[start..start + run_size],
+    )
+    prove is_filled(calls, goal, @next_slot)
+    scatter_by_layer(
+      @elsewhere[..words.size - run_size],
+      proof_only(rest),
+      material,
+      edit calls,
+      proof_only(goal),
+      edit @next_slot,
+    )
   }
 
-  @next_slot[busiest] = start + run_size
+  @done = proof_only(@done + words.size)
 }
 
 spec fn with_layer(words: [u32], layer: Int) -> [u32] {
@@ -485,21 +626,60 @@ simd fn split(words: [u32], layer: u8, edit on_layer: Batch, edit elsewhere: Bat
   }
 }
 
-simd fn copy_run(words: [u32], layer: u8, material: u16, edit calls: [DrawCall]) {
+simd fn copy_run(
+  words: [u32],
+  run: ProofOnly<List<DrawCall>>,
+  layer: u8,
+  material: u16,
+  edit calls: [DrawCall],
+) {
   require calls.size == words.size
+  proved require stand_for(words, run, material), every call in run { digit(call, 2) == layer }
+  claim calls == run
 
-  for i in 0..words.size { calls[i] = call_of(words[i], layer, material) }
+  for i in 0..words.size {
+    invariant every earlier in 0..i { calls[earlier] == run[earlier] }
+
+    proof word_has_the_call(run[i])
+    calls[i] = call_of(words[i], layer, material)
+  }
+}
+
+// On each layer, the batch's calls are the ones that belong in the next slots.
+spec fn go_next(batch: [DrawCall], goal: [DrawCall], next_slot: [Int; 257]) -> Bool {
+  every layer in 0..layers { has_at(goal, next_slot[layer], bucket(batch, 2, layer)) }
 }
 
 simd fn scatter_by_layer(
   words: [u32],
+  batch: ProofOnly<List<DrawCall>>,
   material: u16,
   edit calls: [DrawCall],
+  goal: ProofOnly<List<DrawCall>>,
   edit next_slot: [Int; 257],
 ) {
-  for word in words {
+  proved require stand_for(words, batch, material), go_next(batch, goal, next_slot)
+  proved require is_filled(calls, goal, next_slot)
+  claim is_filled(calls, goal, next_slot)
+  claim every layer in 0..layers {
+    next_slot[layer] == (old next_slot)[layer] + bucket_size(batch, 2, layer)
+  }
+
+  for i, word in words {
+    invariant is_filled(calls, goal, next_slot)
+    invariant every each in 0..layers {
+      next_slot[each] == (old next_slot)[each] + bucket_size(batch[..i], 2, each)
+    }
+
+    proof {
+      word_has_the_call(batch[i])
+      model.call_is_in_its_bucket(batch, 2, i)
+      model.sizes_step(batch, 2, i)
+    }
+
     layer = layer_of(word)
     slot = next_slot[layer]
+    prove 0 <= slot < goal.size and goal[slot] == batch[i]
     calls[slot] = call_of(word, layer, material)
     next_slot[layer] = slot + 1
     calls.prefetch(slot + 4)

@@ -145,3 +145,44 @@ pub proof fn constant_byte_needs_no_pass(calls: [DrawCall], place: Int) {
   unfold after_pass(calls, place)
   if calls.size > 0 { one_bucket_is_all(calls, place, digit(calls[0], place), 256) }
 }
+
+// A stretch of the calls makes a stretch of each bucket.
+pub proof fn stretch_is_in_its_bucket(
+  calls: [DrawCall],
+  place: Int,
+  from: Int,
+  to: Int,
+  value: Int,
+) {
+  require 0 <= from <= to <= calls.size
+
+  spec start = bucket_size(calls[..from], place, value)
+  spec end = bucket_size(calls[..to], place, value)
+  claim end == start + bucket_size(calls[from..to], place, value)
+  claim bucket(calls, place, value)[start..end] == bucket(calls[from..to], place, value)
+
+  prove calls[..to] == calls[..from] + calls[from..to]
+  prove calls == calls[..from] + calls[from..to] + calls[to..]
+  prove bucket(calls, place, value)
+    == bucket(calls[..from], place, value)
+      + bucket(calls[from..to], place, value)
+      + bucket(calls[to..], place, value)
+}
+
+pub proof fn stretch_goes_to_its_slots(
+  calls: [DrawCall],
+  place: Int,
+  from: Int,
+  to: Int,
+  value: Int,
+) {
+  require 0 <= from <= to <= calls.size, 0 <= value < 256
+
+  spec start = slot_for(calls, place, from, value)
+  spec end = slot_for(calls, place, to, value)
+  claim end == start + bucket_size(calls[from..to], place, value)
+  claim after_pass(calls, place)[start..end] == bucket(calls[from..to], place, value)
+
+  stretch_is_in_its_bucket(calls, place, from, to, value)
+  pass_has_bucket(calls, place, value)
+}

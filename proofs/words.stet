@@ -1,0 +1,42 @@
+// Why moving words is as good as moving the calls that they stand for.
+
+part of narrow
+
+proof fn word_has_the_call(call: DrawCall) {
+  require fits_a_word(call)
+  claim high_byte_of(word_of(call)) == digit(call, 1)
+  claim layer_of(word_of(call)) == digit(call, 2)
+  claim call_of(word_of(call), layer_of(word_of(call)), u16(256 * digit(call, 1) + digit(call, 0)))
+    == call
+}
+
+proof fn picking_words_picks_calls(calls: [DrawCall], high: Int) {
+  require every call in calls { fits_a_word(call) }
+  decreases calls.size
+  claim with_high_byte(words_for(calls), high) == words_for(bucket(calls, 1, high))
+
+  if calls.last() is some(call) {
+    earlier = calls[..calls.size - 1]
+    picking_words_picks_calls(earlier, high)
+    word_has_the_call(call)
+    prove words_for(calls) == words_for(earlier) + [word_of(call)]
+  }
+}
+
+spec fn off_layer(calls: [DrawCall], layer: Int) -> [DrawCall] {
+  calls.filter(call => digit(call, 2) != layer)
+}
+
+proof fn splitting_words_splits_calls(calls: [DrawCall], layer: Int) {
+  require every call in calls { fits_a_word(call) }
+  decreases calls.size
+  claim with_layer(words_for(calls), layer) == words_for(bucket(calls, 2, layer))
+  claim without_layer(words_for(calls), layer) == words_for(off_layer(calls, layer))
+
+  if calls.last() is some(call) {
+    earlier = calls[..calls.size - 1]
+    splitting_words_splits_calls(earlier, layer)
+    word_has_the_call(call)
+    prove words_for(calls) == words_for(earlier) + [word_of(call)]
+  }
+}
