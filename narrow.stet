@@ -238,6 +238,9 @@ pub simd fn sort(
   require scratch.size == words_per_call * calls.size, tally.size == calls.size <= max_calls
   proved require tally.counted == calls, are_histograms(histograms, calls)
   proved require byte_varies(calls, 0), byte_varies(calls, 2)
+  claim calls == after_passes(old calls, 4)
+  claim result == varying_bytes(old calls, 4)
+  claim never panics
 
   // Ids that are too large wait in the other half of the scratch space, and positions stand in.
   size = calls.size
@@ -247,11 +250,16 @@ pub simd fn sort(
     proof ids_leave_counts_alone(calls, scratch[size..])
   }
 
+  spec input = calls
   passes = make_passes(edit calls, edit scratch[..size], tally, histograms)
+  proof three_passes_are_enough(input)
   if not ids_fit {
     ids = scratch[size..]
-    for edit call in calls { call.id = ids[call.id] }
+    proof ids_follow_passes(input, ids, 4)
+    put_ids_back(edit calls, ids)
   }
+
+  proof three_passes_are_enough(old calls)
 
   passes
 }
@@ -264,6 +272,13 @@ simd fn set_ids_aside(edit calls: [DrawCall], edit ids: [u32]) {
   // As one loop, this takes twice as long.
   for i in 0..calls.size { ids[i] = calls[i].id }
   for i in 0..calls.size { calls[i].id = u32(i) }
+}
+
+inline fn put_ids_back(edit calls: [DrawCall], ids: [u32]) {
+  proved require every call in calls { call.id < ids.size }
+  claim calls == with_ids(old calls, ids)
+
+  for edit call in calls { call.id = ids[call.id] }
 }
 
 // The calls with their own ids in place of the positions that stood in for them.

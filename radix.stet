@@ -2,7 +2,7 @@
 
 import ./call { DrawCall, words_per_call }
 import ./histogram { Histograms, are_histograms, byte_of, count_bytes, key_bytes }
-import ./model { byte_varies }
+import ./model { after_passes, byte_varies }
 import ./narrow
 import ./wide
 
@@ -14,10 +14,13 @@ const smallest_narrow_frame = 2500
 // frame that's too small to gain by them.
 pub fn sort(edit calls: [DrawCall], edit scratch: [u32], prefer_narrow: Bool = false) -> Int {
   require scratch.size == words_per_call * calls.size
-  tested claim calls == (old calls).sorted_by(key_bits)
+  claim calls == (old calls).sorted_by(call => call.key.bits)
+  claim result == model.varying_bytes(old calls, key_bytes)
+  claim never panics
   claim never allocates
   claim terminates
 
+  proof model.four_passes_are_a_stable_sort(calls)
   if calls.is_empty() { return 0 }
   if (prefer_narrow or calls.size >= smallest_narrow_frame) and calls.size <= narrow.max_calls {
     return sort_large(edit calls, edit scratch, prefer_narrow)
@@ -32,6 +35,8 @@ pub fn sort(edit calls: [DrawCall], edit scratch: [u32], prefer_narrow: Bool = f
 // Uses the narrow passes if the calls turn out to suit them.
 fn sort_large(edit calls: [DrawCall], edit scratch: [u32], prefer_narrow: Bool) -> Int {
   require scratch.size == words_per_call * calls.size, 0 < calls.size <= narrow.max_calls
+  claim calls == after_passes(old calls, key_bytes)
+  claim result == model.varying_bytes(old calls, key_bytes)
 
   // There's still just one opening pass, since `count_bytes` goes on from where the tally stopped.
   tally = narrow.Tally.of(calls)
@@ -47,8 +52,6 @@ fn sort_large(edit calls: [DrawCall], edit scratch: [u32], prefer_narrow: Bool) 
     wide.sort(edit calls, edit scratch, histograms, varies)
   }
 }
-
-fn key_bits(call: DrawCall) -> u32 { call.key.bits }
 
 // A byte is the same in every key if they're all in the first one's bucket.
 fn varying_places(calls: [DrawCall], histograms: Histograms) -> [Bool; key_bytes] {

@@ -20,3 +20,31 @@ proof fn ids_leave_counts_alone(calls: [DrawCall], ids: [u32]) {
     byte_varies(with_ids(calls, ids), place) == byte_varies(calls, place)
   }
 }
+
+proof fn ids_follow_bucket(calls: [DrawCall], ids: [u32], place: Int, value: Int) {
+  claim with_ids(bucket(calls, place, value), ids) == bucket(with_ids(calls, ids), place, value)
+}
+
+proof fn ids_follow_pass(calls: [DrawCall], ids: [u32], place: Int, limit: Int) {
+  decreases limit
+  claim with_ids(model.buckets_below(calls, place, limit), ids)
+    == model.buckets_below(with_ids(calls, ids), place, limit)
+
+  if limit > 0 {
+    ids_follow_pass(calls, ids, place, limit - 1)
+    ids_follow_bucket(calls, ids, place, limit - 1)
+  }
+}
+
+proof fn ids_follow_passes(calls: [DrawCall], ids: [u32], bytes: Int) {
+  decreases bytes
+  claim with_ids(after_passes(calls, bytes), ids) == after_passes(with_ids(calls, ids), bytes)
+
+  if bytes > 0 {
+    earlier = after_passes(calls, bytes - 1)
+    ids_follow_passes(calls, ids, bytes - 1)
+    ids_follow_pass(earlier, ids, bytes - 1, 256)
+    unfold after_pass(earlier, bytes - 1)
+    unfold after_pass(with_ids(earlier, ids), bytes - 1)
+  }
+}

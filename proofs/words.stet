@@ -40,3 +40,21 @@ proof fn splitting_words_splits_calls(calls: [DrawCall], layer: Int) {
     prove words_for(calls) == words_for(earlier) + [word_of(call)]
   }
 }
+
+// The layer's high byte is 0 in every small key.
+proof fn three_passes_are_enough(calls: [DrawCall]) {
+  require every call in calls { has_small_key(call) }
+  claim after_pass(after_pass(after_pass(calls, 0), 1), 2) == after_passes(calls, 4)
+  claim is_permutation(after_passes(calls, 4), calls)
+  claim varying_bytes(calls, 4)
+    == Int(byte_varies(calls, 0)) + Int(byte_varies(calls, 1)) + Int(byte_varies(calls, 2))
+
+  first = after_pass(calls, 0)
+  second = after_pass(first, 1)
+  model.pass_is_a_permutation(calls, 0)
+  model.pass_is_a_permutation(first, 1)
+  model.pass_is_a_permutation(second, 2)
+  model.constant_byte_needs_no_pass(after_pass(second, 2), 3)
+  unfold after_passes(calls, 4) 5
+  unfold varying_bytes(calls, 4) 5
+}
