@@ -6,9 +6,12 @@
 
 pub module
 
+must not panic
+
 import cost
 import ./call { words_per_call }
 import ./key
+import ./model
 import ./radix
 
 pub type Key = key.Key
@@ -36,9 +39,37 @@ pub fn Sorter.new(capacity: Size = 0) -> Sorter {
 // Sorts the calls by layer and then by material. Those with equal keys stay in the order they were
 // in. Returns how many of the key's four bytes needed a pass, for a profiler to show.
 pub fn Sorter.sort(edit self, edit calls: [DrawCall]) -> ignorable Int {
+  claim calls == (old calls).sorted_by(call => (call.key.layer(), call.key.material()))
+
+  // These say what would go wrong on the screen, without relying on another sort. Nothing is drawn
+  // over what belongs above it, nothing is lost or drawn twice, and ties never swap and flicker.
+  claim every later in 0..calls.size {
+    every earlier in 0..later { may_go_before(calls[earlier].key, calls[later].key) }
+  }
+
+  claim is_permutation(calls, old calls)
+  claim every shared: Key {
+    calls.filter(call => call.key == shared) == (old calls).filter(call => call.key == shared)
+  } by {
+    model.passes_keep_ties(old calls, 4, shared)
+  }
+
+  claim result
+    == Int(keys_differ(old calls, each => each.layer() / 256))
+      + Int(keys_differ(old calls, each => each.layer() % 256))
+      + Int(keys_differ(old calls, each => each.material() / 256))
+      + Int(keys_differ(old calls, each => each.material() % 256))
+
   claim @capacity() >= calls.size
   claim if calls.size <= (old self).capacity() { new_scratch never called }
   claim if calls.size <= (old self).capacity() { cost.memory() == 0 }
+  claim terminates
+
+  proof {
+    model.four_passes_are_a_stable_sort(calls)
+    model.bits_sort_as_parts_do(calls)
+    places_are_bytes_of_parts(calls)
+  }
 
   words = words_per_call * calls.size
 
@@ -48,3 +79,20 @@ pub fn Sorter.sort(edit self, edit calls: [DrawCall]) -> ignorable Int {
 }
 
 fn new_scratch(calls: Size) -> List<u32> { List.filled(words_per_call * calls, 0) }
+
+pub spec fn may_go_before(a: Key, b: Key) -> Bool {
+  a.layer() < b.layer() or (a.layer() == b.layer() and a.material() <= b.material())
+}
+
+pub spec fn keys_differ(calls: [DrawCall], byte: fn(Key) -> Int) -> Bool {
+  any a in calls {
+    any b in calls { byte(a.key) != byte(b.key) }
+  }
+}
+
+proof fn places_are_bytes_of_parts(calls: [DrawCall]) {
+  claim model.byte_varies(calls, 0) == keys_differ(calls, each => each.material() % 256)
+  claim model.byte_varies(calls, 1) == keys_differ(calls, each => each.material() / 256)
+  claim model.byte_varies(calls, 2) == keys_differ(calls, each => each.layer() % 256)
+  claim model.byte_varies(calls, 3) == keys_differ(calls, each => each.layer() / 256)
+}

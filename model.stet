@@ -3,6 +3,7 @@
 part proofs/counts, proofs/pass, proofs/stability
 
 import ./call { DrawCall }
+import ./key { Key }
 
 // One byte of a call's key, where place 0 is the least significant.
 pub spec fn digit(call: DrawCall, place: Int) -> Int {

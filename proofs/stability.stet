@@ -143,3 +143,51 @@ proof fn tags_are_sources(calls: [DrawCall], tagged: [Tagged]) {
     0 <= each.arrival < calls.size and calls[each.arrival] == each.call
   }
 }
+
+pub proof fn bits_sort_as_parts_do(calls: [DrawCall]) {
+  spec by_bits = calls.sorted_by(call => call.key.bits)
+  spec by_parts = calls.sorted_by(call => (call.key.layer(), call.key.material()))
+  claim by_bits == by_parts
+
+  stable_sorts_agree(by_bits, by_parts, calls, (a, b) => a.key.bits < b.key.bits)
+}
+
+spec fn with_key(calls: [DrawCall], shared: Key) -> [DrawCall] {
+  calls.filter(call => call.key == shared)
+}
+
+proof fn bucket_keeps_ties(calls: [DrawCall], place: Int, value: Int, shared: Key) {
+  claim with_key(bucket(calls, place, value), shared)
+    == if digit(DrawCall { key: shared, id: 0 }, place) == value {
+      with_key(calls, shared)
+    } else {
+      []
+    }
+}
+
+proof fn buckets_keep_ties(calls: [DrawCall], place: Int, limit: Int, shared: Key) {
+  decreases limit
+  claim with_key(buckets_below(calls, place, limit), shared)
+    == if digit(DrawCall { key: shared, id: 0 }, place) < limit {
+      with_key(calls, shared)
+    } else {
+      []
+    }
+
+  if limit > 0 {
+    buckets_keep_ties(calls, place, limit - 1, shared)
+    bucket_keeps_ties(calls, place, limit - 1, shared)
+  }
+}
+
+pub proof fn passes_keep_ties(calls: [DrawCall], bytes: Int, shared: Key) {
+  decreases bytes
+  claim with_key(after_passes(calls, bytes), shared) == with_key(calls, shared)
+
+  if bytes > 0 {
+    earlier = after_passes(calls, bytes - 1)
+    passes_keep_ties(calls, bytes - 1, shared)
+    buckets_keep_ties(earlier, bytes - 1, 256, shared)
+    unfold after_pass(earlier, bytes - 1)
+  }
+}
