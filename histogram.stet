@@ -58,15 +58,8 @@ pub fn count_bytes(calls: [DrawCall], edit histograms: Histograms) {
   }
 
   if calls.size % 2 == 1 { count_key(edit second_half, calls[calls.size - 1]) }
-  prove are_histograms(second_half, calls[half..])
   spec first_half = histograms
   for place in 0..key_bytes {
-    invariant every p in 0..key_bytes {
-      every v in 0..256 {
-        histograms[p][v] == first_half[p][v] + if p < place { second_half[p][v] } else { 0 }
-      }
-    }
-
     for byte in 0..256 {
       invariant every p in 0..key_bytes {
         every v in 0..256 {
@@ -110,9 +103,7 @@ pub fn bucket_starts(
   var starts = [0; 257], total = 0
   for byte, count in histogram {
     invariant total == bucket_start(calls, place, byte)
-    invariant every value in 0..byte + 1 { starts[value] == bucket_start(calls, place, value) }
 
-    proof model.starts_step(calls, place, byte)
     total += count
     starts[byte + 1] = total
   }

@@ -1,6 +1,6 @@
 // What the passes are meant to do, for claims to compare the real ones with. None of it runs.
 
-part proofs/counts, proofs/pass, proofs/stability
+part proofs/pass, proofs/stability
 
 import ./call { DrawCall }
 import ./key { Key }

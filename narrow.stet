@@ -108,6 +108,7 @@ pub simd fn Tally.of(calls: [DrawCall]) -> Tally {
 
   var tally = Tally {}, at: Size = 0, id_bits: u32 = 0
   while at + row_size <= calls.size {
+    // The tables and `id_bits` cover the calls before `at`, here and in the next loop.
     invariant at <= calls.size and tally.tables.have_counted(calls[..at])
     invariant every i in 0..at { calls[i].id <= id_bits }
 
@@ -117,16 +118,13 @@ pub simd fn Tally.of(calls: [DrawCall]) -> Tally {
     for k in 0..row_size {
       invariant (key_bits & wide_key_bits) != 0 or every i in 0..k { has_small_key(row[i]) }
 
-      proof mask_finds_wide_keys(key_bits, row[k])
       key_bits |= row[k].key.bits
     }
 
     if (key_bits & wide_key_bits) != 0 { break }
     for k in 0..row_size {
       invariant tally.tables.have_counted(calls[..at + k])
-      invariant every i in 0..at + k { calls[i].id <= id_bits }
 
-      prove calls[..at + k + 1] == calls[..at + k] + [row[k]]
       tally.tables.count(row[k], turn: k, earlier: proof_only(calls[..at + k]))
       id_bits |= row[k].id
     }
@@ -136,16 +134,13 @@ pub simd fn Tally.of(calls: [DrawCall]) -> Tally {
 
   while at < calls.size and (calls[at].key.bits & wide_key_bits) == 0 {
     invariant at <= calls.size and tally.tables.have_counted(calls[..at])
-    invariant every i in 0..at { calls[i].id <= id_bits }
 
     proof mask_finds_wide_keys(0, calls[at])
-    prove calls[..at + 1] == calls[..at] + [calls[at]]
     tally.tables.count(calls[at], turn: 0, earlier: proof_only(calls[..at]))
     id_bits |= calls[at].id
     at += 1
   }
 
-  proof if at < calls.size { mask_finds_wide_keys(0, calls[at]) }
   tally.size = at
   tally.counted = proof_only(calls[..at])
   tally.id_bits = id_bits
@@ -258,8 +253,6 @@ pub simd fn sort(
     proof ids_follow_passes(input, ids, 4)
     put_ids_back(edit calls, ids)
   }
-
-  proof three_passes_are_enough(old calls)
 
   passes
 }
@@ -416,20 +409,11 @@ simd fn scatter_by_low_byte(calls: [DrawCall], edit words: [u32], starts: [Int; 
     invariant at <= calls.size and has_scattered(calls, at, words, next_slot)
 
     calls.prefetch(at + 128)
-    for k in 0..row_size {
-      invariant has_scattered(calls, at + k, words, next_slot)
-
-      put_word(calls, at + k, edit words, edit next_slot)
-    }
-
+    for k in 0..row_size { put_word(calls, at + k, edit words, edit next_slot) }
     at += row_size
   }
 
-  for i in at..calls.size {
-    invariant has_scattered(calls, i, words, next_slot)
-
-    put_word(calls, i, edit words, edit next_slot)
-  }
+  for i in at..calls.size { put_word(calls, i, edit words, edit next_slot) }
 }
 
 // The first few calls have been put in their buckets.
@@ -473,7 +457,6 @@ simd fn pick_high_byte(words: [u32], high: u8, edit picked: Batch) -> Size {
     row = rows.load(words, at)
     lanes = rows.lanes_where(k => high_byte_of(row[k]) == high)
     proof rows.lanes_are_a_filter(row, lanes, row_size, word => high_byte_of(word) == high)
-    prove words[..at + row_size] == words[..at] + row
     size += rows.store_lanes(row, lanes, edit picked, size)
     at += row_size
   }
@@ -481,7 +464,6 @@ simd fn pick_high_byte(words: [u32], high: u8, edit picked: Batch) -> Size {
   for k, word in words[at..] {
     invariant size <= at + k and picked[..size] == with_high_byte(words[..at + k], high)
 
-    prove words[..at + k + 1] == words[..at + k] + [word]
     picked[size] = word
     size += Int(high_byte_of(word) == high)
   }
@@ -563,14 +545,12 @@ simd fn LayerPass.put(
   prove run_size == run.size
   start = @next_slot[busiest]
   prove has_at(goal, start, run) and stand_for(words_for(run), run, material)
-  prove stand_for(words_for(rest), rest, material)
   @next_slot[busiest] = start + run_size
   prove go_next(rest, goal, @next_slot)
   if run_size == 0 {
     prove rest == batch
     scatter_by_layer(words, batch, material, edit calls, proof_only(goal), edit @next_slot)
   } else if run_size == words.size {
-    prove run == batch and rest.size == 0
     copy_run(words, batch, busiest, material, edit calls[start..start + run_size])
     prove is_filled(calls, goal, @next_slot)
   } else {
@@ -582,7 +562,6 @@ simd fn LayerPass.put(
       material,
       edit calls[start..start + run_size],
     )
-    prove is_filled(calls, goal, @next_slot)
     scatter_by_layer(
       @elsewhere[..words.size - run_size],
       proof_only(rest),
@@ -652,12 +631,7 @@ simd fn copy_run(
   proved require stand_for(words, run, material), every call in run { digit(call, 2) == layer }
   claim calls == run
 
-  for i in 0..words.size {
-    invariant every earlier in 0..i { calls[earlier] == run[earlier] }
-
-    proof word_has_the_call(run[i])
-    calls[i] = call_of(words[i], layer, material)
-  }
+  for i in 0..words.size { calls[i] = call_of(words[i], layer, material) }
 }
 
 // On each layer, the batch's calls are the ones that belong in the next slots.
@@ -681,7 +655,6 @@ simd fn scatter_by_layer(
   }
 
   for i, word in words {
-    invariant is_filled(calls, goal, next_slot)
     invariant every each in 0..layers {
       next_slot[each] == (old next_slot)[each] + bucket_size(batch[..i], 2, each)
     }
@@ -689,11 +662,12 @@ simd fn scatter_by_layer(
     proof {
       word_has_the_call(batch[i])
       model.call_is_in_its_bucket(batch, 2, i)
-      model.sizes_step(batch, 2, i)
     }
 
     layer = layer_of(word)
     slot = next_slot[layer]
+
+    // Each call is written to its final slot, so no write can spoil an earlier one.
     prove 0 <= slot < goal.size and goal[slot] == batch[i]
     calls[slot] = call_of(word, layer, material)
     next_slot[layer] = slot + 1

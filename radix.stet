@@ -61,9 +61,6 @@ fn varying_places(calls: [DrawCall], histograms: Histograms) -> [Bool; key_bytes
 
   var varies = [false; key_bytes]
   for place, histogram in histograms {
-    invariant every p in 0..place { varies[p] == byte_varies(calls, p) }
-
-    proof model.one_bucket_has_all(calls, place)
     varies[place] = histogram[byte_of(calls[0], place)] != calls.size
   }
 

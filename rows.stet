@@ -65,11 +65,8 @@ fn list_lanes() -> [Row; 256] {
 
   var lists = [[u32(0); row_size]; 256]
   for lanes in 0..256 {
-    invariant every earlier in 0..lanes { lists_lanes(lists[earlier], earlier, row_size) }
-
     var size = 0
     for k in 0..row_size {
-      invariant every earlier in 0..lanes { lists_lanes(lists[earlier], earlier, row_size) }
       invariant size == lanes_below(lanes, k) and lists_lanes(lists[lanes], lanes, k)
 
       if ((lanes >> k) & 1) == 1 {

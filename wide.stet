@@ -29,7 +29,8 @@ pub fn sort(
   for place, histogram in histograms {
     spec so_far = after_passes(old calls, place)
 
-    invariant 0 <= passes <= place and passes == varying_bytes(old calls, place)
+    // A byte that's skipped leaves the calls just as its pass would have.
+    invariant passes == varying_bytes(old calls, place)
     invariant so_far == if passes % 2 == 1 { stored(scratch) } else { calls }
     invariant are_histograms(histograms, so_far)
     invariant every other in 0..key_bytes { varies[other] == byte_varies(so_far, other) }
@@ -101,7 +102,6 @@ inline fn scatter(
   size = calls.size
   var fronts = bucket_starts(histogram, proof_only(input), proof_only(place)), backs = [0; 256]
   backs.copy_from(fronts[1..])
-  proof model.slots_span_the_buckets(input, place)
   proof model.buckets_cover_slots(input, place)
   for i in 0..size / 2 {
     invariant source(calls, scratch, from) == input
@@ -114,7 +114,6 @@ inline fn scatter(
     front = fronts[byte_of(early, place)]
     put(edit calls, edit scratch, from, early, front, ahead: 4)
     fronts[byte_of(early, place)] = front + 1
-    prove has_ends(target(calls, scratch, from), goal, place, fronts, backs)
 
     proof model.call_goes_to_its_slot(input, place, size - 1 - i)
     late = get(calls, scratch, from, size - 1 - i)

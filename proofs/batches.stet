@@ -43,7 +43,6 @@ proof fn batch_comes_next(
 
   model.stretch_is_in_its_bucket(calls, 1, from, to, high)
   picking_words_picks_calls(calls[from..to], high)
-  prove words_for(calls)[from..to] == words_for(calls[from..to])
 }
 
 proof fn batch_goes_to_next_slots(

@@ -44,7 +44,5 @@ proof fn ids_follow_passes(calls: [DrawCall], ids: [u32], bytes: Int) {
     earlier = after_passes(calls, bytes - 1)
     ids_follow_passes(calls, ids, bytes - 1)
     ids_follow_pass(earlier, ids, bytes - 1, 256)
-    unfold after_pass(earlier, bytes - 1)
-    unfold after_pass(with_ids(earlier, ids), bytes - 1)
   }
 }

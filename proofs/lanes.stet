@@ -25,11 +25,7 @@ spec fn lists_lanes(list: Row, lanes: Int, limit: Int) -> Bool {
   }
 }
 
-proof fn ones_are_lanes(lanes: Lanes) {
-  claim lanes.count_ones() == lanes_below(lanes, row_size)
-
-  unfold lanes_below(lanes, row_size) 9
-}
+proof fn ones_are_lanes(lanes: Lanes) { claim lanes.count_ones() == lanes_below(lanes, row_size) }
 
 proof fn lane_lists_pick_lanes(row: Row, lanes: Lanes, limit: Int) {
   require 0 <= limit <= row_size

@@ -2,6 +2,11 @@
 
 part of model
 
+pub proof fn starts_step(calls: [DrawCall], place: Int, value: Int) {
+  claim bucket_start(calls, place, value + 1)
+    == bucket_start(calls, place, value) + bucket_size(calls, place, value)
+}
+
 proof fn buckets_end_at_next_start(calls: [DrawCall], place: Int, limit: Int) {
   claim buckets_below(calls, place, limit).size == bucket_start(calls, place, limit)
 }
@@ -17,7 +22,6 @@ proof fn bucket_is_at_its_start(calls: [DrawCall], place: Int, value: Int, limit
   claim buckets_below(calls, place, limit)[..start] == buckets_below(calls, place, value)
 
   buckets_end_at_next_start(calls, place, value)
-  buckets_end_at_next_start(calls, place, value + 1)
   if value < limit - 1 { bucket_is_at_its_start(calls, place, value, limit - 1) }
 }
 
@@ -30,7 +34,6 @@ pub proof fn pass_has_bucket(calls: [DrawCall], place: Int, value: Int) {
   claim after_pass(calls, place)[start..end] == bucket(calls, place, value)
   claim after_pass(calls, place)[..start] == buckets_below(calls, place, value)
 
-  unfold after_pass(calls, place)
   starts_step(calls, place, value)
   bucket_is_at_its_start(calls, place, value, 256)
 }
@@ -43,7 +46,6 @@ proof fn slot_is_in_a_bucket(calls: [DrawCall], place: Int, limit: Int, slot: In
   claim bucket_start(calls, place, value) <= slot < bucket_start(calls, place, value + 1)
 
   buckets_end_at_next_start(calls, place, limit)
-  buckets_end_at_next_start(calls, place, limit - 1)
   if slot < buckets_below(calls, place, limit - 1).size {
     slot_is_in_a_bucket(calls, place, limit - 1, slot)
   }
@@ -55,7 +57,6 @@ pub proof fn buckets_cover_slots(calls: [DrawCall], place: Int) {
     bucket_start(calls, place, digit(call, place)) <= slot
       and slot < bucket_start(calls, place, digit(call, place) + 1)
   } by {
-    unfold after_pass(calls, place)
     slot_is_in_a_bucket(calls, place, 256, slot)
   }
 }
@@ -91,15 +92,12 @@ pub proof fn call_goes_to_its_slot(calls: [DrawCall], place: Int, at: Int) {
 
   call_is_in_its_bucket(calls, place, at)
   pass_has_bucket(calls, place, digit(calls[at], place))
-  sizes_step(calls, place, at)
 }
 
 pub proof fn slots_span_the_buckets(calls: [DrawCall], place: Int) {
   claim every value in 0..256 {
     slot_for(calls, place, 0, value) == bucket_start(calls, place, value)
       and slot_for(calls, place, calls.size, value) == bucket_start(calls, place, value + 1)
-  } by {
-    starts_step(calls, place, value)
   }
 }
 
@@ -112,7 +110,6 @@ pub proof fn pass_is_a_permutation(calls: [DrawCall], place: Int) {
   claim is_permutation(after_pass(calls, place), calls)
 
   moved = after_pass(calls, place)
-  unfold after_pass(calls, place)
   prove every call in moved + calls { moved.count_of(call) == calls.count_of(call) } by {
     buckets_keep_calls(calls, place, 256, call)
   }
@@ -142,7 +139,6 @@ pub proof fn constant_byte_needs_no_pass(calls: [DrawCall], place: Int) {
   require not byte_varies(calls, place)
   claim after_pass(calls, place) == calls
 
-  unfold after_pass(calls, place)
   if calls.size > 0 { one_bucket_is_all(calls, place, digit(calls[0], place), 256) }
 }
 
@@ -161,7 +157,6 @@ pub proof fn stretch_is_in_its_bucket(
   claim end == start + bucket_size(calls[from..to], place, value)
   claim bucket(calls, place, value)[start..end] == bucket(calls[from..to], place, value)
 
-  prove calls[..to] == calls[..from] + calls[from..to]
   prove calls == calls[..from] + calls[from..to] + calls[to..]
   prove bucket(calls, place, value)
     == bucket(calls[..from], place, value)

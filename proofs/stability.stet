@@ -76,11 +76,7 @@ proof fn pass_orders_one_more_byte(tagged: [Tagged], place: Int, limit: Int) {
   decreases limit
   claim is_ordered(tagged_below(tagged, place, limit), place + 1)
 
-  if limit > 0 {
-    pass_orders_one_more_byte(tagged, place, limit - 1)
-    prove is_ordered(tagged_bucket(tagged, place, limit - 1), place)
-    prove is_ordered(tagged_bucket(tagged, place, limit - 1), place + 1)
-  }
+  if limit > 0 { pass_orders_one_more_byte(tagged, place, limit - 1) }
 }
 
 proof fn tags_follow_passes(calls: [DrawCall], bytes: Int) {
@@ -99,9 +95,6 @@ proof fn tags_follow_passes(calls: [DrawCall], bytes: Int) {
     prove every one in later + earlier { later.count_of(one) == earlier.count_of(one) } by {
       pass_keeps_tagged(earlier, bytes - 1, 256, one)
     }
-
-    permutation_transitive(later, earlier, with_tags(calls))
-    unfold after_pass(after_passes(calls, bytes - 1), bytes - 1)
   }
 }
 
@@ -113,8 +106,6 @@ proof fn four_bytes_are_the_key(a: Tagged, b: Tagged) {
   require precedes(a, b, 4)
   claim a.call.key.bits < b.call.key.bits
     or (a.call.key.bits == b.call.key.bits and a.arrival < b.arrival)
-
-  unfold precedes(a, b, 4) 5
 }
 
 proof fn tags_are_sources(calls: [DrawCall], tagged: [Tagged]) {
@@ -131,16 +122,9 @@ proof fn tags_are_sources(calls: [DrawCall], tagged: [Tagged]) {
   }
 
   sources = tagged.map(each => each.arrival)
-  permutation_size(tagged, with_tags(calls))
-  permutation_map(tagged, with_tags(calls), each => each.arrival)
   prove with_tags(calls).map(each => each.arrival) == range_list(0, calls.size)
   prove every source in 0..calls.size { sources.count_of(source) == 1 } by {
-    permutation_count_of(sources, range_list(0, calls.size), source)
     arrivals_are_distinct(calls.size, source)
-  }
-
-  prove every each in tagged {
-    0 <= each.arrival < calls.size and calls[each.arrival] == each.call
   }
 }
 
@@ -188,6 +172,5 @@ pub proof fn passes_keep_ties(calls: [DrawCall], bytes: Int, shared: Key) {
     earlier = after_passes(calls, bytes - 1)
     passes_keep_ties(calls, bytes - 1, shared)
     buckets_keep_ties(earlier, bytes - 1, 256, shared)
-    unfold after_pass(earlier, bytes - 1)
   }
 }
