@@ -8,6 +8,7 @@
 // The material's low byte is left out. The first pass sorts by it, and from then on it's known from
 // the bucket that a word is in.
 
+part narrow/layer_pass, narrow/tally
 part proofs/batches, proofs/ids, proofs/tally, proofs/words
 
 import ./call { DrawCall, words_per_call }
@@ -56,172 +57,6 @@ spec fn has_small_key(call: DrawCall) -> Bool {
 spec fn fits_a_word(call: DrawCall) -> Bool { has_small_key(call) and call.id < max_calls }
 
 spec fn words_for(calls: [DrawCall]) -> [u32] { calls.map(call => word_of(call)) }
-
-spec fn material_count(calls: [DrawCall], high: Int, low: Int) -> Int {
-  calls.count(call => digit(call, 1) == high and digit(call, 0) == low)
-}
-
-// Neighbouring calls often share a layer or a material, and then each increment has to wait for the
-// one before. Taking turns between several tables lets those waits overlap.
-type Tables {
-  by_material: [[u32; materials]; 2] = [[0; materials]; 2],
-  by_layer: [[u32; layers]; 4] = [[0; layers]; 4],
-}
-
-spec fn Tables.have_counted(self, calls: [DrawCall]) -> Bool {
-  (every call in calls { has_small_key(call) })
-    and (every material in 0..materials {
-      @by_material[0][material] + @by_material[1][material]
-        == material_count(calls, material / 256, material % 256)
-    })
-    and every layer in 0..layers {
-      @by_layer[0][layer] + @by_layer[1][layer] + @by_layer[2][layer] + @by_layer[3][layer]
-        == bucket_size(calls, 2, layer)
-    }
-}
-
-inline fn Tables.count(edit self, call: DrawCall, turn: Size, earlier: ProofOnly<List<DrawCall>>) {
-  proved require has_small_key(call), earlier.size < max_calls, @have_counted(earlier)
-  claim @have_counted(earlier + [call])
-
-  @by_material[turn % 2][call.key.bits % materials] += 1
-  @by_layer[turn % 4][byte_of(call, 2)] += 1
-}
-
-// The counts of a frame's first `size` calls. One count of a material serves both of its bytes.
-pub type Tally {
-  pub readonly size: Size = 0,
-  pub readonly counted: ProofOnly<List<DrawCall>> = proof_only([]),
-  id_bits: u32 = 0,
-  tables: Tables = Tables {},
-}
-  claim @size == @counted.size <= max_calls
-  claim @tables.have_counted(@counted)
-  claim every call in @counted { call.id <= @id_bits }
-
-// Counts the calls up to the first whose key is too large for a word.
-pub simd fn Tally.of(calls: [DrawCall]) -> Tally {
-  require calls.size <= max_calls
-  claim result.size <= calls.size and result.counted == calls[..result.size]
-  claim result.size == calls.size or not has_small_key(calls[result.size])
-  claim never panics
-
-  var tally = Tally {}, at: Size = 0, id_bits: u32 = 0
-  while at + row_size <= calls.size {
-    // The tables and `id_bits` cover the calls before `at`, here and in the next loop.
-    invariant at <= calls.size and tally.tables.have_counted(calls[..at])
-    invariant every i in 0..at { calls[i].id <= id_bits }
-
-    calls.prefetch(at + 128)
-    row = calls[at..at + row_size]
-    var key_bits: u32 = 0
-    for k in 0..row_size {
-      invariant (key_bits & wide_key_bits) != 0 or every i in 0..k { has_small_key(row[i]) }
-
-      key_bits |= row[k].key.bits
-    }
-
-    if (key_bits & wide_key_bits) != 0 { break }
-    for k in 0..row_size {
-      invariant tally.tables.have_counted(calls[..at + k])
-
-      tally.tables.count(row[k], turn: k, earlier: proof_only(calls[..at + k]))
-      id_bits |= row[k].id
-    }
-
-    at += row_size
-  }
-
-  while at < calls.size and (calls[at].key.bits & wide_key_bits) == 0 {
-    invariant at <= calls.size and tally.tables.have_counted(calls[..at])
-
-    proof mask_finds_wide_keys(0, calls[at])
-    tally.tables.count(calls[at], turn: 0, earlier: proof_only(calls[..at]))
-    id_bits |= calls[at].id
-    at += 1
-  }
-
-  tally.size = at
-  tally.counted = proof_only(calls[..at])
-  tally.id_bits = id_bits
-  tally
-}
-
-fn Tally.calls_with(self, material: Int) -> Int {
-  require 0 <= material < materials
-  claim result == material_count(@counted, material / 256, material % 256)
-
-  Int(@tables.by_material[0][material]) + @tables.by_material[1][material]
-}
-
-// The last two passes start afresh for each material, which costs what they save on about 20 calls.
-pub simd fn Tally.is_worthwhile(self) -> Bool {
-  var materials_used = 0
-  for material in 0..materials { materials_used += Int(@calls_with(material) > 0) }
-  @size >= 20 * materials_used
-}
-
-pub simd fn Tally.histograms(self) -> Histograms {
-  claim are_histograms(result, @counted)
-  claim never panics
-
-  var histograms = [[0; 256]; 4]
-  for high in 0..materials / 256 {
-    invariant every v in 0..256 { histograms[0][v] == count_of_highs_below(@counted, high, v) }
-    invariant every v in 0..256 {
-      histograms[1][v] == if v < high { bucket_size(@counted, 1, v) } else { 0 }
-    }
-
-    invariant every v in 0..256 { histograms[2][v] == 0 and histograms[3][v] == 0 }
-
-    var total = 0
-    for low in 0..256 {
-      invariant every v in 0..256 {
-        histograms[0][v] == count_of_highs_below(@counted, high + Int(v < low), v)
-      }
-
-      invariant every v in 0..256 {
-        histograms[1][v] == if v < high { bucket_size(@counted, 1, v) } else { 0 }
-      }
-
-      invariant every v in 0..256 { histograms[2][v] == 0 and histograms[3][v] == 0 }
-      invariant total == count_of_lows_below(@counted, high, low)
-
-      count = @calls_with(256 * high + low)
-      proof material_counts_add_up(@counted, high, low)
-      histograms[0][low] += count
-      total += count
-    }
-
-    histograms[1][high] = total
-  }
-
-  prove is_histogram(histograms[0], @counted, 0)
-  prove is_histogram(histograms[1], @counted, 1)
-  spec so_far = histograms
-  for turn, counts in @tables.by_layer {
-    invariant histograms[0] == so_far[0]
-      and histograms[1] == so_far[1]
-      and histograms[3] == so_far[3]
-    invariant every v in 0..layers { histograms[2][v] == @tables.layer_count(turn, v) }
-
-    for layer in 0..layers {
-      invariant histograms[0] == so_far[0]
-        and histograms[1] == so_far[1]
-        and histograms[3] == so_far[3]
-      invariant every v in 0..layers {
-        histograms[2][v] == @tables.layer_count(turn + Int(v < layer), v)
-      }
-
-      histograms[2][layer] += counts[layer]
-    }
-  }
-
-  histograms[3][0] = @size
-  prove is_histogram(histograms[2], @counted, 2)
-  prove is_histogram(histograms[3], @counted, 3)
-  histograms
-}
 
 // Sorts calls that were all counted in the tally, and returns how many passes it made.
 pub simd fn sort(
@@ -469,208 +304,4 @@ simd fn pick_high_byte(words: [u32], high: u8, edit picked: Batch) -> Size {
   }
 
   size
-}
-
-// The third pass, which makes the words into calls again. One layer, such as the ground, often has
-// most of them. Put in one at a time, each of those would wait for the last, so they go in runs.
-type LayerPass {
-  input: ProofOnly<List<DrawCall>>,      // All that it will be given, in order.
-  done: ProofOnly<Int> = proof_only(0),  // How much of that it has had.
-  next_slot: [Int; 257],
-  busiest: u8,
-  on_busiest: Batch = [0; batch_size + row_size],
-  elsewhere: Batch = [0; batch_size + row_size],
-}
-
-spec fn LayerPass.has_filled(self, calls: [DrawCall]) -> Bool {
-  0 <= @done <= @input.size
-    and (every layer in 0..layers { @next_slot[layer] == slot_for(@input, 2, @done, layer) })
-    and is_filled(calls, after_pass(@input, 2), @next_slot)
-}
-
-// Each layer has its final calls, up to its next slot.
-spec fn is_filled(calls: [DrawCall], goal: [DrawCall], next_slot: [Int; 257]) -> Bool {
-  calls.size == goal.size and every slot, call in goal {
-    if slot < next_slot[digit(call, 2)] { calls[slot] == call }
-  }
-}
-
-// The words stand for the calls, which all have this material.
-spec fn stand_for(words: [u32], calls: [DrawCall], material: Int) -> Bool {
-  words == words_for(calls) and every call in calls {
-    fits_a_word(call) and 256 * digit(call, 1) + digit(call, 0) == material
-  }
-}
-
-fn LayerPass.new(histogram: Histogram, input: ProofOnly<List<DrawCall>>) -> LayerPass {
-  proved require input.size <= max_calls, is_histogram(histogram, input, 2)
-  proved require byte_varies(input, 2)  // No pass is spent on a byte that every key shares.
-  claim result.input == input and result.done == 0
-  claim every layer in 0..layers { result.next_slot[layer] == bucket_start(input, 2, layer) }
-
-  var busiest = 0
-  for layer, count in histogram {
-    if count > histogram[busiest] { busiest = layer }
-  }
-
-  next_slot = bucket_starts(histogram, input, proof_only(2))
-  LayerPass { input, next_slot, busiest: u8(busiest) }
-}
-
-// Takes a batch of words that have one material.
-simd fn LayerPass.put(
-  edit self,
-  words: [u32],
-  batch: ProofOnly<List<DrawCall>>,
-  material: u16,
-  edit calls: [DrawCall],
-) {
-  require words.size <= batch_size
-  proved require stand_for(words, batch, material), has_at(@input, @done, batch), @has_filled(calls)
-  claim @input == old @input and @done == old @done + words.size and @has_filled(calls)
-  claim never panics
-
-  spec goal = after_pass(@input, 2)
-  spec run = bucket(batch, 2, @busiest)
-  spec rest = off_layer(batch, @busiest)
-  proof {
-    batch_goes_to_next_slots(@input, @done, batch, @next_slot)
-    splitting_words_splits_calls(batch, @busiest)
-    rest_keeps_other_layers(batch, @busiest)
-  }
-
-  // Most materials are used either just on the ground or just above it, and need no splitting.
-  busiest = @busiest
-  run_size = words.count(word => layer_of(word) == busiest)
-  prove run_size == run.size
-  start = @next_slot[busiest]
-  prove has_at(goal, start, run) and stand_for(words_for(run), run, material)
-  @next_slot[busiest] = start + run_size
-  prove go_next(rest, goal, @next_slot)
-  if run_size == 0 {
-    prove rest == batch
-    scatter_by_layer(words, batch, material, edit calls, proof_only(goal), edit @next_slot)
-  } else if run_size == words.size {
-    copy_run(words, batch, busiest, material, edit calls[start..start + run_size])
-    prove is_filled(calls, goal, @next_slot)
-  } else {
-    split(words, busiest, edit @on_busiest, edit @elsewhere)
-    copy_run(
-      @on_busiest[..run_size],
-      proof_only(run),
-      busiest,
-      material,
-      edit calls[start..start + run_size],
-    )
-    scatter_by_layer(
-      @elsewhere[..words.size - run_size],
-      proof_only(rest),
-      material,
-      edit calls,
-      proof_only(goal),
-      edit @next_slot,
-    )
-  }
-
-  @done = proof_only(@done + words.size)
-}
-
-spec fn with_layer(words: [u32], layer: Int) -> [u32] {
-  words.filter(word => layer_of(word) == layer)
-}
-
-spec fn without_layer(words: [u32], layer: Int) -> [u32] {
-  words.filter(word => layer_of(word) != layer)
-}
-
-simd fn split(words: [u32], layer: u8, edit on_layer: Batch, edit elsewhere: Batch) {
-  spec run_size = with_layer(words, layer).size
-  require words.size <= batch_size
-  claim on_layer[..run_size] == with_layer(words, layer)
-  claim elsewhere[..words.size - run_size] == without_layer(words, layer)
-  claim never panics
-
-  var on: Size = 0, off: Size = 0, at: Size = 0
-  while at + row_size <= words.size {
-    invariant on + off == at <= words.size
-    invariant on_layer[..on] == with_layer(words[..at], layer)
-    invariant elsewhere[..off] == without_layer(words[..at], layer)
-
-    row = rows.load(words, at)
-    lanes = rows.lanes_where(k => layer_of(row[k]) == layer)
-    proof rows.lanes_are_a_filter(row, lanes, row_size, word => layer_of(word) == layer)
-    prove every k in 0..row_size { rows.has_lane(~lanes, k) != rows.has_lane(lanes, k) }
-    proof rows.lanes_are_a_filter(row, ~lanes, row_size, word => layer_of(word) != layer)
-    prove words[..at + row_size] == words[..at] + row
-    on += rows.store_lanes(row, lanes, edit on_layer, on)
-    off += rows.store_lanes(row, ~lanes, edit elsewhere, off)
-    at += row_size
-  }
-
-  for k, word in words[at..] {
-    invariant on + off == at + k
-    invariant on_layer[..on] == with_layer(words[..at + k], layer)
-    invariant elsewhere[..off] == without_layer(words[..at + k], layer)
-
-    prove words[..at + k + 1] == words[..at + k] + [word]
-    on_layer[on] = word
-    elsewhere[off] = word
-    on += Int(layer_of(word) == layer)
-    off += Int(layer_of(word) != layer)
-  }
-}
-
-simd fn copy_run(
-  words: [u32],
-  run: ProofOnly<List<DrawCall>>,
-  layer: u8,
-  material: u16,
-  edit calls: [DrawCall],
-) {
-  require calls.size == words.size
-  proved require stand_for(words, run, material), every call in run { digit(call, 2) == layer }
-  claim calls == run
-
-  for i in 0..words.size { calls[i] = call_of(words[i], layer, material) }
-}
-
-// On each layer, the batch's calls are the ones that belong in the next slots.
-spec fn go_next(batch: [DrawCall], goal: [DrawCall], next_slot: [Int; 257]) -> Bool {
-  every layer in 0..layers { has_at(goal, next_slot[layer], bucket(batch, 2, layer)) }
-}
-
-simd fn scatter_by_layer(
-  words: [u32],
-  batch: ProofOnly<List<DrawCall>>,
-  material: u16,
-  edit calls: [DrawCall],
-  goal: ProofOnly<List<DrawCall>>,
-  edit next_slot: [Int; 257],
-) {
-  proved require stand_for(words, batch, material), go_next(batch, goal, next_slot)
-  proved require is_filled(calls, goal, next_slot)
-  claim is_filled(calls, goal, next_slot)
-  claim every layer in 0..layers {
-    next_slot[layer] == (old next_slot)[layer] + bucket_size(batch, 2, layer)
-  }
-
-  for i, word in words {
-    invariant every each in 0..layers {
-      next_slot[each] == (old next_slot)[each] + bucket_size(batch[..i], 2, each)
-    }
-
-    proof {
-      word_has_the_call(batch[i])
-      model.call_is_in_its_bucket(batch, 2, i)
-    }
-
-    layer = layer_of(word)
-    slot = next_slot[layer]
-
-    // Each call is written to its final slot, so no write can spoil an earlier one.
-    prove 0 <= slot < goal.size and goal[slot] == batch[i]
-    calls[slot] = call_of(word, layer, material)
-    next_slot[layer] = slot + 1
-    calls.prefetch(slot + 4)
-  }
 }

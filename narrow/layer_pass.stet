@@ -1,0 +1,207 @@
+// The last of the narrow passes, which sorts by layer.
+
+part of narrow
+
+// The third pass, which makes the words into calls again. One layer, such as the ground, often has
+// most of them. Put in one at a time, each of those would wait for the last, so they go in runs.
+type LayerPass {
+  input: ProofOnly<List<DrawCall>>,      // All that it will be given, in order.
+  done: ProofOnly<Int> = proof_only(0),  // How much of that it has had.
+  next_slot: [Int; 257],
+  busiest: u8,
+  on_busiest: Batch = [0; batch_size + row_size],
+  elsewhere: Batch = [0; batch_size + row_size],
+}
+
+spec fn LayerPass.has_filled(self, calls: [DrawCall]) -> Bool {
+  0 <= @done <= @input.size
+    and (every layer in 0..layers { @next_slot[layer] == slot_for(@input, 2, @done, layer) })
+    and is_filled(calls, after_pass(@input, 2), @next_slot)
+}
+
+// Each layer has its final calls, up to its next slot.
+spec fn is_filled(calls: [DrawCall], goal: [DrawCall], next_slot: [Int; 257]) -> Bool {
+  calls.size == goal.size and every slot, call in goal {
+    if slot < next_slot[digit(call, 2)] { calls[slot] == call }
+  }
+}
+
+// The words stand for the calls, which all have this material.
+spec fn stand_for(words: [u32], calls: [DrawCall], material: Int) -> Bool {
+  words == words_for(calls) and every call in calls {
+    fits_a_word(call) and 256 * digit(call, 1) + digit(call, 0) == material
+  }
+}
+
+fn LayerPass.new(histogram: Histogram, input: ProofOnly<List<DrawCall>>) -> LayerPass {
+  proved require input.size <= max_calls, is_histogram(histogram, input, 2)
+  proved require byte_varies(input, 2)  // No pass is spent on a byte that every key shares.
+  claim result.input == input and result.done == 0
+  claim every layer in 0..layers { result.next_slot[layer] == bucket_start(input, 2, layer) }
+
+  var busiest = 0
+  for layer, count in histogram {
+    if count > histogram[busiest] { busiest = layer }
+  }
+
+  next_slot = bucket_starts(histogram, input, proof_only(2))
+  LayerPass { input, next_slot, busiest: u8(busiest) }
+}
+
+// Takes a batch of words that have one material.
+simd fn LayerPass.put(
+  edit self,
+  words: [u32],
+  batch: ProofOnly<List<DrawCall>>,
+  material: u16,
+  edit calls: [DrawCall],
+) {
+  require words.size <= batch_size
+  proved require stand_for(words, batch, material), has_at(@input, @done, batch), @has_filled(calls)
+  claim @input == old @input and @done == old @done + words.size and @has_filled(calls)
+  claim never panics
+
+  spec goal = after_pass(@input, 2)
+  spec run = bucket(batch, 2, @busiest)
+  spec rest = off_layer(batch, @busiest)
+  proof {
+    batch_goes_to_next_slots(@input, @done, batch, @next_slot)
+    splitting_words_splits_calls(batch, @busiest)
+    rest_keeps_other_layers(batch, @busiest)
+  }
+
+  // Most materials are used either just on the ground or just above it, and need no splitting.
+  busiest = @busiest
+  run_size = words.count(word => layer_of(word) == busiest)
+  prove run_size == run.size
+  start = @next_slot[busiest]
+  prove has_at(goal, start, run) and stand_for(words_for(run), run, material)
+  @next_slot[busiest] = start + run_size
+  prove go_next(rest, goal, @next_slot)
+  if run_size == 0 {
+    prove rest == batch
+    scatter_by_layer(words, batch, material, edit calls, proof_only(goal), edit @next_slot)
+  } else if run_size == words.size {
+    copy_run(words, batch, busiest, material, edit calls[start..start + run_size])
+    prove is_filled(calls, goal, @next_slot)
+  } else {
+    split(words, busiest, edit @on_busiest, edit @elsewhere)
+    copy_run(
+      @on_busiest[..run_size],
+      proof_only(run),
+      busiest,
+      material,
+      edit calls[start..start + run_size],
+    )
+    scatter_by_layer(
+      @elsewhere[..words.size - run_size],
+      proof_only(rest),
+      material,
+      edit calls,
+      proof_only(goal),
+      edit @next_slot,
+    )
+  }
+
+  @done = proof_only(@done + words.size)
+}
+
+spec fn with_layer(words: [u32], layer: Int) -> [u32] {
+  words.filter(word => layer_of(word) == layer)
+}
+
+spec fn without_layer(words: [u32], layer: Int) -> [u32] {
+  words.filter(word => layer_of(word) != layer)
+}
+
+simd fn split(words: [u32], layer: u8, edit on_layer: Batch, edit elsewhere: Batch) {
+  spec run_size = with_layer(words, layer).size
+  require words.size <= batch_size
+  claim on_layer[..run_size] == with_layer(words, layer)
+  claim elsewhere[..words.size - run_size] == without_layer(words, layer)
+  claim never panics
+
+  var on: Size = 0, off: Size = 0, at: Size = 0
+  while at + row_size <= words.size {
+    invariant on + off == at <= words.size
+    invariant on_layer[..on] == with_layer(words[..at], layer)
+    invariant elsewhere[..off] == without_layer(words[..at], layer)
+
+    row = rows.load(words, at)
+    lanes = rows.lanes_where(k => layer_of(row[k]) == layer)
+    proof rows.lanes_are_a_filter(row, lanes, row_size, word => layer_of(word) == layer)
+    prove every k in 0..row_size { rows.has_lane(~lanes, k) != rows.has_lane(lanes, k) }
+    proof rows.lanes_are_a_filter(row, ~lanes, row_size, word => layer_of(word) != layer)
+    prove words[..at + row_size] == words[..at] + row
+    on += rows.store_lanes(row, lanes, edit on_layer, on)
+    off += rows.store_lanes(row, ~lanes, edit elsewhere, off)
+    at += row_size
+  }
+
+  for k, word in words[at..] {
+    invariant on + off == at + k
+    invariant on_layer[..on] == with_layer(words[..at + k], layer)
+    invariant elsewhere[..off] == without_layer(words[..at + k], layer)
+
+    prove words[..at + k + 1] == words[..at + k] + [word]
+    on_layer[on] = word
+    elsewhere[off] = word
+    on += Int(layer_of(word) == layer)
+    off += Int(layer_of(word) != layer)
+  }
+}
+
+simd fn copy_run(
+  words: [u32],
+  run: ProofOnly<List<DrawCall>>,
+  layer: u8,
+  material: u16,
+  edit calls: [DrawCall],
+) {
+  require calls.size == words.size
+  proved require stand_for(words, run, material), every call in run { digit(call, 2) == layer }
+  claim calls == run
+
+  for i in 0..words.size { calls[i] = call_of(words[i], layer, material) }
+}
+
+// On each layer, the batch's calls are the ones that belong in the next slots.
+spec fn go_next(batch: [DrawCall], goal: [DrawCall], next_slot: [Int; 257]) -> Bool {
+  every layer in 0..layers { has_at(goal, next_slot[layer], bucket(batch, 2, layer)) }
+}
+
+simd fn scatter_by_layer(
+  words: [u32],
+  batch: ProofOnly<List<DrawCall>>,
+  material: u16,
+  edit calls: [DrawCall],
+  goal: ProofOnly<List<DrawCall>>,
+  edit next_slot: [Int; 257],
+) {
+  proved require stand_for(words, batch, material), go_next(batch, goal, next_slot)
+  proved require is_filled(calls, goal, next_slot)
+  claim is_filled(calls, goal, next_slot)
+  claim every layer in 0..layers {
+    next_slot[layer] == (old next_slot)[layer] + bucket_size(batch, 2, layer)
+  }
+
+  for i, word in words {
+    invariant every each in 0..layers {
+      next_slot[each] == (old next_slot)[each] + bucket_size(batch[..i], 2, each)
+    }
+
+    proof {
+      word_has_the_call(batch[i])
+      model.call_is_in_its_bucket(batch, 2, i)
+    }
+
+    layer = layer_of(word)
+    slot = next_slot[layer]
+
+    // Each call is written to its final slot, so no write can spoil an earlier one.
+    prove 0 <= slot < goal.size and goal[slot] == batch[i]
+    calls[slot] = call_of(word, layer, material)
+    next_slot[layer] = slot + 1
+    calls.prefetch(slot + 4)
+  }
+}

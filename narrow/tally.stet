@@ -1,0 +1,169 @@
+// The opening pass for a frame that may suit the narrow passes.
+
+part of narrow
+
+spec fn material_count(calls: [DrawCall], high: Int, low: Int) -> Int {
+  calls.count(call => digit(call, 1) == high and digit(call, 0) == low)
+}
+
+// Neighbouring calls often share a layer or a material, and then each increment has to wait for the
+// one before. Taking turns between several tables lets those waits overlap.
+type Tables {
+  by_material: [[u32; materials]; 2] = [[0; materials]; 2],
+  by_layer: [[u32; layers]; 4] = [[0; layers]; 4],
+}
+
+spec fn Tables.have_counted(self, calls: [DrawCall]) -> Bool {
+  (every call in calls { has_small_key(call) })
+    and (every material in 0..materials {
+      @by_material[0][material] + @by_material[1][material]
+        == material_count(calls, material / 256, material % 256)
+    })
+    and every layer in 0..layers {
+      @by_layer[0][layer] + @by_layer[1][layer] + @by_layer[2][layer] + @by_layer[3][layer]
+        == bucket_size(calls, 2, layer)
+    }
+}
+
+inline fn Tables.count(edit self, call: DrawCall, turn: Size, earlier: ProofOnly<List<DrawCall>>) {
+  proved require has_small_key(call), earlier.size < max_calls, @have_counted(earlier)
+  claim @have_counted(earlier + [call])
+
+  @by_material[turn % 2][call.key.bits % materials] += 1
+  @by_layer[turn % 4][byte_of(call, 2)] += 1
+}
+
+// The counts of a frame's first `size` calls. One count of a material serves both of its bytes.
+pub type Tally {
+  pub readonly size: Size = 0,
+  pub readonly counted: ProofOnly<List<DrawCall>> = proof_only([]),
+  id_bits: u32 = 0,
+  tables: Tables = Tables {},
+}
+  claim @size == @counted.size <= max_calls
+  claim @tables.have_counted(@counted)
+  claim every call in @counted { call.id <= @id_bits }
+
+// Counts the calls up to the first whose key is too large for a word.
+pub simd fn Tally.of(calls: [DrawCall]) -> Tally {
+  require calls.size <= max_calls
+  claim result.size <= calls.size and result.counted == calls[..result.size]
+  claim result.size == calls.size or not has_small_key(calls[result.size])
+  claim never panics
+
+  var tally = Tally {}, at: Size = 0, id_bits: u32 = 0
+  while at + row_size <= calls.size {
+    // The tables and `id_bits` cover the calls before `at`, here and in the next loop.
+    invariant at <= calls.size and tally.tables.have_counted(calls[..at])
+    invariant every i in 0..at { calls[i].id <= id_bits }
+
+    calls.prefetch(at + 128)
+    row = calls[at..at + row_size]
+    var key_bits: u32 = 0
+    for k in 0..row_size {
+      invariant (key_bits & wide_key_bits) != 0 or every i in 0..k { has_small_key(row[i]) }
+
+      key_bits |= row[k].key.bits
+    }
+
+    if (key_bits & wide_key_bits) != 0 { break }
+    for k in 0..row_size {
+      invariant tally.tables.have_counted(calls[..at + k])
+
+      tally.tables.count(row[k], turn: k, earlier: proof_only(calls[..at + k]))
+      id_bits |= row[k].id
+    }
+
+    at += row_size
+  }
+
+  while at < calls.size and (calls[at].key.bits & wide_key_bits) == 0 {
+    invariant at <= calls.size and tally.tables.have_counted(calls[..at])
+
+    proof mask_finds_wide_keys(0, calls[at])
+    tally.tables.count(calls[at], turn: 0, earlier: proof_only(calls[..at]))
+    id_bits |= calls[at].id
+    at += 1
+  }
+
+  tally.size = at
+  tally.counted = proof_only(calls[..at])
+  tally.id_bits = id_bits
+  tally
+}
+
+fn Tally.calls_with(self, material: Int) -> Int {
+  require 0 <= material < materials
+  claim result == material_count(@counted, material / 256, material % 256)
+
+  Int(@tables.by_material[0][material]) + @tables.by_material[1][material]
+}
+
+// The last two passes start afresh for each material, which costs what they save on about 20 calls.
+pub simd fn Tally.is_worthwhile(self) -> Bool {
+  var materials_used = 0
+  for material in 0..materials { materials_used += Int(@calls_with(material) > 0) }
+  @size >= 20 * materials_used
+}
+
+pub simd fn Tally.histograms(self) -> Histograms {
+  claim are_histograms(result, @counted)
+  claim never panics
+
+  var histograms = [[0; 256]; 4]
+  for high in 0..materials / 256 {
+    invariant every v in 0..256 { histograms[0][v] == count_of_highs_below(@counted, high, v) }
+    invariant every v in 0..256 {
+      histograms[1][v] == if v < high { bucket_size(@counted, 1, v) } else { 0 }
+    }
+
+    invariant every v in 0..256 { histograms[2][v] == 0 and histograms[3][v] == 0 }
+
+    var total = 0
+    for low in 0..256 {
+      invariant every v in 0..256 {
+        histograms[0][v] == count_of_highs_below(@counted, high + Int(v < low), v)
+      }
+
+      invariant every v in 0..256 {
+        histograms[1][v] == if v < high { bucket_size(@counted, 1, v) } else { 0 }
+      }
+
+      invariant every v in 0..256 { histograms[2][v] == 0 and histograms[3][v] == 0 }
+      invariant total == count_of_lows_below(@counted, high, low)
+
+      count = @calls_with(256 * high + low)
+      proof material_counts_add_up(@counted, high, low)
+      histograms[0][low] += count
+      total += count
+    }
+
+    histograms[1][high] = total
+  }
+
+  prove is_histogram(histograms[0], @counted, 0)
+  prove is_histogram(histograms[1], @counted, 1)
+  spec so_far = histograms
+  for turn, counts in @tables.by_layer {
+    invariant histograms[0] == so_far[0]
+      and histograms[1] == so_far[1]
+      and histograms[3] == so_far[3]
+    invariant every v in 0..layers { histograms[2][v] == @tables.layer_count(turn, v) }
+
+    for layer in 0..layers {
+      invariant histograms[0] == so_far[0]
+        and histograms[1] == so_far[1]
+        and histograms[3] == so_far[3]
+      invariant every v in 0..layers {
+        histograms[2][v] == @tables.layer_count(turn + Int(v < layer), v)
+      }
+
+      histograms[2][layer] += counts[layer]
+    }
+  }
+
+  histograms[3][0] = @size
+  prove is_histogram(histograms[2], @counted, 2)
+  prove is_histogram(histograms[3], @counted, 3)
+  histograms
+}
