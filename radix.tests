@@ -166,3 +166,18 @@ test "any ids come back unchanged, and have no effect on the order" (ids: List<u
   _ = sort(edit calls, edit scratch, prefer_narrow: true)
   expect calls == expected
 }
+
+// Both kinds of pass give the same result, so no claim would notice a frame taking the slower kind.
+// The wide passes write all over the scratch space, and the narrow ones only in its first half.
+test "a frame gets the narrow passes from 2,500 calls, if it has 20 for each material" {
+  (size, materials, is_narrow) = each((2500, 125, true), (2499, 100, false), (2500, 126, false))
+  sprites = List.filled_by(size, i => Sprite {
+    layer: u16(i % 256),
+    material: u16(2047 - 15 * (i % materials)),
+  })
+
+  var calls = calls_for(sprites), scratch = List.filled(2 * size, u32(0xffff_ffff))
+  expect sort(edit calls, edit scratch) == 3
+  expect calls == sorted_calls_for(sprites)
+  expect scratch[size..].all(word => word == 0xffff_ffff) == is_narrow
+}

@@ -16,7 +16,7 @@ fn main() {
   materials = List.filled_by(2048, material => material)
   for size in [1 << 21, (1 << 21) + 1] {
     for id_step in [1, large_id_step] {
-      shape = Shape { size, layers: 256, ground_share: 0.6, materials, id_step }
+      shape = Shape { size, layers: 256, ground_share: 0.6, materials: copy materials, id_step }
       if check(shape, edit sorter, edit rng) != 3 { panic("{size} calls didn't take 3 passes") }
     }
   }
