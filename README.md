@@ -41,7 +41,7 @@ fn main() {
 | `key.layer()`, `key.material()`, `key.bits` | Read a key. `bits` is a u32 with the layer in its high half. |
 | `DrawCall { key, id }` | What's sorted. The id is any u32 of yours, and has no effect on the order. |
 | `Sorter(capacity = 0)` | Makes a sorter with scratch space for that many calls, at 8 bytes each. |
-| `sorter.sort(edit calls)` | Sorts a list or a slice in place, and returns how many bytes needed a pass, from 0 to 4. |
+| `sorter.sort(edit calls)` | Sorts a list or a slice in place, and returns how many passes it made, from 0 to 4. |
 
 `sort` only allocates when a frame outgrows the scratch space, and then makes room for half as many
 calls again. The space is freed with the sorter. Keeping all layers below 256 saves a pass, and so
@@ -81,19 +81,48 @@ comparison sort, and the whole demo takes about a second.
 
 ## What's proved, and what isn't
 
-Proved:
+Proved of `Sorter.sort`, for every frame and whatever the sorter did before (drawsort.stet):
+- The result is exactly that of std's stable sort by layer and then material. So the calls are in
+  drawing order, none is lost, repeated or changed, and ties keep the order they arrived in. Each of
+  those three is also claimed by itself.
+- It returns the number of bytes that differ between keys.
+- A frame that's within the sorter's capacity allocates nothing. That capacity starts as the one
+  asked for, is at least the size of each frame that's been sorted, and never shrinks. So a frame
+  that's no larger than an earlier one allocates nothing.
+- It always ends.
+
+Proved of the passes (wide.stet and narrow.stet):
+- None of them is ever run on a byte that's the same in every key. After an odd number of wide
+  passes, the calls are copied back from the scratch space, which doesn't count as a pass.
+
+Proved of keys (key.stet):
 - A key is made exactly when its layer and material are both from 0 to 65,535, and it gives both
-  back unchanged. Making one never panics, and never allocates.
+  back unchanged. Making one never allocates.
 - Comparing two keys' bits is the same as comparing their layers and then their materials.
-- Once there's enough scratch space, the counting and the passes allocate nothing, and they end.
+
+Nothing in the package can panic: every index, sum and conversion is proved to be in range. A few of
+the hot loops' indexes are still checked at run time as well.
+
+Where the proofs stop:
+- They assume that memory doesn't run out, as it would with an enormous `capacity`. They also rely
+  on std's claims, and on Stet's model of memory.
+- They're about the source, and say nothing of speed. They don't cover the demo or the benchmark.
 
 Only tested:
-- The result is that of a stable comparison sort: each call appears once, and ties keep their order.
-  The tests cover generated frames on both kinds of pass, keys and ids on either side of what four
-  bytes can hold, all 16 choices of skipped bytes, and the demo's 300 frames. The vector
-  instructions are tested on 1,000 more frames in an optimized build.
-- The bytes that get a pass are exactly those that differ between keys.
-- The sorter only allocates when a frame outgrows its scratch space.
+- That the built vector instructions do what the source says. An optimized build sorts the demo's
+  300 frames and 1,000 generated ones, and compares each with a comparison sort.
+- That a frame that suits the narrow passes gets them, and leaves half of the scratch space alone.
+- That the scratch space grows with room to spare.
+- Which error a refused key gives, and its message.
 
-The sort's indexes and counts are checked at run time, so a bug there would panic and not write
-outside a list.
+The times above are only measured.
+
+### How the proof goes
+
+model.stet says what a pass should do, and proofs/stability.stet shows that four such passes make a
+stable sort. Each real pass claims to give what the model's does, and a constant byte's pass is shown
+to change nothing. The other files in proofs/ have the lemmas for that. A `ProofOnly` parameter or
+field only serves a proof, and isn't in the built program.
+
+`stet prove` checks it all, in under a minute. A program that imports the package proves some of the
+claims again when it's released, since they're what rules out a panic.

@@ -37,7 +37,7 @@ pub fn Sorter.new(capacity: Size = 0) -> Sorter {
 }
 
 // Sorts the calls by layer and then by material. Those with equal keys stay in the order they were
-// in. Returns how many of the key's four bytes needed a pass, for a profiler to show.
+// in. Returns how many of the key's four bytes got a pass, for a profiler to show.
 pub fn Sorter.sort(edit self, edit calls: [DrawCall]) -> ignorable Int {
   claim calls == (old calls).sorted_by(call => (call.key.layer(), call.key.material()))
 
