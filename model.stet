@@ -47,6 +47,7 @@ pub spec fn bucket_start(calls: [DrawCall], place: Int, value: Int) -> Int {
 
 // The calls that have this value at the place, in the order that they're in.
 pub spec fn bucket(calls: [DrawCall], place: Int, value: Int) -> [DrawCall] {
+  claim result.size == bucket_size(calls, place, value)
   claim every call in result { digit(call, place) == value }
 
   calls.filter(call => digit(call, place) == value)

@@ -68,22 +68,23 @@ simd fn LayerPass.put(
     batch_goes_to_next_slots(@input, @done, batch, @next_slot)
     splitting_words_splits_calls(batch, @busiest)
     rest_keeps_other_layers(batch, @busiest)
+    parts_of_batch(words, batch, material, @busiest)
   }
 
   // Most materials are used either just on the ground or just above it, and need no splitting.
   busiest = @busiest
   run_size = words.count(word => layer_of(word) == busiest)
-  prove run_size == run.size
   start = @next_slot[busiest]
-  prove has_at(goal, start, run) and stand_for(words_for(run), run, material)
+  prove has_at(goal, start, run)
+  spec before = calls
+  spec slots_before = @next_slot
   @next_slot[busiest] = start + run_size
-  prove go_next(rest, goal, @next_slot)
+  proof rest_goes_next(batch, goal, slots_before, @next_slot, busiest)
   if run_size == 0 {
-    prove rest == batch
     scatter_by_layer(words, batch, material, edit calls, proof_only(goal), edit @next_slot)
   } else if run_size == words.size {
     copy_run(words, batch, busiest, material, edit calls[start..start + run_size])
-    prove is_filled(calls, goal, @next_slot)
+    proof run_fills_its_slots(before, calls, goal, slots_before, @next_slot, busiest)
   } else {
     split(words, busiest, edit @on_busiest, edit @elsewhere)
     copy_run(
@@ -93,6 +94,7 @@ simd fn LayerPass.put(
       material,
       edit calls[start..start + run_size],
     )
+    proof run_fills_its_slots(before, calls, goal, slots_before, @next_slot, busiest)
     scatter_by_layer(
       @elsewhere[..words.size - run_size],
       proof_only(rest),

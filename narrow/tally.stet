@@ -63,13 +63,17 @@ pub simd fn Tally.of(calls: [DrawCall]) -> Tally {
     for k in 0..row_size {
       invariant (key_bits & wide_key_bits) != 0 or every i in 0..k { has_small_key(row[i]) }
 
+      proof mask_finds_wide_keys(key_bits, row[k])  // One test at the end covers the row.
       key_bits |= row[k].key.bits
     }
 
     if (key_bits & wide_key_bits) != 0 { break }
+    prove every i in at..at + row_size { has_small_key(calls[i]) }  // The whole row passed.
     for k in 0..row_size {
       invariant tally.tables.have_counted(calls[..at + k])
+      invariant every i in 0..at + k { calls[i].id <= id_bits }  // An OR can only add bits.
 
+      prove calls[..at + k + 1] == calls[..at + k] + [row[k]]  // One more call is counted.
       tally.tables.count(row[k], turn: k, earlier: proof_only(calls[..at + k]))
       id_bits |= row[k].id
     }
@@ -79,13 +83,16 @@ pub simd fn Tally.of(calls: [DrawCall]) -> Tally {
 
   while at < calls.size and (calls[at].key.bits & wide_key_bits) == 0 {
     invariant at <= calls.size and tally.tables.have_counted(calls[..at])
+    invariant every i in 0..at { calls[i].id <= id_bits }  // An OR can only add bits.
 
     proof mask_finds_wide_keys(0, calls[at])
+    prove calls[..at + 1] == calls[..at] + [calls[at]]  // One more call is counted.
     tally.tables.count(calls[at], turn: 0, earlier: proof_only(calls[..at]))
     id_bits |= calls[at].id
     at += 1
   }
 
+  proof if at < calls.size { mask_finds_wide_keys(0, calls[at]) }  // That's why it stopped.
   tally.size = at
   tally.counted = proof_only(calls[..at])
   tally.id_bits = id_bits

@@ -18,8 +18,15 @@ proof fn material_comes_next(calls: [DrawCall], high: Int, low: Int) {
   claim has_at(after_pass(first, 1), slot_for(first, 1, from, high), bucket(originals, 1, high))
   claim if 0 < count < originals.size { byte_varies(calls, 1) }
 
+  // The low byte's bucket is a stretch of the first pass.
   model.pass_has_bucket(calls, 0, low)
+  words_of_stretch(first, from, to)
+  prove first[from..to] == originals
   model.stretch_goes_to_its_slots(first, 1, from, to, high)
+
+  // The material is one high byte's share of it.
+  material_is_a_bucket_of_a_bucket(calls, high, low)
+  if 0 < count < originals.size { mixed_bucket_varies(calls, high, low) }
 }
 
 proof fn batch_comes_next(
@@ -41,8 +48,49 @@ proof fn batch_comes_next(
     words_for(calls)[from..to] == words_for(wanted)
   }
 
+  // The batch's share is a piece of the bucket's, which is a piece of the second pass.
   model.stretch_is_in_its_bucket(calls, 1, from, to, high)
+  piece_of_piece(second, start, bucket(calls, 1, high), bucket_size(calls[..from], 1, high), wanted)
+
+  // The same goes for their words.
+  words_of_stretch(calls, from, to)
   picking_words_picks_calls(calls[from..to], high)
+  if bucket_size(calls, 1, high) == calls.size { full_bucket_has_all(calls, from, to, high) }
+}
+
+proof fn piece_of_piece(
+  whole: [DrawCall],
+  start: Int,
+  piece: [DrawCall],
+  offset: Int,
+  inner: [DrawCall],
+) {
+  require has_at(whole, start, piece), has_at(piece, offset, inner)
+  claim has_at(whole, start + offset, inner)
+}
+
+proof fn words_of_stretch(calls: [DrawCall], from: Int, to: Int) {
+  require 0 <= from <= to <= calls.size
+  claim words_for(calls)[from..to] == words_for(calls[from..to])
+}
+
+proof fn full_bucket_has_all(calls: [DrawCall], from: Int, to: Int, high: Int) {
+  require 0 <= from <= to <= calls.size, bucket_size(calls, 1, high) == calls.size
+  claim bucket(calls[from..to], 1, high) == calls[from..to]
+
+  // So the filter drops nothing.
+  prove every call in calls { digit(call, 1) == high }
+
+  filter_all(calls[from..to], call => digit(call, 1) == high)
+}
+
+proof fn material_is_a_bucket_of_a_bucket(calls: [DrawCall], high: Int, low: Int) {
+  claim material_count(calls, high, low) == bucket_size(bucket(calls, 0, low), 1, high)
+}
+
+proof fn mixed_bucket_varies(calls: [DrawCall], high: Int, low: Int) {
+  require 0 < bucket_size(bucket(calls, 0, low), 1, high) < bucket(calls, 0, low).size
+  claim byte_varies(calls, 1)
 }
 
 proof fn batch_goes_to_next_slots(
@@ -95,4 +143,53 @@ proof fn one_high_byte_is_constant(calls: [DrawCall]) {
   claim bucket_start(after_pass(calls, 0), 1, materials / 256) == calls.size
 
   model.pass_is_a_permutation(calls, 0)
+}
+
+proof fn parts_of_batch(words: [u32], batch: [DrawCall], material: Int, busiest: Int) {
+  require stand_for(words, batch, material)
+
+  spec run = bucket(batch, 2, busiest)
+  spec rest = off_layer(batch, busiest)
+  claim words.count(word => layer_of(word) == busiest) == run.size
+  claim stand_for(words_for(run), run, material) and stand_for(words_for(rest), rest, material)
+  claim if run.size == 0 { rest == batch }
+  claim if run.size == words.size { run == batch }
+
+  splitting_words_splits_calls(batch, busiest)
+  rest_keeps_other_layers(batch, busiest)
+}
+
+// Only the busiest layer's next slot has changed.
+spec fn moves_only(before: [Int; 257], after: [Int; 257], busiest: u8) -> Bool {
+  every layer in 0..layers { layer == busiest or after[layer] == before[layer] }
+}
+
+proof fn rest_goes_next(
+  batch: [DrawCall],
+  goal: [DrawCall],
+  before: [Int; 257],
+  after: [Int; 257],
+  busiest: u8,
+) {
+  require go_next(batch, goal, before), moves_only(before, after, busiest)
+  require after[busiest] == before[busiest] + bucket_size(batch, 2, busiest)
+  claim go_next(off_layer(batch, busiest), goal, after)
+
+  rest_keeps_other_layers(batch, busiest)
+}
+
+proof fn run_fills_its_slots(
+  was: [DrawCall],
+  now: [DrawCall],
+  goal: [DrawCall],
+  before: [Int; 257],
+  after: [Int; 257],
+  busiest: u8,
+) {
+  require is_filled(was, goal, before), moves_only(before, after, busiest), now.size == was.size
+  require every slot in 0..now.size {
+    now[slot] == if before[busiest] <= slot < after[busiest] { goal[slot] } else { was[slot] }
+  }
+
+  claim is_filled(now, goal, after)
 }

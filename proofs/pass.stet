@@ -31,6 +31,7 @@ pub proof fn pass_has_bucket(calls: [DrawCall], place: Int, value: Int) {
   spec start = bucket_start(calls, place, value)
   spec end = bucket_start(calls, place, value + 1)
   claim end == start + bucket_size(calls, place, value)
+  claim 0 <= start <= end <= calls.size
   claim after_pass(calls, place)[start..end] == bucket(calls, place, value)
   claim after_pass(calls, place)[..start] == buckets_below(calls, place, value)
 
@@ -61,6 +62,14 @@ pub proof fn buckets_cover_slots(calls: [DrawCall], place: Int) {
   }
 }
 
+proof fn bucket_splits(calls: [DrawCall], place: Int, at: Int, value: Int) {
+  require 0 <= at <= calls.size
+  claim bucket(calls, place, value)
+    == bucket(calls[..at], place, value) + bucket(calls[at..], place, value)
+
+  filter_join(calls[..at], calls[at..], call => digit(call, place) == value)
+}
+
 pub proof fn call_is_in_its_bucket(calls: [DrawCall], place: Int, at: Int) {
   require 0 <= at < calls.size
 
@@ -68,9 +77,9 @@ pub proof fn call_is_in_its_bucket(calls: [DrawCall], place: Int, at: Int) {
   claim bucket_size(calls[..at], place, value) < bucket(calls, place, value).size
   claim bucket(calls, place, value)[bucket_size(calls[..at], place, value)] == calls[at]
 
-  prove calls == calls[..at] + [calls[at]] + calls[at + 1..]
-  prove bucket(calls, place, value)
-    == bucket(calls[..at], place, value) + [calls[at]] + bucket(calls[at + 1..], place, value)
+  // The call is a stretch of one.
+  prove bucket(calls[at..at + 1], place, value) == [calls[at]]
+  stretch_is_in_its_bucket(calls, place, at, at + 1, value)
 }
 
 // Where a pass puts the call at this position, if it has this value.
@@ -155,13 +164,16 @@ pub proof fn stretch_is_in_its_bucket(
   spec start = bucket_size(calls[..from], place, value)
   spec end = bucket_size(calls[..to], place, value)
   claim end == start + bucket_size(calls[from..to], place, value)
+  claim 0 <= start <= end <= bucket_size(calls, place, value)
   claim bucket(calls, place, value)[start..end] == bucket(calls[from..to], place, value)
 
-  prove calls == calls[..from] + calls[from..to] + calls[to..]
-  prove bucket(calls, place, value)
-    == bucket(calls[..from], place, value)
-      + bucket(calls[from..to], place, value)
-      + bucket(calls[to..], place, value)
+  // Cut off what follows the stretch, and then what comes before it.
+  bucket_splits(calls, place, to, value)
+  prove end <= bucket(calls, place, value).size
+  prove bucket(calls, place, value)[..end] == bucket(calls[..to], place, value)
+  bucket_splits(calls[..to], place, from, value)
+  prove calls[..to][..from] == calls[..from] and calls[..to][from..] == calls[from..to]
+  prove bucket(calls[..to], place, value)[start..] == bucket(calls[from..to], place, value)
 }
 
 pub proof fn stretch_goes_to_its_slots(
@@ -176,6 +188,7 @@ pub proof fn stretch_goes_to_its_slots(
   spec start = slot_for(calls, place, from, value)
   spec end = slot_for(calls, place, to, value)
   claim end == start + bucket_size(calls[from..to], place, value)
+  claim 0 <= start <= end <= calls.size
   claim after_pass(calls, place)[start..end] == bucket(calls[from..to], place, value)
 
   stretch_is_in_its_bucket(calls, place, from, to, value)
