@@ -86,9 +86,9 @@ Proved of `Sorter.sort`, for every frame and whatever the sorter did before (dra
   drawing order, none is lost, repeated or changed, and ties keep the order they arrived in. Each of
   those three is also claimed by itself.
 - It returns the number of bytes that differ between keys.
-- A frame that's within the sorter's capacity allocates nothing. That capacity starts as the one
-  asked for, is at least the size of each frame that's been sorted, and never shrinks. So a frame
-  that's no larger than an earlier one allocates nothing.
+- The sorter's capacity starts as the one asked for, is at least the size of each frame that's been
+  sorted, and never shrinks. A frame that's within it gets no new scratch space, so nor does one
+  that's no larger than an earlier frame. The counting and the passes never allocate.
 - It always ends.
 
 Proved of the passes (wide.stet and narrow.stet):
@@ -105,14 +105,15 @@ the hot loops' indexes are still checked at run time as well.
 
 Where the proofs stop:
 - They assume that memory doesn't run out, as it would with an enormous `capacity`. They also rely
-  on std's claims, and on Stet's model of memory.
+  on std's claims.
 - They're about the source, and say nothing of speed. They don't cover the demo or the benchmark.
 
 Only tested:
 - That the built vector instructions do what the source says. An optimized build sorts the demo's
   300 frames and 1,000 generated ones, and compares each with a comparison sort.
 - That a frame that suits the narrow passes gets them, and leaves half of the scratch space alone.
-- That the scratch space grows with room to spare.
+- That the few lines of `Sorter.sort` itself allocate nothing but that scratch space, and that it
+  grows with room to spare.
 - Which error a refused key gives, and its message.
 
 The times above are only measured.
@@ -125,4 +126,4 @@ to change nothing. The other files in proofs/ have the lemmas for that. A `Proof
 field only serves a proof, and isn't in the built program.
 
 `stet prove` checks it all, in under a minute. A program that imports the package proves some of the
-claims again when it's released, since they're what rules out a panic.
+claims again when it's released, since they're what rules out a panic. test/importer.sh tries that.

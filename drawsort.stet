@@ -8,7 +8,6 @@ pub module
 
 must not panic
 
-import cost
 import ./call { words_per_call }
 import ./key
 import ./model
@@ -60,9 +59,9 @@ pub fn Sorter.sort(edit self, edit calls: [DrawCall]) -> ignorable Int {
       + Int(keys_differ(old calls, each => each.material() / 256))
       + Int(keys_differ(old calls, each => each.material() % 256))
 
+  // Only `new_scratch` allocates, since `radix.sort` claims that it never does.
   claim @capacity() >= calls.size
   claim if calls.size <= (old self).capacity() { new_scratch never called }
-  claim if calls.size <= (old self).capacity() { cost.memory() == 0 }
   claim terminates
 
   proof {

@@ -73,3 +73,12 @@ test "a frame for either kind of pass allocates nothing after a larger one for t
   sorter.sort(edit calls)
   expect sorter.bytes_allocated_to_sort(later) == 0
 }
+
+test "no frame allocates unless it's the largest so far" (counts: List<u8>) {
+  var sorter = Sorter(), largest = 0
+  for count in counts {
+    allocated = sorter.bytes_allocated_to_sort(count)
+    expect allocated == 0 or count > largest
+    largest = max(largest, Int(count))
+  }
+}
