@@ -84,6 +84,8 @@ simd fn LayerPass.put(
     scatter_by_layer(words, batch, material, edit calls, proof_only(goal), edit @next_slot)
   } else if run_size == words.size {
     copy_run(words, batch, busiest, material, edit calls[start..start + run_size])
+
+    // The run has filled the slots that its layer moved past.
     proof run_fills_its_slots(before, calls, goal, slots_before, @next_slot, busiest)
   } else {
     split(words, busiest, edit @on_busiest, edit @elsewhere)

@@ -70,7 +70,7 @@ pub simd fn Tally.of(calls: [DrawCall]) -> Tally {
     if (key_bits & wide_key_bits) != 0 { break }
     prove every i in at..at + row_size { has_small_key(calls[i]) }  // The whole row passed.
     for k in 0..row_size {
-      invariant tally.tables.have_counted(calls[..at + k])
+      invariant tally.tables.have_counted(calls[..at + k])       // Part of the row is counted.
       invariant every i in 0..at + k { calls[i].id <= id_bits }  // An OR can only add bits.
 
       prove calls[..at + k + 1] == calls[..at + k] + [row[k]]  // One more call is counted.

@@ -20,12 +20,14 @@ proof fn material_comes_next(calls: [DrawCall], high: Int, low: Int) {
 
   // The low byte's bucket is a stretch of the first pass.
   model.pass_has_bucket(calls, 0, low)
-  words_of_stretch(first, from, to)
-  prove first[from..to] == originals
+  words_of_stretch(first, from, to)   // So are its words.
+  prove first[from..to] == originals  // The second pass reads that stretch.
   model.stretch_goes_to_its_slots(first, 1, from, to, high)
 
   // The material is one high byte's share of it.
   material_is_a_bucket_of_a_bucket(calls, high, low)
+
+  // If that share is neither all nor none, two calls differ in their high bytes.
   if 0 < count < originals.size { mixed_bucket_varies(calls, high, low) }
 }
 
@@ -48,13 +50,17 @@ proof fn batch_comes_next(
     words_for(calls)[from..to] == words_for(wanted)
   }
 
-  // The batch's share is a piece of the bucket's, which is a piece of the second pass.
+  // The batch's share is a piece of the bucket's.
   model.stretch_is_in_its_bucket(calls, 1, from, to, high)
+
+  // That in turn is a piece of the second pass.
   piece_of_piece(second, start, bucket(calls, 1, high), bucket_size(calls[..from], 1, high), wanted)
 
   // The same goes for their words.
   words_of_stretch(calls, from, to)
   picking_words_picks_calls(calls[from..to], high)
+
+  // A bucket with one material needs no picking.
   if bucket_size(calls, 1, high) == calls.size { full_bucket_has_all(calls, from, to, high) }
 }
 

@@ -35,7 +35,6 @@ pub proof fn pass_has_bucket(calls: [DrawCall], place: Int, value: Int) {
   claim after_pass(calls, place)[start..end] == bucket(calls, place, value)
   claim after_pass(calls, place)[..start] == buckets_below(calls, place, value)
 
-  starts_step(calls, place, value)
   bucket_is_at_its_start(calls, place, value, 256)
 }
 
@@ -67,6 +66,7 @@ proof fn bucket_splits(calls: [DrawCall], place: Int, at: Int, value: Int) {
   claim bucket(calls, place, value)
     == bucket(calls[..at], place, value) + bucket(calls[at..], place, value)
 
+  // A bucket is a filter, which goes through the two parts in turn.
   filter_join(calls[..at], calls[at..], call => digit(call, place) == value)
 }
 
@@ -167,13 +167,16 @@ pub proof fn stretch_is_in_its_bucket(
   claim 0 <= start <= end <= bucket_size(calls, place, value)
   claim bucket(calls, place, value)[start..end] == bucket(calls[from..to], place, value)
 
-  // Cut off what follows the stretch, and then what comes before it.
-  bucket_splits(calls, place, to, value)
+  // Cut off what follows the stretch.
   prove end <= bucket(calls, place, value).size
-  prove bucket(calls, place, value)[..end] == bucket(calls[..to], place, value)
-  bucket_splits(calls[..to], place, from, value)
-  prove calls[..to][..from] == calls[..from] and calls[..to][from..] == calls[from..to]
-  prove bucket(calls[..to], place, value)[start..] == bucket(calls[from..to], place, value)
+      and bucket(calls, place, value)[..end] == bucket(calls[..to], place, value) by {
+    bucket_splits(calls, place, to, value)
+  }
+
+  // Then cut off what comes before it.
+  prove bucket(calls[..to], place, value)[start..] == bucket(calls[from..to], place, value) by {
+    bucket_splits(calls[..to], place, from, value)  // The rest splits in the same way.
+  }
 }
 
 pub proof fn stretch_goes_to_its_slots(

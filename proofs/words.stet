@@ -55,5 +55,4 @@ proof fn three_passes_are_enough(calls: [DrawCall]) {
   model.pass_is_a_permutation(first, 1)
   model.pass_is_a_permutation(second, 2)
   model.constant_byte_needs_no_pass(after_pass(second, 2), 3)
-  unfold varying_bytes(calls, 4) 5
 }
