@@ -121,9 +121,9 @@ The times above are only measured.
 ### How the proof goes
 
 model.stet says what a pass should do, and proofs/stability.stet shows that four such passes make a
-stable sort. Each real pass claims to give what the model's does, and a constant byte's pass is shown
-to change nothing. The other files in proofs/ have the lemmas for that. A `ProofOnly` parameter or
-field only serves a proof, and isn't in the built program.
+stable sort. Each real pass claims to give what the model's does, and a constant byte's pass is
+shown to change nothing. The other files in proofs/ have the lemmas for that. A `ProofOnly`
+parameter or field only serves a proof, and isn't in the built program.
 
 `stet prove` checks it all, in under a minute. A program that imports the package proves some of the
 claims again when it's released, since they're what rules out a panic. test/importer.sh tries that.
