@@ -91,8 +91,9 @@ Proved of `Sorter.sort`, for every frame and whatever the sorter did before (dra
   that's no larger than an earlier frame. The counting and the passes never allocate.
 - It always ends.
 
-Proved of the passes (wide.stet and narrow.stet):
-- None of them is ever run on a byte that's the same in every key. After an odd number of wide
+Proved of the passes (radix.stet, wide.stet and narrow.stet):
+- The opening pass is never repeated, even if a frame turns out not to suit the narrow passes.
+- No later pass is ever run on a byte that's the same in every key. After an odd number of wide
   passes, the calls are copied back from the scratch space, which doesn't count as a pass.
 
 Proved of keys (key.stet):

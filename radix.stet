@@ -20,6 +20,14 @@ pub fn sort(edit calls: [DrawCall], edit scratch: [u32], prefer_narrow: Bool = f
   claim never allocates
   claim terminates
 
+  // One opening pass counts each call once. If a tally starts it, `count_bytes` only gets the rest.
+  claim narrow.Tally.of.calls.size <= 1 and count_bytes.calls.size <= 1
+  claim before narrow.Tally.of(_) { count_bytes never called }
+  claim before count_bytes(rest, _) {
+    narrow.Tally.of never called
+      or (last narrow.Tally.of returned tally and rest == (old calls)[tally.size..])
+  }
+
   proof model.four_passes_are_a_stable_sort(calls)
   if calls.is_empty() { return 0 }
   if (prefer_narrow or calls.size >= smallest_narrow_frame) and calls.size <= narrow.max_calls {
@@ -37,6 +45,7 @@ fn sort_large(edit calls: [DrawCall], edit scratch: [u32], prefer_narrow: Bool) 
   require scratch.size == words_per_call * calls.size, 0 < calls.size <= narrow.max_calls
   claim calls == after_passes(old calls, key_bytes)
   claim result == model.varying_bytes(old calls, key_bytes)
+  claim narrow.Tally.of.calls.size <= 1 and count_bytes.calls.size <= 1
 
   // There's still just one opening pass, since `count_bytes` goes on from where the tally stopped.
   tally = narrow.Tally.of(calls)
