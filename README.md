@@ -99,6 +99,7 @@ Proved of the passes (radix.stet, wide.stet and narrow.stet):
 Proved of keys (key.stet):
 - A key is made exactly when its layer and material are both from 0 to 65,535, and it gives both
   back unchanged. Making one never allocates.
+- A refusal names the part that doesn't fit, and its value. If neither fits, it names the layer.
 - Comparing two keys' bits is the same as comparing their layers and then their materials.
 
 Nothing in the package can panic: every index, sum and conversion is proved to be in range. A few of
@@ -115,7 +116,7 @@ Only tested:
 - That a frame that suits the narrow passes gets them, and leaves half of the scratch space alone.
 - That the few lines of `Sorter.sort` itself allocate nothing but that scratch space, and that it
   grows with room to spare.
-- Which error a refused key gives, and its message.
+- The wording of a refused key's message.
 
 The times above are only measured.
 

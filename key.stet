@@ -34,6 +34,8 @@ KeyError is Shown {
 pub fn Key.new(layer: Int, material: Int) -> Key fails KeyError {
   claim succeeds == (0 <= layer <= 65_535 and 0 <= material <= 65_535)
   claim if succeeds { result.layer() == layer and result.material() == material }
+  claim if not (0 <= layer <= 65_535) { fails :layer_out_of_range(layer) }
+  claim if fails and 0 <= layer <= 65_535 { fails :material_out_of_range(material) }
   claim never panics
   claim never allocates
 
