@@ -87,8 +87,7 @@ Proved of `Sorter.sort`, for every frame and whatever the sorter did before (dra
   those three is also claimed by itself.
 - It returns the number of bytes that differ between keys.
 - The sorter's capacity starts as the one asked for, is at least the size of each frame that's been
-  sorted, and never shrinks. A frame that's within it gets no new scratch space, so nor does one
-  that's no larger than an earlier frame. The counting and the passes never allocate.
+  sorted, and only changes when a frame outgrows it. The counting and the passes never allocate.
 - It always ends.
 
 Proved of the passes (radix.stet, wide.stet and narrow.stet):
@@ -109,13 +108,15 @@ Where the proofs stop:
 - They assume that memory doesn't run out, as it would with an enormous `capacity`. They also rely
   on std's claims.
 - They're about the source, and say nothing of speed. They don't cover the demo or the benchmark.
+- What's said of allocating doesn't cover a JavaScript build, where Stet doesn't check it.
 
 Only tested:
 - That the built vector instructions do what the source says. An optimized build sorts the demo's
   300 frames and 1,000 generated ones, and compares each with a comparison sort.
 - That a frame that suits the narrow passes gets them, and leaves half of the scratch space alone.
-- That the few lines of `Sorter.sort` itself allocate nothing but that scratch space, and that it
-  grows with room to spare.
+- That a frame within the capacity allocates nothing at all. The proofs don't rule out an allocation
+  in the few lines of `Sorter.sort` itself.
+- That the scratch space grows with room to spare.
 - The wording of a refused key's message.
 
 The times above are only measured.

@@ -59,8 +59,10 @@ pub fn Sorter.sort(edit self, edit calls: [DrawCall]) -> ignorable Int {
       + Int(keys_differ(old calls, each => each.material() / 256))
       + Int(keys_differ(old calls, each => each.material() % 256))
 
-  // Only `new_scratch` allocates, since `radix.sort` claims that it never does.
+  // `radix.sort` claims that it never allocates. No claim here can say that of just the frames that
+  // fit, so only the tests would notice a line below that allocated without `new_scratch`.
   claim @capacity() >= calls.size
+  claim if calls.size <= (old self).capacity() { @capacity() == (old self).capacity() }
   claim if calls.size <= (old self).capacity() { new_scratch never called }
   claim terminates
 

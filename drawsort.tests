@@ -82,3 +82,12 @@ test "no frame allocates unless it's the largest so far" (counts: List<u8>) {
     largest = max(largest, Int(count))
   }
 }
+
+test "a very large frame allocates nothing the second time, and nor does a small one after it" {
+  var sorter = Sorter()
+  var calls = List.filled(each(200_000, (1 << 21) + 1), DrawCall { key: Key(0, 0), id: 0 })
+  calls[0].key = Key(1, 1)
+  expect sim.bytes_allocated(() => { sorter.sort(edit calls) }) > 0
+  expect sim.bytes_allocated(() => { sorter.sort(edit calls) }) == 0
+  expect sorter.bytes_allocated_to_sort(10) == 0
+}
