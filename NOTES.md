@@ -4,15 +4,21 @@
 None.
 
 ## Rules that must always hold
-1. Calls come out in drawing order: a lower layer goes down before a higher one, and within a layer
-   the calls that share a material sit together, lowest material first.
-2. Every call is drawn exactly once. None is lost, repeated or changed, and none is left over from
-   an earlier frame.
-3. Calls with the same layer and material keep the order they arrived in.
-4. A layer or a material that doesn't fit its part of the key is refused, and never changes the
-   other part. Every value that fits is accepted.
-5. A byte that's the same in every key costs no pass, and skipping it never changes the result.
-6. Sorting a frame that's no larger than an earlier one allocates nothing.
+1. Calls come out in drawing order. A lower layer goes down before a higher one, whatever the kind
+   or depth. Within a layer:
+   - Solid calls come first, by material, lowest first, and within a material nearest first.
+   - Translucent calls come next, farthest first, and at one depth by material, lowest first.
+   - Overlays come last, in the order they arrived, whatever their materials.
+2. Every call is drawn exactly once, with its layer, kind, material, depth and id unchanged. None is
+   left over from an earlier frame.
+3. Calls that tie under rule 1 keep the order they arrived in.
+4. A layer, a material or a depth that doesn't fit its part of the key is refused, and never changes
+   another part. Every value that fits is accepted, for every kind.
+5. A byte that's the same in every key costs no pass, and skipping it never changes the result. An
+   overlay's material never costs a pass.
+6. Sorting a frame that's within the sorter's capacity, or no larger than an earlier one, allocates
+   nothing, whatever kinds and depths it has.
+7. Two keys are equal exactly when their layers, kinds, materials and depths all are.
 
 ## Other rules
-- If a layer and a material are both out of range, the error names the layer.
+- If several parts are out of range, the error names the first of layer, material and depth.
