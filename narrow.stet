@@ -12,7 +12,9 @@ part narrow/layer_pass, narrow/tally
 part proofs/batches, proofs/ids, proofs/tally, proofs/words
 
 import ./call { DrawCall, words_per_call }
-import ./histogram { Histogram, Histograms, are_histograms, bucket_starts, byte_of, is_histogram }
+import ./histogram {
+  Histogram, Histograms, are_histograms, bucket_starts, byte_of, is_histogram, key_bytes,
+}
 import ./key
 import ./model {
   after_pass, after_passes, bucket, bucket_size, bucket_start, byte_varies, digit, slot_for,
@@ -22,6 +24,12 @@ import ./rows { row_size }
 
 const layers = 256
 const materials = 2048
+
+// Which bytes of a key hold its material and its layer.
+const low_place = 0    // The material's low byte.
+const high_place = 1   // The material's high byte.
+const layer_place = 2  // The layer's low byte.
+const top_place = 3    // The layer's high byte, which is 0 in a small key.
 
 const layer_shift = 21
 const high_byte_shift = 29
@@ -51,7 +59,7 @@ fn call_of(word: u32, layer: u32, material: u16) -> DrawCall {
 }
 
 spec fn has_small_key(call: DrawCall) -> Bool {
-  digit(call, 1) < materials / 256 and digit(call, 3) == 0
+  digit(call, high_place) < materials / 256 and digit(call, top_place) == 0
 }
 
 spec fn fits_a_word(call: DrawCall) -> Bool { has_small_key(call) and call.id < max_calls }
@@ -67,9 +75,9 @@ pub simd fn sort(
 ) -> Int {
   require scratch.size == words_per_call * calls.size, tally.size == calls.size <= max_calls
   proved require tally.counted == calls, are_histograms(histograms, calls)
-  proved require byte_varies(calls, 0), byte_varies(calls, 2)
-  claim calls == after_passes(old calls, 4)
-  claim result == varying_bytes(old calls, 4)
+  proved require byte_varies(calls, low_place), byte_varies(calls, layer_place)
+  claim calls == after_passes(old calls, key_bytes)
+  claim result == varying_bytes(old calls, key_bytes)
   claim never panics
 
   // Ids that are too large wait in the other half of the scratch space, and positions stand in.
@@ -85,7 +93,7 @@ pub simd fn sort(
   proof three_passes_are_enough(input)
   if not ids_fit {
     ids = scratch[size..]
-    proof ids_follow_passes(input, ids, 4)
+    proof ids_follow_passes(input, ids, key_bytes)
     put_ids_back(edit calls, ids)
   }
 
@@ -124,40 +132,41 @@ simd fn make_passes(
   require words.size == calls.size
   proved require tally.size == calls.size, have_same_materials(tally.counted, calls)
   proved require are_histograms(histograms, calls), every call in calls { fits_a_word(call) }
-  proved require byte_varies(calls, 0), byte_varies(calls, 2)
-  claim calls == after_pass(after_pass(after_pass(old calls, 0), 1), 2)
-  claim result == 2 + Int(byte_varies(old calls, 1))
-  claim before pick_high_byte(_) { byte_varies(old calls, 1) }
+  proved require byte_varies(calls, low_place), byte_varies(calls, layer_place)
+  claim calls == after_pass(after_pass(after_pass(old calls, low_place), high_place), layer_place)
+  claim result == 2 + Int(byte_varies(old calls, high_place))
+  claim before pick_high_byte(_) { byte_varies(old calls, high_place) }
   claim never panics
 
   spec input = calls
-  spec first = after_pass(input, 0)
-  spec second = after_pass(first, 1)
-  starts = bucket_starts(histograms[0], proof_only(input), proof_only(0))
+  spec first = after_pass(input, low_place)
+  spec second = after_pass(first, high_place)
+  starts = bucket_starts(histograms[low_place], proof_only(input), proof_only(low_place))
   scatter_by_low_byte(calls, edit words, starts)
   proof {
-    model.pass_keeps_counts(input, 0)
-    model.pass_keeps_counts(first, 1)
-    model.slots_span_the_buckets(first, 1)
-    model.buckets_cover_slots(second, 2)
-    model.slots_span_the_buckets(second, 2)
+    model.pass_keeps_counts(input, low_place)
+    model.pass_keeps_counts(first, high_place)
+    model.slots_span_the_buckets(first, high_place)
+    model.buckets_cover_slots(second, layer_place)
+    model.slots_span_the_buckets(second, layer_place)
   }
 
   // The second pass takes the high byte's few values in turn, and picks each one's words out of the
   // buckets, keeping their order. It hands them straight to the third, so it needs no space.
-  var last_pass = LayerPass(histograms[2], proof_only(second))
+  var last_pass = LayerPass(histograms[layer_place], proof_only(second))
   var picked: Batch = [0; batch_size + row_size], sweeps = 0
   for high in 0..materials / 256 {
     invariant last_pass.input == second and last_pass.has_filled(calls)
-    invariant last_pass.done == bucket_start(first, 1, high)
+    invariant last_pass.done == bucket_start(first, high_place, high)
     invariant 0 <= sweeps <= high and sweeps == high_bytes_below(input, high)
 
-    proof model.starts_step(first, 1, high)
-    if histograms[1][high] == 0 { continue }
+    proof model.starts_step(first, high_place, high)
+    if histograms[high_place][high] == 0 { continue }
     sweeps += 1
     for low in 0..256 {
       invariant last_pass.input == second and last_pass.has_filled(calls)
-      invariant last_pass.done == slot_for(first, 1, bucket_start(input, 0, low), high)
+      invariant last_pass.done
+        == slot_for(first, high_place, bucket_start(input, low_place, low), high)
 
       proof material_comes_next(input, high, low)
       material = 256 * high + low
@@ -166,7 +175,7 @@ simd fn make_passes(
       low_bucket = words[starts[low]..starts[low + 1]]
       hand_on(
         low_bucket,
-        proof_only(bucket(input, 0, low)),
+        proof_only(bucket(input, low_place, low)),
         material,
         count,
         edit picked,
@@ -197,20 +206,24 @@ inline fn hand_on(
   spec start = old last_pass.done
   require 0 <= material < materials
   proved require words == words_for(originals)
-  proved require every call in originals { fits_a_word(call) and digit(call, 0) == material % 256 }
-  proved require count == bucket_size(originals, 1, high), last_pass.has_filled(calls)
-  proved require has_at(last_pass.input, start, bucket(originals, 1, high))
+  proved require every call in originals {
+    fits_a_word(call) and digit(call, low_place) == material % 256
+  }
+
+  proved require count == bucket_size(originals, high_place, high), last_pass.has_filled(calls)
+  proved require has_at(last_pass.input, start, bucket(originals, high_place, high))
   claim last_pass.input == old last_pass.input and last_pass.done == start + count
   claim last_pass.has_filled(calls)
 
   var at: Size = 0
   while at < words.size {
-    invariant at <= words.size and last_pass.done == start + bucket_size(originals[..at], 1, high)
+    invariant at <= words.size
+      and last_pass.done == start + bucket_size(originals[..at], high_place, high)
     invariant last_pass.input == old last_pass.input and last_pass.has_filled(calls)
 
     end = min(at + batch_size, words.size)
     batch = words[at..end]
-    spec wanted = bucket(originals[at..end], 1, high)
+    spec wanted = bucket(originals[at..end], high_place, high)
     proof batch_comes_next(originals, at, end, high, last_pass.input, start)
     matching = if count == words.size {
       batch
@@ -232,13 +245,13 @@ spec fn has_at(whole: [DrawCall], start: Int, piece: [DrawCall]) -> Bool {
 // The first pass.
 simd fn scatter_by_low_byte(calls: [DrawCall], edit words: [u32], starts: [Int; 257]) {
   require words.size == calls.size
-  proved require every low in 0..256 { starts[low] == bucket_start(calls, 0, low) }
-  proved require byte_varies(calls, 0)  // No pass is spent on a byte that every key shares.
-  claim words == words_for(after_pass(calls, 0))
+  proved require every low in 0..256 { starts[low] == bucket_start(calls, low_place, low) }
+  proved require byte_varies(calls, low_place)  // No pass is spent on a byte that every key shares.
+  claim words == words_for(after_pass(calls, low_place))
   claim never panics
 
-  proof model.slots_span_the_buckets(calls, 0)
-  proof model.buckets_cover_slots(calls, 0)
+  proof model.slots_span_the_buckets(calls, low_place)
+  proof model.buckets_cover_slots(calls, low_place)
   var next_slot = starts, at: Size = 0
   while at + row_size <= calls.size {
     invariant at <= calls.size and has_scattered(calls, at, words, next_slot)
@@ -255,9 +268,9 @@ simd fn scatter_by_low_byte(calls: [DrawCall], edit words: [u32], starts: [Int; 
 spec fn has_scattered(calls: [DrawCall], done: Int, words: [u32], next_slot: [Int; 257]) -> Bool {
   0 <= done <= calls.size
     and words.size == calls.size
-    and (every low in 0..256 { next_slot[low] == slot_for(calls, 0, done, low) })
-    and every slot, call in after_pass(calls, 0) {
-      if slot < next_slot[digit(call, 0)] { words[slot] == word_of(call) }
+    and (every low in 0..256 { next_slot[low] == slot_for(calls, low_place, done, low) })
+    and every slot, call in after_pass(calls, low_place) {
+      if slot < next_slot[digit(call, low_place)] { words[slot] == word_of(call) }
     }
 }
 
@@ -266,9 +279,9 @@ inline fn put_word(calls: [DrawCall], at: Size, edit words: [u32], edit next_slo
   proved require has_scattered(calls, at, words, next_slot)
   claim has_scattered(calls, at + 1, words, next_slot)
 
-  proof model.call_goes_to_its_slot(calls, 0, at)
+  proof model.call_goes_to_its_slot(calls, low_place, at)
   call = calls[at]
-  low = byte_of(call, 0)
+  low = byte_of(call, low_place)
   slot = next_slot[low]
   words[slot] = word_of(call)
   next_slot[low] = slot + 1

@@ -15,36 +15,42 @@ type LayerPass {
 
 spec fn LayerPass.has_filled(self, calls: [DrawCall]) -> Bool {
   0 <= @done <= @input.size
-    and (every layer in 0..layers { @next_slot[layer] == slot_for(@input, 2, @done, layer) })
-    and is_filled(calls, after_pass(@input, 2), @next_slot)
+    and (every layer in 0..layers {
+      @next_slot[layer] == slot_for(@input, layer_place, @done, layer)
+    })
+    and is_filled(calls, after_pass(@input, layer_place), @next_slot)
 }
 
 // Each layer has its final calls, up to its next slot.
 spec fn is_filled(calls: [DrawCall], goal: [DrawCall], next_slot: [Int; 257]) -> Bool {
   calls.size == goal.size and every slot, call in goal {
-    if slot < next_slot[digit(call, 2)] { calls[slot] == call }
+    if slot < next_slot[digit(call, layer_place)] { calls[slot] == call }
   }
 }
 
 // The words stand for the calls, which all have this material.
 spec fn stand_for(words: [u32], calls: [DrawCall], material: Int) -> Bool {
   words == words_for(calls) and every call in calls {
-    fits_a_word(call) and 256 * digit(call, 1) + digit(call, 0) == material
+    fits_a_word(call) and 256 * digit(call, high_place) + digit(call, low_place) == material
   }
 }
 
 fn LayerPass.new(histogram: Histogram, input: ProofOnly<List<DrawCall>>) -> LayerPass {
-  proved require input.size <= max_calls, is_histogram(histogram, input, 2)
-  proved require byte_varies(input, 2)  // No pass is spent on a byte that every key shares.
+  proved require input.size <= max_calls, is_histogram(histogram, input, layer_place)
+
+  // No pass is spent on a byte that every key shares.
+  proved require byte_varies(input, layer_place)
   claim result.input == input and result.done == 0
-  claim every layer in 0..layers { result.next_slot[layer] == bucket_start(input, 2, layer) }
+  claim every layer in 0..layers {
+    result.next_slot[layer] == bucket_start(input, layer_place, layer)
+  }
 
   var busiest = 0
   for layer, count in histogram {
     if count > histogram[busiest] { busiest = layer }
   }
 
-  next_slot = bucket_starts(histogram, input, proof_only(2))
+  next_slot = bucket_starts(histogram, input, proof_only(layer_place))
   LayerPass { input, next_slot, busiest: u8(busiest) }
 }
 
@@ -61,8 +67,8 @@ simd fn LayerPass.put(
   claim @input == old @input and @done == old @done + words.size and @has_filled(calls)
   claim never panics
 
-  spec goal = after_pass(@input, 2)
-  spec run = bucket(batch, 2, @busiest)
+  spec goal = after_pass(@input, layer_place)
+  spec run = bucket(batch, layer_place, @busiest)
   spec rest = off_layer(batch, @busiest)
   proof {
     batch_goes_to_next_slots(@input, @done, batch, @next_slot)
@@ -163,7 +169,8 @@ simd fn copy_run(
   edit calls: [DrawCall],
 ) {
   require calls.size == words.size
-  proved require stand_for(words, run, material), every call in run { digit(call, 2) == layer }
+  proved require stand_for(words, run, material),
+    every call in run { digit(call, layer_place) == layer }
   claim calls == run
 
   for i in 0..words.size { calls[i] = call_of(words[i], layer, material) }
@@ -171,7 +178,9 @@ simd fn copy_run(
 
 // On each layer, the batch's calls are the ones that belong in the next slots.
 spec fn go_next(batch: [DrawCall], goal: [DrawCall], next_slot: [Int; 257]) -> Bool {
-  every layer in 0..layers { has_at(goal, next_slot[layer], bucket(batch, 2, layer)) }
+  every layer in 0..layers {
+    has_at(goal, next_slot[layer], bucket(batch, layer_place, layer))
+  }
 }
 
 simd fn scatter_by_layer(
@@ -186,17 +195,17 @@ simd fn scatter_by_layer(
   proved require is_filled(calls, goal, next_slot)
   claim is_filled(calls, goal, next_slot)
   claim every layer in 0..layers {
-    next_slot[layer] == (old next_slot)[layer] + bucket_size(batch, 2, layer)
+    next_slot[layer] == (old next_slot)[layer] + bucket_size(batch, layer_place, layer)
   }
 
   for i, word in words {
     invariant every each in 0..layers {
-      next_slot[each] == (old next_slot)[each] + bucket_size(batch[..i], 2, each)
+      next_slot[each] == (old next_slot)[each] + bucket_size(batch[..i], layer_place, each)
     }
 
     proof {
       word_has_the_call(batch[i])
-      model.call_is_in_its_bucket(batch, 2, i)
+      model.call_is_in_its_bucket(batch, layer_place, i)
     }
 
     layer = layer_of(word)

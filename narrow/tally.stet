@@ -3,7 +3,7 @@
 part of narrow
 
 spec fn material_count(calls: [DrawCall], high: Int, low: Int) -> Int {
-  calls.count(call => digit(call, 1) == high and digit(call, 0) == low)
+  calls.count(call => digit(call, high_place) == high and digit(call, low_place) == low)
 }
 
 // Neighbouring calls often share a layer or a material, and then each increment has to wait for the
@@ -21,7 +21,7 @@ spec fn Tables.have_counted(self, calls: [DrawCall]) -> Bool {
     })
     and every layer in 0..layers {
       @by_layer[0][layer] + @by_layer[1][layer] + @by_layer[2][layer] + @by_layer[3][layer]
-        == bucket_size(calls, 2, layer)
+        == bucket_size(calls, layer_place, layer)
     }
 }
 
@@ -30,7 +30,7 @@ inline fn Tables.count(edit self, call: DrawCall, turn: Size, earlier: ProofOnly
   claim @have_counted(earlier + [call])
 
   @by_material[turn % 2][call.key.bits % materials] += 1
-  @by_layer[turn % 4][byte_of(call, 2)] += 1
+  @by_layer[turn % 4][byte_of(call, layer_place)] += 1
 }
 
 // The counts of a frame's first `size` calls. One count of a material serves both of its bytes.
@@ -117,60 +117,68 @@ pub simd fn Tally.histograms(self) -> Histograms {
   claim are_histograms(result, @counted)
   claim never panics
 
-  var histograms = [[0; 256]; 4]
+  var histograms = [[0; 256]; key_bytes]
   for high in 0..materials / 256 {
-    invariant every v in 0..256 { histograms[0][v] == count_of_highs_below(@counted, high, v) }
     invariant every v in 0..256 {
-      histograms[1][v] == if v < high { bucket_size(@counted, 1, v) } else { 0 }
+      histograms[low_place][v] == count_of_highs_below(@counted, high, v)
     }
 
-    invariant every v in 0..256 { histograms[2][v] == 0 and histograms[3][v] == 0 }
+    invariant every v in 0..256 {
+      histograms[high_place][v] == if v < high { bucket_size(@counted, high_place, v) } else { 0 }
+    }
+
+    invariant every v in 0..256 {
+      histograms[layer_place][v] == 0 and histograms[top_place][v] == 0
+    }
 
     var total = 0
     for low in 0..256 {
       invariant every v in 0..256 {
-        histograms[0][v] == count_of_highs_below(@counted, high + Int(v < low), v)
+        histograms[low_place][v] == count_of_highs_below(@counted, high + Int(v < low), v)
       }
 
       invariant every v in 0..256 {
-        histograms[1][v] == if v < high { bucket_size(@counted, 1, v) } else { 0 }
+        histograms[high_place][v] == if v < high { bucket_size(@counted, high_place, v) } else { 0 }
       }
 
-      invariant every v in 0..256 { histograms[2][v] == 0 and histograms[3][v] == 0 }
+      invariant every v in 0..256 {
+        histograms[layer_place][v] == 0 and histograms[top_place][v] == 0
+      }
+
       invariant total == count_of_lows_below(@counted, high, low)
 
       count = @calls_with(256 * high + low)
       proof material_counts_add_up(@counted, high, low)
-      histograms[0][low] += count
+      histograms[low_place][low] += count
       total += count
     }
 
-    histograms[1][high] = total
+    histograms[high_place][high] = total
   }
 
-  prove is_histogram(histograms[0], @counted, 0)
-  prove is_histogram(histograms[1], @counted, 1)
+  prove is_histogram(histograms[low_place], @counted, low_place)
+  prove is_histogram(histograms[high_place], @counted, high_place)
   spec so_far = histograms
   for turn, counts in @tables.by_layer {
-    invariant histograms[0] == so_far[0]
-      and histograms[1] == so_far[1]
-      and histograms[3] == so_far[3]
-    invariant every v in 0..layers { histograms[2][v] == @tables.layer_count(turn, v) }
+    invariant histograms[low_place] == so_far[low_place]
+      and histograms[high_place] == so_far[high_place]
+      and histograms[top_place] == so_far[top_place]
+    invariant every v in 0..layers { histograms[layer_place][v] == @tables.layer_count(turn, v) }
 
     for layer in 0..layers {
-      invariant histograms[0] == so_far[0]
-        and histograms[1] == so_far[1]
-        and histograms[3] == so_far[3]
+      invariant histograms[low_place] == so_far[low_place]
+        and histograms[high_place] == so_far[high_place]
+        and histograms[top_place] == so_far[top_place]
       invariant every v in 0..layers {
-        histograms[2][v] == @tables.layer_count(turn + Int(v < layer), v)
+        histograms[layer_place][v] == @tables.layer_count(turn + Int(v < layer), v)
       }
 
-      histograms[2][layer] += counts[layer]
+      histograms[layer_place][layer] += counts[layer]
     }
   }
 
-  histograms[3][0] = @size
-  prove is_histogram(histograms[2], @counted, 2)
-  prove is_histogram(histograms[3], @counted, 3)
+  histograms[top_place][0] = @size
+  prove is_histogram(histograms[layer_place], @counted, layer_place)
+  prove is_histogram(histograms[top_place], @counted, top_place)
   histograms
 }

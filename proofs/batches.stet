@@ -6,23 +6,27 @@ part of narrow
 proof fn material_comes_next(calls: [DrawCall], high: Int, low: Int) {
   require 0 <= high < 256, 0 <= low < 256, every call in calls { fits_a_word(call) }
 
-  spec first = after_pass(calls, 0)
-  spec from = bucket_start(calls, 0, low)
-  spec to = bucket_start(calls, 0, low + 1)
-  spec originals = bucket(calls, 0, low)
+  spec first = after_pass(calls, low_place)
+  spec from = bucket_start(calls, low_place, low)
+  spec to = bucket_start(calls, low_place, low + 1)
+  spec originals = bucket(calls, low_place, low)
   spec count = material_count(calls, high, low)
   claim from <= to and words_for(first)[from..to] == words_for(originals)
   claim every call in originals { fits_a_word(call) }
-  claim count == bucket_size(originals, 1, high)
-  claim slot_for(first, 1, to, high) == slot_for(first, 1, from, high) + count
-  claim has_at(after_pass(first, 1), slot_for(first, 1, from, high), bucket(originals, 1, high))
-  claim if 0 < count < originals.size { byte_varies(calls, 1) }
+  claim count == bucket_size(originals, high_place, high)
+  claim slot_for(first, high_place, to, high) == slot_for(first, high_place, from, high) + count
+  claim has_at(
+    after_pass(first, high_place),
+    slot_for(first, high_place, from, high),
+    bucket(originals, high_place, high),
+  )
+  claim if 0 < count < originals.size { byte_varies(calls, high_place) }
 
   // The low byte's bucket is a stretch of the first pass.
-  model.pass_has_bucket(calls, 0, low)
+  model.pass_has_bucket(calls, low_place, low)
   words_of_stretch(first, from, to)   // So are its words.
   prove first[from..to] == originals  // The second pass reads that stretch.
-  model.stretch_goes_to_its_slots(first, 1, from, to, high)
+  model.stretch_goes_to_its_slots(first, high_place, from, to, high)
 
   // The material is one high byte's share of it.
   material_is_a_bucket_of_a_bucket(calls, high, low)
@@ -40,28 +44,37 @@ proof fn batch_comes_next(
   start: Int,
 ) {
   require 0 <= from <= to <= calls.size, every call in calls { fits_a_word(call) }
-  require has_at(second, start, bucket(calls, 1, high))
+  require has_at(second, start, bucket(calls, high_place, high))
 
-  spec wanted = bucket(calls[from..to], 1, high)
-  claim bucket_size(calls[..to], 1, high) == bucket_size(calls[..from], 1, high) + wanted.size
-  claim has_at(second, start + bucket_size(calls[..from], 1, high), wanted)
+  spec wanted = bucket(calls[from..to], high_place, high)
+  claim bucket_size(calls[..to], high_place, high)
+    == bucket_size(calls[..from], high_place, high) + wanted.size
+  claim has_at(second, start + bucket_size(calls[..from], high_place, high), wanted)
   claim with_high_byte(words_for(calls)[from..to], high) == words_for(wanted)
-  claim if bucket_size(calls, 1, high) == calls.size {
+  claim if bucket_size(calls, high_place, high) == calls.size {
     words_for(calls)[from..to] == words_for(wanted)
   }
 
   // The batch's share is a piece of the bucket's.
-  model.stretch_is_in_its_bucket(calls, 1, from, to, high)
+  model.stretch_is_in_its_bucket(calls, high_place, from, to, high)
 
   // That in turn is a piece of the second pass.
-  piece_of_piece(second, start, bucket(calls, 1, high), bucket_size(calls[..from], 1, high), wanted)
+  piece_of_piece(
+    second,
+    start,
+    bucket(calls, high_place, high),
+    bucket_size(calls[..from], high_place, high),
+    wanted,
+  )
 
   // The same goes for their words.
   words_of_stretch(calls, from, to)
   picking_words_picks_calls(calls[from..to], high)
 
   // A bucket with one material needs no picking.
-  if bucket_size(calls, 1, high) == calls.size { full_bucket_has_all(calls, from, to, high) }
+  if bucket_size(calls, high_place, high) == calls.size {
+    full_bucket_has_all(calls, from, to, high)
+  }
 }
 
 proof fn piece_of_piece(
@@ -81,22 +94,25 @@ proof fn words_of_stretch(calls: [DrawCall], from: Int, to: Int) {
 }
 
 proof fn full_bucket_has_all(calls: [DrawCall], from: Int, to: Int, high: Int) {
-  require 0 <= from <= to <= calls.size, bucket_size(calls, 1, high) == calls.size
-  claim bucket(calls[from..to], 1, high) == calls[from..to]
+  require 0 <= from <= to <= calls.size, bucket_size(calls, high_place, high) == calls.size
+  claim bucket(calls[from..to], high_place, high) == calls[from..to]
 
   // So the filter drops nothing.
-  prove every call in calls { digit(call, 1) == high }
+  prove every call in calls { digit(call, high_place) == high }
 
-  filter_all(calls[from..to], call => digit(call, 1) == high)
+  filter_all(calls[from..to], call => digit(call, high_place) == high)
 }
 
 proof fn material_is_a_bucket_of_a_bucket(calls: [DrawCall], high: Int, low: Int) {
-  claim material_count(calls, high, low) == bucket_size(bucket(calls, 0, low), 1, high)
+  claim material_count(calls, high, low)
+    == bucket_size(bucket(calls, low_place, low), high_place, high)
 }
 
 proof fn mixed_bucket_varies(calls: [DrawCall], high: Int, low: Int) {
-  require 0 < bucket_size(bucket(calls, 0, low), 1, high) < bucket(calls, 0, low).size
-  claim byte_varies(calls, 1)
+  require 0
+    < bucket_size(bucket(calls, low_place, low), high_place, high)
+    < bucket(calls, low_place, low).size
+  claim byte_varies(calls, high_place)
 }
 
 proof fn batch_goes_to_next_slots(
@@ -106,55 +122,59 @@ proof fn batch_goes_to_next_slots(
   next_slot: [Int; 257],
 ) {
   require has_at(input, done, batch)
-  require every layer in 0..layers { next_slot[layer] == slot_for(input, 2, done, layer) }
-  claim go_next(batch, after_pass(input, 2), next_slot)
+  require every layer in 0..layers {
+    next_slot[layer] == slot_for(input, layer_place, done, layer)
+  }
+
+  claim go_next(batch, after_pass(input, layer_place), next_slot)
   claim every layer in 0..layers {
-    slot_for(input, 2, done + batch.size, layer) == next_slot[layer] + bucket_size(batch, 2, layer)
+    slot_for(input, layer_place, done + batch.size, layer)
+      == next_slot[layer] + bucket_size(batch, layer_place, layer)
   }
 
   prove every layer in 0..layers {
-    has_at(after_pass(input, 2), next_slot[layer], bucket(batch, 2, layer))
-      and slot_for(input, 2, done + batch.size, layer)
-        == next_slot[layer] + bucket_size(batch, 2, layer)
+    has_at(after_pass(input, layer_place), next_slot[layer], bucket(batch, layer_place, layer))
+      and slot_for(input, layer_place, done + batch.size, layer)
+        == next_slot[layer] + bucket_size(batch, layer_place, layer)
   } by {
-    model.stretch_goes_to_its_slots(input, 2, done, done + batch.size, layer)
+    model.stretch_goes_to_its_slots(input, layer_place, done, done + batch.size, layer)
   }
 }
 
 proof fn rest_keeps_other_layers(batch: [DrawCall], busiest: Int) {
   claim every layer in 0..layers {
-    bucket(off_layer(batch, busiest), 2, layer)
-      == if layer == busiest { [] } else { bucket(batch, 2, layer) }
+    bucket(off_layer(batch, busiest), layer_place, layer)
+      == if layer == busiest { [] } else { bucket(batch, layer_place, layer) }
   }
 
-  claim off_layer(batch, busiest).size + bucket(batch, 2, busiest).size == batch.size
+  claim off_layer(batch, busiest).size + bucket(batch, layer_place, busiest).size == batch.size
 }
 
 // How many values below the limit the material's high byte takes.
 spec fn high_bytes_below(calls: [DrawCall], limit: Int) -> Int {
   decreases limit
   claim result >= 0
-  claim (result > 0) == any call in calls { digit(call, 1) < limit }
+  claim (result > 0) == any call in calls { digit(call, high_place) < limit }
   claim (result > 1) == any a in calls {
-    any b in calls { digit(a, 1) < digit(b, 1) < limit }
+    any b in calls { digit(a, high_place) < digit(b, high_place) < limit }
   }
 
   if limit <= 0 { return 0 }
-  high_bytes_below(calls, limit - 1) + Int(bucket_size(calls, 1, limit - 1) > 0)
+  high_bytes_below(calls, limit - 1) + Int(bucket_size(calls, high_place, limit - 1) > 0)
 }
 
 proof fn one_high_byte_is_constant(calls: [DrawCall]) {
   require every call in calls { fits_a_word(call) }
-  claim (high_bytes_below(calls, materials / 256) > 1) == byte_varies(calls, 1)
-  claim bucket_start(after_pass(calls, 0), 1, materials / 256) == calls.size
+  claim (high_bytes_below(calls, materials / 256) > 1) == byte_varies(calls, high_place)
+  claim bucket_start(after_pass(calls, low_place), high_place, materials / 256) == calls.size
 
-  model.pass_is_a_permutation(calls, 0)
+  model.pass_is_a_permutation(calls, low_place)
 }
 
 proof fn parts_of_batch(words: [u32], batch: [DrawCall], material: Int, busiest: Int) {
   require stand_for(words, batch, material)
 
-  spec run = bucket(batch, 2, busiest)
+  spec run = bucket(batch, layer_place, busiest)
   spec rest = off_layer(batch, busiest)
   claim words.count(word => layer_of(word) == busiest) == run.size
   claim stand_for(words_for(run), run, material) and stand_for(words_for(rest), rest, material)
@@ -178,7 +198,7 @@ proof fn rest_goes_next(
   busiest: u8,
 ) {
   require go_next(batch, goal, before), moves_only(before, after, busiest)
-  require after[busiest] == before[busiest] + bucket_size(batch, 2, busiest)
+  require after[busiest] == before[busiest] + bucket_size(batch, layer_place, busiest)
   claim go_next(off_layer(batch, busiest), goal, after)
 
   rest_keeps_other_layers(batch, busiest)

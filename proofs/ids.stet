@@ -10,13 +10,13 @@ spec fn have_same_materials(a: [DrawCall], b: [DrawCall]) -> Bool {
 
 proof fn ids_leave_counts_alone(calls: [DrawCall], ids: [u32]) {
   claim have_same_materials(with_ids(calls, ids), calls)
-  claim every place in 0..4 {
+  claim every place in 0..key_bytes {
     every value in 0..256 {
       bucket_size(with_ids(calls, ids), place, value) == bucket_size(calls, place, value)
     }
   }
 
-  claim every place in 0..4 {
+  claim every place in 0..key_bytes {
     byte_varies(with_ids(calls, ids), place) == byte_varies(calls, place)
   }
 }

@@ -8,11 +8,11 @@ proof fn mask_finds_wide_keys(key_bits: u32, call: DrawCall) {
 }
 
 spec fn count_of_highs_below(calls: [DrawCall], high: Int, low: Int) -> Int {
-  calls.count(call => digit(call, 1) < high and digit(call, 0) == low)
+  calls.count(call => digit(call, high_place) < high and digit(call, low_place) == low)
 }
 
 spec fn count_of_lows_below(calls: [DrawCall], high: Int, low: Int) -> Int {
-  calls.count(call => digit(call, 1) == high and digit(call, 0) < low)
+  calls.count(call => digit(call, high_place) == high and digit(call, low_place) < low)
 }
 
 proof fn material_counts_add_up(calls: [DrawCall], high: Int, low: Int) {

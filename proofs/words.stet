@@ -4,16 +4,19 @@ part of narrow
 
 proof fn word_has_the_call(call: DrawCall) {
   require fits_a_word(call)
-  claim high_byte_of(word_of(call)) == digit(call, 1)
-  claim layer_of(word_of(call)) == digit(call, 2)
-  claim call_of(word_of(call), layer_of(word_of(call)), u16(256 * digit(call, 1) + digit(call, 0)))
-    == call
+  claim high_byte_of(word_of(call)) == digit(call, high_place)
+  claim layer_of(word_of(call)) == digit(call, layer_place)
+  claim call_of(
+    word_of(call),
+    layer_of(word_of(call)),
+    u16(256 * digit(call, high_place) + digit(call, low_place)),
+  ) == call
 }
 
 proof fn picking_words_picks_calls(calls: [DrawCall], high: Int) {
   require every call in calls { fits_a_word(call) }
   decreases calls.size
-  claim with_high_byte(words_for(calls), high) == words_for(bucket(calls, 1, high))
+  claim with_high_byte(words_for(calls), high) == words_for(bucket(calls, high_place, high))
 
   if calls.last() is some(call) {
     earlier = calls[..calls.size - 1]
@@ -24,13 +27,13 @@ proof fn picking_words_picks_calls(calls: [DrawCall], high: Int) {
 }
 
 spec fn off_layer(calls: [DrawCall], layer: Int) -> [DrawCall] {
-  calls.filter(call => digit(call, 2) != layer)
+  calls.filter(call => digit(call, layer_place) != layer)
 }
 
 proof fn splitting_words_splits_calls(calls: [DrawCall], layer: Int) {
   require every call in calls { fits_a_word(call) }
   decreases calls.size
-  claim with_layer(words_for(calls), layer) == words_for(bucket(calls, 2, layer))
+  claim with_layer(words_for(calls), layer) == words_for(bucket(calls, layer_place, layer))
   claim without_layer(words_for(calls), layer) == words_for(off_layer(calls, layer))
 
   if calls.last() is some(call) {
@@ -44,15 +47,18 @@ proof fn splitting_words_splits_calls(calls: [DrawCall], layer: Int) {
 // The layer's high byte is 0 in every small key.
 proof fn three_passes_are_enough(calls: [DrawCall]) {
   require every call in calls { has_small_key(call) }
-  claim after_pass(after_pass(after_pass(calls, 0), 1), 2) == after_passes(calls, 4)
-  claim is_permutation(after_passes(calls, 4), calls)
-  claim varying_bytes(calls, 4)
-    == Int(byte_varies(calls, 0)) + Int(byte_varies(calls, 1)) + Int(byte_varies(calls, 2))
+  claim after_pass(after_pass(after_pass(calls, low_place), high_place), layer_place)
+    == after_passes(calls, key_bytes)
+  claim is_permutation(after_passes(calls, key_bytes), calls)
+  claim varying_bytes(calls, key_bytes)
+    == Int(byte_varies(calls, low_place))
+      + Int(byte_varies(calls, high_place))
+      + Int(byte_varies(calls, layer_place))
 
-  first = after_pass(calls, 0)
-  second = after_pass(first, 1)
-  model.pass_is_a_permutation(calls, 0)
-  model.pass_is_a_permutation(first, 1)
-  model.pass_is_a_permutation(second, 2)
-  model.constant_byte_needs_no_pass(after_pass(second, 2), 3)
+  first = after_pass(calls, low_place)
+  second = after_pass(first, high_place)
+  model.pass_is_a_permutation(calls, low_place)
+  model.pass_is_a_permutation(first, high_place)
+  model.pass_is_a_permutation(second, layer_place)
+  model.constant_byte_needs_no_pass(after_pass(second, layer_place), top_place)
 }
