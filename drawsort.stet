@@ -1,4 +1,4 @@
-// Puts a frame's draw calls in order, by layer and then by material.
+// Puts a frame's draw calls in order, by layer, material and depth.
 //
 //     var sorter = Sorter()  // Keep this from one frame to the next.
 //     var calls = [DrawCall { key: Key(1, 40), id: 0 }, DrawCall { key: Key(0, 7), id: 1 }]
@@ -19,6 +19,7 @@ pub type DrawCall = call.DrawCall
 
 pub const max_layer = key.max_layer
 pub const max_material = key.max_material
+pub const max_depth = key.max_depth
 
 // Holds the scratch space that sorting needs, which grows to fit the largest frame so far.
 pub type Sorter { scratch: List<u32> }
@@ -35,10 +36,11 @@ pub fn Sorter.new(capacity: Size = 0) -> Sorter {
   Sorter { scratch: new_scratch(capacity) }
 }
 
-// Sorts the calls by layer and then by material. Those with equal keys stay in the order they were
-// in. Returns how many of the key's four bytes got a pass, for a profiler to show.
+// Sorts the calls by layer, material and depth. Those with equal keys stay in the order they were
+// in. Returns how many of the key's eight bytes got a pass, for a profiler to show.
 pub fn Sorter.sort(edit self, edit calls: [DrawCall]) -> ignorable Int {
-  claim calls == (old calls).sorted_by(call => (call.key.layer(), call.key.material()))
+  claim calls
+    == (old calls).sorted_by(call => (call.key.layer(), call.key.material(), call.key.depth()))
 
   // These say what would go wrong on the screen, without relying on another sort. Nothing is drawn
   // over what belongs above it, nothing is lost or drawn twice, and ties never swap and flicker.
@@ -50,7 +52,7 @@ pub fn Sorter.sort(edit self, edit calls: [DrawCall]) -> ignorable Int {
   claim every shared: Key {
     calls.filter(call => call.key == shared) == (old calls).filter(call => call.key == shared)
   } by {
-    model.passes_keep_ties(old calls, 4, shared)
+    model.passes_keep_ties(old calls, 8, shared)
   }
 
   claim result
@@ -58,6 +60,9 @@ pub fn Sorter.sort(edit self, edit calls: [DrawCall]) -> ignorable Int {
       + Int(keys_differ(old calls, each => each.layer() % 256))
       + Int(keys_differ(old calls, each => each.material() / 256))
       + Int(keys_differ(old calls, each => each.material() % 256))
+      + Int(keys_differ(old calls, each => each.depth() / 65_536))
+      + Int(keys_differ(old calls, each => each.depth() / 256 % 256))
+      + Int(keys_differ(old calls, each => each.depth() % 256))
 
   // `radix.sort` claims that it never allocates. No claim here can say that of just the frames that
   // fit, so only the tests would notice a line below that allocated without `new_scratch`.
@@ -67,7 +72,7 @@ pub fn Sorter.sort(edit self, edit calls: [DrawCall]) -> ignorable Int {
   claim terminates
 
   proof {
-    model.four_passes_are_a_stable_sort(calls)
+    model.eight_passes_are_a_stable_sort(calls)
     model.bits_sort_as_parts_do(calls)
     places_are_bytes_of_parts(calls)
   }
@@ -92,8 +97,8 @@ pub spec fn keys_differ(calls: [DrawCall], byte: fn(Key) -> Int) -> Bool {
 }
 
 proof fn places_are_bytes_of_parts(calls: [DrawCall]) {
-  claim model.byte_varies(calls, 0) == keys_differ(calls, each => each.material() % 256)
-  claim model.byte_varies(calls, 1) == keys_differ(calls, each => each.material() / 256)
-  claim model.byte_varies(calls, 2) == keys_differ(calls, each => each.layer() % 256)
-  claim model.byte_varies(calls, 3) == keys_differ(calls, each => each.layer() / 256)
+  claim model.byte_varies(calls, 3) == keys_differ(calls, each => each.material() % 256)
+  claim model.byte_varies(calls, 4) == keys_differ(calls, each => each.material() / 256)
+  claim model.byte_varies(calls, 6) == keys_differ(calls, each => each.layer() % 256)
+  claim model.byte_varies(calls, 7) == keys_differ(calls, each => each.layer() / 256)
 }

@@ -12,6 +12,29 @@ fn Sorter.bytes_allocated_to_sort(edit self, count: Size) -> Int {
   sim.bytes_allocated(() => { @sort(edit calls) })
 }
 
+data Sorted { ids: List<u32>, passes: Int }
+
+// Gives the keys ids from 0 and sorts them. Also checks that each id still has its own key.
+fn sort_keys(keys: [Key]) -> Sorted {
+  var sorter = Sorter()
+  var calls = List.filled_by(keys.size, i => DrawCall { key: keys[i], id: u32(i) })
+  passes = sorter.sort(edit calls)
+  expect calls.all(call => call.key == keys[call.id])
+  Sorted { ids: calls.map(call => call.id), passes }
+}
+
+test "solid calls go by material, and then nearest first" {
+  near = Key.solid(1, 7, 20)
+  keys = [Key.solid(1, 7, 500), Key.solid(1, 3, 900), near, Key(1, 7), near]
+  expect sort_keys(keys).ids == [1, 3, 2, 4, 0]
+}
+
+test "a depth that every solid call shares costs no pass" {
+  parts = [(1, 300), (0, 12), (0, 3), (0, 3)]
+  keys = parts.map(((layer, material)) => Key.solid(layer, material, 70_000))
+  expect sort_keys(keys) == Sorted { ids: [2, 3, 1, 0], passes: 3 }
+}
+
 test "one frame leaves nothing behind in the next" (capacity: u8, frames: List<List<Sprite>>) {
   var sorter = Sorter(capacity)
   for sprites in frames {

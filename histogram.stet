@@ -3,7 +3,7 @@
 import ./call { DrawCall }
 import ./model { bucket_size, bucket_start, digit }
 
-pub const key_bytes = 4
+pub const key_bytes = 8
 
 // Which byte of a key, where 0 is the least significant.
 pub type BytePlace = Int where 0 <= it < key_bytes
@@ -25,7 +25,8 @@ pub spec fn are_histograms(histograms: Histograms, calls: [DrawCall]) -> Bool {
 pub fn byte_of(call: DrawCall, place: BytePlace) -> u8 {
   claim result == digit(call, place)
 
-  u8.wrap(call.key.bits >> (8 * place))
+  half = if place < 4 { call.key.low } else { call.key.high }
+  u8.wrap(half >> (8 * (place % 4)))
 }
 
 // Adds all the bytes of the calls' keys to the histograms, in one pass.

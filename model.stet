@@ -3,14 +3,14 @@
 part proofs/pass, proofs/stability
 
 import ./call { DrawCall }
-import ./key { Key }
+import ./key { Key, rank }
 
 // One byte of a call's key, where place 0 is the least significant.
 pub spec fn digit(call: DrawCall, place: Int) -> Int {
   claim 0 <= result < 256
 
-  bits = Int(call.key.bits)
-  match place {
+  bits = Int(if place < 4 { call.key.low } else { call.key.high })
+  match place % 4 {
     0 => bits % 256
     1 => bits / 256 % 256
     2 => bits / 65_536 % 256
@@ -77,19 +77,19 @@ pub spec fn after_passes(calls: [DrawCall], bytes: Int) -> [DrawCall] {
   if bytes <= 0 { calls } else { after_pass(after_passes(calls, bytes - 1), bytes - 1) }
 }
 
-pub proof fn four_passes_are_a_stable_sort(calls: [DrawCall]) {
-  claim after_passes(calls, 4) == calls.sorted_by(call => call.key.bits)
+pub proof fn eight_passes_are_a_stable_sort(calls: [DrawCall]) {
+  claim after_passes(calls, 8) == calls.sorted_by(call => rank(call.key))
 
-  tagged = tagged_after_passes(calls, 4)
+  tagged = tagged_after_passes(calls, 8)
   sources = tagged.map(each => each.arrival)
-  sorted = after_passes(calls, 4)
-  tags_follow_passes(calls, 4)
+  sorted = after_passes(calls, 8)
+  tags_follow_passes(calls, 8)
   tags_are_sources(calls, tagged)
-  keeps_ties_by_indexes(sorted, calls, sources, (a, b) => a.key.bits < b.key.bits)
+  keeps_ties_by_indexes(sorted, calls, sources, (a, b) => rank(a.key) < rank(b.key))
   stable_sorts_agree(
     sorted,
-    calls.sorted_by(call => call.key.bits),
+    calls.sorted_by(call => rank(call.key)),
     calls,
-    (a, b) => a.key.bits < b.key.bits,
+    (a, b) => rank(a.key) < rank(b.key),
   )
 }

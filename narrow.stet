@@ -26,10 +26,10 @@ const layers = 256
 const materials = 2048
 
 // Which bytes of a key hold its material and its layer.
-const low_place = 0    // The material's low byte.
-const high_place = 1   // The material's high byte.
-const layer_place = 2  // The layer's low byte.
-const top_place = 3    // The layer's high byte, which is 0 in a small key.
+pub const low_place = 3    // The material's low byte.
+const high_place = 4       // The material's high byte.
+pub const layer_place = 6  // The layer's low byte.
+const top_place = 7        // The layer's high byte, which is 0 in a small key.
 
 const layer_shift = 21
 const high_byte_shift = 29
@@ -37,16 +37,20 @@ const high_byte_shift = 29
 // A word has room for this many ids.
 pub const max_calls = 1 << layer_shift
 
-// The key's bits that a word has no room for.
-const wide_key_bits = ~u32(((layers - 1) << 16) | (materials - 1))
-
 // The last two passes hand on this many words at a time, which stay in the nearest cache.
 const batch_size = 1024
 
 type Batch = [u32; batch_size + row_size]
 
-// Reversing the key's bytes puts the low one on top, where the shift drops it.
-fn word_of(call: DrawCall) -> u32 { (call.key.bits.swap_bytes() <<% (layer_shift - 8)) | call.id }
+// Those of the key's bits that the narrow passes have no room for. It's 0 for a small key.
+fn wide_bits(call: DrawCall) -> u32 {
+  (call.key.high & ~u32(((layers - 1) << 16) | (materials / 256 - 1)))
+    | (call.key.low & key.max_depth)
+}
+
+fn word_of(call: DrawCall) -> u32 {
+  (call.key.high <<% high_byte_shift) | ((call.key.high >> 16) <<% layer_shift) | call.id
+}
 
 fn high_byte_of(word: u32) -> u32 { word >> high_byte_shift }
 
@@ -55,11 +59,19 @@ fn layer_of(word: u32) -> u32 { (word >> layer_shift) % layers }
 fn call_of(word: u32, layer: u32, material: u16) -> DrawCall {
   require layer < layers
 
-  DrawCall { key: key.of_bits((layer << 16) | material), id: word % max_calls }
+  DrawCall {
+    key: key.of_bits((layer << 16) | (material >> 8), u32(material) <<% 24),
+    id: word % max_calls,
+  }
 }
 
 spec fn has_small_key(call: DrawCall) -> Bool {
-  digit(call, high_place) < materials / 256 and digit(call, top_place) == 0
+  digit(call, high_place) < materials / 256
+    and digit(call, 0) == 0
+    and digit(call, 1) == 0
+    and digit(call, 2) == 0
+    and digit(call, 5) == 0
+    and digit(call, top_place) == 0
 }
 
 spec fn fits_a_word(call: DrawCall) -> Bool { has_small_key(call) and call.id < max_calls }
@@ -80,19 +92,19 @@ pub simd fn sort(
   claim result == varying_bytes(old calls, key_bytes)
   claim never panics
 
-  // Ids that are too large wait in the other half of the scratch space, and positions stand in.
+  // Ids that are too large wait in the scratch space after the words, and positions stand in.
   size = calls.size
   ids_fit = tally.id_bits < max_calls
   if not ids_fit {
-    set_ids_aside(edit calls, edit scratch[size..])
-    proof ids_leave_counts_alone(calls, scratch[size..])
+    set_ids_aside(edit calls, edit scratch[size..2 * size])
+    proof ids_leave_counts_alone(calls, scratch[size..2 * size])
   }
 
   spec input = calls
   passes = make_passes(edit calls, edit scratch[..size], tally, histograms)
   proof three_passes_are_enough(input)
   if not ids_fit {
-    ids = scratch[size..]
+    ids = scratch[size..2 * size]
     proof ids_follow_passes(input, ids, key_bytes)
     put_ids_back(edit calls, ids)
   }

@@ -3,7 +3,8 @@
 import ./call { DrawCall }
 import ./key { Key }
 
-pub data Sprite { layer: u16, material: u16 }
+pub type Depth = Int where 0 <= it <= 16_777_215
+pub data Sprite { layer: u16, material: u16, depth: Depth = 0 }
 
 // Each call's id is its position in the order of arrival.
 pub fn calls_for(sprites: [Sprite]) -> List<DrawCall> {
@@ -17,23 +18,25 @@ pub fn sorted_calls_for(sprites: [Sprite]) -> List<DrawCall> {
   order.map(i => call_for(sprites, i))
 }
 
-// How many of the two bytes of the layer, and the two of the material, differ between sprites.
+// How many of the bytes of the layer, the material and the depth differ between sprites.
 pub fn varying_bytes(sprites: [Sprite]) -> Int {
-  columns = [
-    sprites.map(sprite => sprite.layer / 256),
-    sprites.map(sprite => sprite.layer % 256),
-    sprites.map(sprite => sprite.material / 256),
-    sprites.map(sprite => sprite.material % 256),
-  ]
-
-  columns.count(column => Set.of(column).size > 1)
+  rows = sprites.map(sort_bytes)
+  List.filled_by(7, column => rows.any(row => row[column] != rows[0][column])).count(it => it)
 }
 
+fn sort_bytes(sprite: Sprite) -> List<u8> {
+  bytes_of(sprite.layer, 2) + bytes_of(sprite.material, 2) + bytes_of(sprite.depth, 3)
+}
+
+fn bytes_of(value: Int, count: Size) -> List<u8> { u32(value).be_bytes().last_items(count) }
+
 fn is_drawn_before(a: Sprite, b: Sprite) -> Bool {
-  if a.layer != b.layer { a.layer < b.layer } else { a.material < b.material }
+  if a.layer != b.layer { return a.layer < b.layer }
+  if a.material != b.material { a.material < b.material } else { a.depth < b.depth }
 }
 
 fn call_for(sprites: [Sprite], i: Int) -> DrawCall {
-  key = Key(sprites[i].layer, sprites[i].material) catch e { panic("a u16 always fits: {e}") }
+  Sprite { layer, material, depth } = sprites[i]
+  key = Key.solid(layer, material, depth) catch e { panic("a sprite always fits: {e}") }
   DrawCall { key, id: u32(i) }
 }

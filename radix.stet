@@ -2,6 +2,7 @@
 
 import ./call { DrawCall, words_per_call }
 import ./histogram { Histograms, are_histograms, byte_of, count_bytes, key_bytes }
+import ./key { rank }
 import ./model { after_passes, byte_varies }
 import ./narrow
 import ./wide
@@ -14,7 +15,7 @@ const smallest_narrow_frame = 2500
 // frame that's too small to gain by them.
 pub fn sort(edit calls: [DrawCall], edit scratch: [u32], prefer_narrow: Bool = false) -> Int {
   require scratch.size == words_per_call * calls.size
-  claim calls == (old calls).sorted_by(call => call.key.bits)
+  claim calls == (old calls).sorted_by(call => rank(call.key))
   claim result == model.varying_bytes(old calls, key_bytes)
   claim never panics
   claim never allocates
@@ -28,7 +29,7 @@ pub fn sort(edit calls: [DrawCall], edit scratch: [u32], prefer_narrow: Bool = f
       or (last narrow.Tally.of returned tally and rest == (old calls)[tally.size..])
   }
 
-  proof model.four_passes_are_a_stable_sort(calls)
+  proof model.eight_passes_are_a_stable_sort(calls)
   if calls.is_empty() { return 0 }
   if (prefer_narrow or calls.size >= smallest_narrow_frame) and calls.size <= narrow.max_calls {
     return sort_large(edit calls, edit scratch, prefer_narrow)
@@ -54,7 +55,8 @@ fn sort_large(edit calls: [DrawCall], edit scratch: [u32], prefer_narrow: Bool) 
   varies = varying_places(calls, histograms)
 
   // The narrow passes can't skip either low byte.
-  can_be_narrow = tally.size == calls.size and varies[0] and varies[2]
+  can_be_narrow =
+    tally.size == calls.size and varies[narrow.low_place] and varies[narrow.layer_place]
   if can_be_narrow and (prefer_narrow or tally.is_worthwhile()) {
     narrow.sort(edit calls, edit scratch, tally, histograms)
   } else {

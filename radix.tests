@@ -6,7 +6,8 @@ import ./plain { Sprite, calls_for, sorted_calls_for, varying_bytes }
 // turn up in the result.
 fn radix_sorted(sprites: [Sprite]) -> List<DrawCall> {
   results = [true, false].map(prefer_narrow => {
-    var calls = calls_for(sprites), scratch = List.filled(2 * sprites.size, u32(0xffff_ffff))
+    var calls = calls_for(sprites)
+    var scratch = List.filled(words_per_call * sprites.size, u32(0xffff_ffff))
     expect sort(edit calls, edit scratch, prefer_narrow) == varying_bytes(sprites)
     calls
   })
@@ -40,15 +41,19 @@ test "every frame of up to four calls, on either side of a byte's edge, matches 
 
 // The bytes are in the key's order, least significant first.
 fn sprite_of(bytes: [u8]) -> Sprite {
-  Sprite { layer: u16(bytes[3]) * 256 + bytes[2], material: u16(bytes[1]) * 256 + bytes[0] }
+  Sprite {
+    layer: u16(bytes[6]) * 256 + bytes[5],
+    material: u16(bytes[4]) * 256 + bytes[3],
+    depth: (Int(bytes[2]) * 256 + bytes[1]) * 256 + bytes[0],
+  }
 }
 
 test "the result is the same whichever bytes are skipped" {
-  varying_places = each(0..16)  // One bit for each byte.
+  varying_places = each(0..128)  // One bit for each byte.
   shared_value = each(u8(0), 0x5a, 0xff)
   values = each(2, 256)  // With two, most keys tie. With 256, every bucket is used.
   var rng = random.new(varying_places)
-  sprites = List.filled_by(600, _ => sprite_of(List.filled_by(4, place => {
+  sprites = List.filled_by(600, _ => sprite_of(List.filled_by(7, place => {
     if ((varying_places >> place) & 1) == 1 { u8(rng.below(values)) } else { shared_value }
   })))
 
@@ -60,7 +65,7 @@ test "the result is the same whichever bytes are skipped" {
 test "a frame with just one key isn't moved at all" {
   size = each(1, 30, smallest_narrow_frame)
   var calls = calls_for(List.filled(size, Sprite { layer: each(u16(3), 300), material: 700 }))
-  var scratch = List.filled(2 * size, u32(0xffff_ffff))
+  var scratch = List.filled(words_per_call * size, u32(0xffff_ffff))
   _ = sort(edit calls, edit scratch, prefer_narrow: each(true, false))
   expect scratch.all(word => word == 0xffff_ffff)
 }
@@ -79,8 +84,8 @@ test "a frame of small keys gets no pass for a byte that they share" {
 }
 
 test "a byte isn't skipped if just one key differs in it" {
-  var odd_one_out = [u8(9); 4], sprites = List.filled(each(258, 259), sprite_of([9, 9, 9, 9]))
-  odd_one_out[each(0..4)] = each(u8(8), 10)
+  var odd_one_out = [u8(9); 7], sprites = List.filled(each(258, 259), sprite_of([9; 7]))
+  odd_one_out[each(0..7)] = each(u8(8), 10)
   sprites[each(0, 100, 128, 129, 257, sprites.size - 1)] = sprite_of(odd_one_out)
   expect varying_bytes(sprites) == 1
   expect radix_sorted(sprites) == sorted_calls_for(sprites)
@@ -108,6 +113,12 @@ test "one key that's just small enough for a word, or just too large, may come a
   expect radix_sorted(sprites) == sorted_calls_for(sprites)
 }
 
+test "one call with a depth may come anywhere in a frame of small keys" {
+  var sprites = small_sprites(21, seed: 1)
+  sprites[each(0, 7, 8, 15, 16, 20)] = Sprite { ..sprites[19], depth: 1 << each(0..24) }
+  expect radix_sorted(sprites) == sorted_calls_for(sprites)
+}
+
 test "one id that's just small enough for a word, or just too large, may come anywhere" {
   sprites = small_sprites(21, seed: 2)
   position = each(0, 7, 8, 15, 16, 20)
@@ -118,7 +129,7 @@ test "one id that's just small enough for a word, or just too large, may come an
     if call.id == position { call.id = id }
   }
 
-  var scratch = List.filled(2 * calls.size, u32(0))
+  var scratch = List.filled(words_per_call * calls.size, u32(0))
   _ = sort(edit calls, edit scratch, prefer_narrow: true)
   expect calls == expected
 }
@@ -162,13 +173,13 @@ test "any ids come back unchanged, and have no effect on the order" (ids: List<u
   for edit call in calls { call.id = ids[call.id] }
   for edit call in expected { call.id = ids[call.id] }
 
-  var scratch = List.filled(2 * calls.size, u32(0))
+  var scratch = List.filled(words_per_call * calls.size, u32(0))
   _ = sort(edit calls, edit scratch, prefer_narrow: true)
   expect calls == expected
 }
 
 // Both kinds of pass give the same result, so no claim would notice a frame taking the slower kind.
-// The wide passes write all over the scratch space, and the narrow ones only in its first half.
+// The wide passes write all over the scratch space, and the narrow ones only in its first third.
 test "a frame gets the narrow passes from 2,500 calls, if it has 20 for each material" {
   (size, materials, is_narrow) = each((2500, 125, true), (2499, 100, false), (2500, 126, false))
   sprites = List.filled_by(size, i => Sprite {
@@ -176,7 +187,7 @@ test "a frame gets the narrow passes from 2,500 calls, if it has 20 for each mat
     material: u16(2047 - 15 * (i % materials)),
   })
 
-  var calls = calls_for(sprites), scratch = List.filled(2 * size, u32(0xffff_ffff))
+  var calls = calls_for(sprites), scratch = List.filled(words_per_call * size, u32(0xffff_ffff))
   expect sort(edit calls, edit scratch) == 3
   expect calls == sorted_calls_for(sprites)
   expect scratch[size..].all(word => word == 0xffff_ffff) == is_narrow

@@ -194,13 +194,14 @@ spec fn stored(scratch: [u32]) -> [DrawCall] {
 
   claim result.size == scratch.size / words_per_call
   claim every slot, call in result {
-    call.key.bits == scratch[words_per_call * slot]
-      and call.id == scratch[words_per_call * slot + 1]
+    call.key.high == scratch[words_per_call * slot]
+      and call.key.low == scratch[words_per_call * slot + 1]
+      and call.id == scratch[words_per_call * slot + 2]
   }
 
   range_list(0, scratch.size / words_per_call).map(slot => DrawCall {
-    key: key.of_bits(scratch[words_per_call * slot]),
-    id: scratch[words_per_call * slot + 1],
+    key: key.of_bits(scratch[words_per_call * slot], scratch[words_per_call * slot + 1]),
+    id: scratch[words_per_call * slot + 2],
   })
 }
 
@@ -208,8 +209,9 @@ inline fn store(edit scratch: [u32], slot: Int, call: DrawCall) {
   require 0 <= slot < scratch.size / words_per_call
   claim stored(scratch) == stored(old scratch).with_item_at(slot, call)
 
-  scratch[words_per_call * slot] = call.key.bits
-  scratch[words_per_call * slot + 1] = call.id
+  scratch[words_per_call * slot] = call.key.high
+  scratch[words_per_call * slot + 1] = call.key.low
+  scratch[words_per_call * slot + 2] = call.id
 }
 
 inline fn load(scratch: [u32], slot: Int) -> DrawCall {
@@ -217,7 +219,7 @@ inline fn load(scratch: [u32], slot: Int) -> DrawCall {
   claim result == stored(scratch)[slot]
 
   DrawCall {
-    key: key.of_bits(scratch[words_per_call * slot]),
-    id: scratch[words_per_call * slot + 1],
+    key: key.of_bits(scratch[words_per_call * slot], scratch[words_per_call * slot + 1]),
+    id: scratch[words_per_call * slot + 2],
   }
 }

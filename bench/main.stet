@@ -42,7 +42,9 @@ fn Renderer.draw(edit self, sprites: [Sprite]) {
 
   // A sample is enough here, since the tests compare whole frames.
   for i in 0..@calls.size by 97 {
-    @checksum = @checksum *% 31 +% u64(@calls[i].key.bits ^ @calls[i].id) +% u64(passes)
+    call = @calls[i]
+    parts = (call.key.depth() << 32) | (call.key.layer() << 16) | call.key.material()
+    @checksum = @checksum *% 31 +% u64(parts ^ call.id) +% u64(passes)
   }
 }
 

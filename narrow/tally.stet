@@ -29,7 +29,7 @@ inline fn Tables.count(edit self, call: DrawCall, turn: Size, earlier: ProofOnly
   proved require has_small_key(call), earlier.size < max_calls, @have_counted(earlier)
   claim @have_counted(earlier + [call])
 
-  @by_material[turn % 2][call.key.bits % materials] += 1
+  @by_material[turn % 2][call.key.material() % materials] += 1
   @by_layer[turn % 4][byte_of(call, layer_place)] += 1
 }
 
@@ -61,13 +61,13 @@ pub simd fn Tally.of(calls: [DrawCall]) -> Tally {
     row = calls[at..at + row_size]
     var key_bits: u32 = 0
     for k in 0..row_size {
-      invariant (key_bits & wide_key_bits) != 0 or every i in 0..k { has_small_key(row[i]) }
+      invariant key_bits != 0 or every i in 0..k { has_small_key(row[i]) }
 
       proof mask_finds_wide_keys(key_bits, row[k])  // One test at the end covers the row.
-      key_bits |= row[k].key.bits
+      key_bits |= wide_bits(row[k])
     }
 
-    if (key_bits & wide_key_bits) != 0 { break }
+    if key_bits != 0 { break }
     prove every i in at..at + row_size { has_small_key(calls[i]) }  // The whole row passed.
     for k in 0..row_size {
       invariant tally.tables.have_counted(calls[..at + k])       // Part of the row is counted.
@@ -81,7 +81,7 @@ pub simd fn Tally.of(calls: [DrawCall]) -> Tally {
     at += row_size
   }
 
-  while at < calls.size and (calls[at].key.bits & wide_key_bits) == 0 {
+  while at < calls.size and wide_bits(calls[at]) == 0 {
     invariant at <= calls.size and tally.tables.have_counted(calls[..at])
     invariant every i in 0..at { calls[i].id <= id_bits }  // An OR can only add bits.
 
@@ -177,7 +177,7 @@ pub simd fn Tally.histograms(self) -> Histograms {
     }
   }
 
-  histograms[top_place][0] = @size
+  for place in [0, 1, 2, 5, top_place] { histograms[place][0] = @size }
   prove is_histogram(histograms[layer_place], @counted, layer_place)
   prove is_histogram(histograms[top_place], @counted, top_place)
   histograms

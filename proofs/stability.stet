@@ -1,4 +1,4 @@
-// Why four passes make a stable sort. Each call is tagged with its position in the order of
+// Why eight passes make a stable sort. Each call is tagged with its position in the order of
 // arrival, and after n passes the calls are in order of their n lowest bytes and then their tags.
 
 part of model
@@ -102,23 +102,23 @@ proof fn arrivals_are_distinct(size: Int, arrival: Int) {
   claim range_list(0, size).count_of(arrival) == Int(0 <= arrival < size)
 }
 
-proof fn four_bytes_are_the_key(a: Tagged, b: Tagged) {
-  require precedes(a, b, 4)
-  claim a.call.key.bits < b.call.key.bits
-    or (a.call.key.bits == b.call.key.bits and a.arrival < b.arrival)
+proof fn eight_bytes_are_the_key(a: Tagged, b: Tagged) {
+  require precedes(a, b, 8)
+  claim rank(a.call.key) < rank(b.call.key)
+    or (rank(a.call.key) == rank(b.call.key) and a.arrival < b.arrival)
 }
 
 proof fn tags_are_sources(calls: [DrawCall], tagged: [Tagged]) {
-  require is_permutation(tagged, with_tags(calls)), is_ordered(tagged, 4)
+  require is_permutation(tagged, with_tags(calls)), is_ordered(tagged, 8)
   claim is_gathered(without_tags(tagged), calls, tagged.map(each => each.arrival))
   claim every j in 0..tagged.size {
     every i in 0..j {
-      tagged[i].call.key.bits < tagged[j].call.key.bits
-        or (tagged[i].call.key.bits == tagged[j].call.key.bits
+      rank(tagged[i].call.key) < rank(tagged[j].call.key)
+        or (rank(tagged[i].call.key) == rank(tagged[j].call.key)
           and tagged[i].arrival < tagged[j].arrival)
     }
   } by {
-    four_bytes_are_the_key(tagged[i], tagged[j])
+    eight_bytes_are_the_key(tagged[i], tagged[j])
   }
 
   sources = tagged.map(each => each.arrival)
@@ -129,11 +129,11 @@ proof fn tags_are_sources(calls: [DrawCall], tagged: [Tagged]) {
 }
 
 pub proof fn bits_sort_as_parts_do(calls: [DrawCall]) {
-  spec by_bits = calls.sorted_by(call => call.key.bits)
-  spec by_parts = calls.sorted_by(call => (call.key.layer(), call.key.material()))
+  spec by_bits = calls.sorted_by(call => rank(call.key))
+  spec by_parts = calls.sorted_by(call => (call.key.layer(), call.key.material(), call.key.depth()))
   claim by_bits == by_parts
 
-  stable_sorts_agree(by_bits, by_parts, calls, (a, b) => a.key.bits < b.key.bits)
+  stable_sorts_agree(by_bits, by_parts, calls, (a, b) => rank(a.key) < rank(b.key))
 }
 
 spec fn with_key(calls: [DrawCall], shared: Key) -> [DrawCall] {

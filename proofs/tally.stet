@@ -1,10 +1,9 @@
-// Why a tally of materials and layers gives the histograms of all four bytes.
+// Why a tally of materials and layers gives the histograms of all eight bytes.
 
 part of narrow
 
 proof fn mask_finds_wide_keys(key_bits: u32, call: DrawCall) {
-  claim (((key_bits | call.key.bits) & wide_key_bits) == 0)
-    == ((key_bits & wide_key_bits) == 0 and has_small_key(call))
+  claim ((key_bits | wide_bits(call)) == 0) == (key_bits == 0 and has_small_key(call))
 }
 
 spec fn count_of_highs_below(calls: [DrawCall], high: Int, low: Int) -> Int {
