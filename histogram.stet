@@ -25,8 +25,17 @@ pub spec fn are_histograms(histograms: Histograms, calls: [DrawCall]) -> Bool {
 pub fn byte_of(call: DrawCall, place: BytePlace) -> u8 {
   claim result == digit(call, place)
 
-  half = if place < 4 { call.key.low } else { call.key.high }
-  u8.wrap(half >> (8 * (place % 4)))
+  word = if is_in_base(place) { call.key.base } else { call.key.extra }
+  u8.wrap(word >> shift_of(place))
+}
+
+pub fn is_in_base(place: BytePlace) -> Bool { place is 3 | 4 | 6 | 7 }
+
+table shift_of(place: BytePlace) -> Int {
+  0 or 3 => 0
+  1 or 4 => 8
+  2 or 6 => 16
+  else   => 24
 }
 
 // Adds all the bytes of the calls' keys to the histograms, in one pass.

@@ -1,9 +1,8 @@
-// Packs a layer, a material and a depth into 64 bits, whose order is the order of drawing.
+// Packs a layer, a material and a depth into two words.
 //
-//     bits 63 to 48   layer
-//     bits 47 to 40   0
-//     bits 39 to 24   material
-//     bits 23 to 0    depth
+//     base                    extra
+//     31 to 16   15 to 0      31 to 24   23 to 0
+//     layer      material     0          depth
 //
 // Each part starts on a byte boundary, so a part that stays below 256 leaves a whole byte unused.
 
@@ -12,13 +11,14 @@ pub const max_material = 0xffff
 pub const max_depth = 0xff_ffff
 
 // Only this module can set the bits, so a caller's keys have all been through `check_parts`.
-// They're kept in halves, since a u64 would pad a call from 12 bytes to 16.
-pub type Key { pub readonly high: u32, pub readonly low: u32 }
+// One u64 would pad a call from 12 bytes to 16. A key with no depth is all in `base`, so that
+// the frames that have none do as little as they can with `extra`.
+pub type Key { pub readonly base: u32, pub readonly extra: u32 }
 
 Key is Equal
 
 // Remakes a key that the sort has taken apart.
-pub fn of_bits(high: u32, low: u32) -> Key { Key { high, low } }
+pub fn of_bits(base: u32, extra: u32) -> Key { Key { base, extra } }
 
 // Each case holds the value that was refused.
 pub type KeyError = layer_out_of_range(Int) | material_out_of_range(Int) | depth_out_of_range(Int)
@@ -55,7 +55,7 @@ pub fn Key.solid(layer: Int, material: Int, depth: Int) -> Key fails KeyError {
   claim never allocates
 
   check_parts(layer, material, depth)
-  Key { high: (u32(layer) << 16) | (u32(material) >> 8), low: (u32(material) <<% 24) | u32(depth) }
+  Key { base: (u32(layer) << 16) | u32(material), extra: u32(depth) }
 }
 
 inline fn check_parts(layer: Int, material: Int, depth: Int) fails KeyError {
@@ -72,14 +72,18 @@ pub spec fn refusal(layer: Int, material: Int, depth: Int) -> KeyError? {
   none
 }
 
-pub fn Key.layer(self) -> Int { @high >> 16 }
+pub fn Key.layer(self) -> Int { @base >> 16 }
 
-pub fn Key.material(self) -> Int { ((@high & 0xff) << 8) | (@low >> 24) }
+pub fn Key.material(self) -> Int { @base & max_material }
 
-pub fn Key.depth(self) -> Int { @low & max_depth }
+pub fn Key.depth(self) -> Int { @extra & max_depth }
 
 // The number that calls are sorted by.
-pub spec fn rank(key: Key) -> Int { Int(key.high) * (1 << 32) + key.low }
+pub spec fn rank(key: Key) -> Int {
+  (base, extra) = (Int(key.base), Int(key.extra))
+  ((base / 65_536 * 256 + extra / 16_777_216) * 65_536 + base % 65_536) * 16_777_216
+    + extra % 16_777_216
+}
 
 // No material or depth, however large, can lift a call above one on a higher layer.
 pub proof fn bits_give_drawing_order(a: Key, b: Key) {

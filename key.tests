@@ -1,7 +1,7 @@
 test "a key has its layer on top, then its material and then its depth" {
-  expect Key.solid(0x1234, 0xabcd, 0x56_789e) == of_bits(0x1234_00ab, 0xcd56_789e)
+  expect Key.solid(0x1234, 0xabcd, 0x56_789e) == of_bits(0x1234_abcd, 0x0056_789e)
   expect Key(0, 0) == of_bits(0, 0)
-  expect Key.solid(max_layer, max_material, max_depth) == of_bits(0xffff_00ff, 0xffff_ffff)
+  expect Key.solid(max_layer, max_material, max_depth) == of_bits(0xffff_ffff, 0x00ff_ffff)
 }
 
 test "a key gives back its layer and material" (layer: u16, material: u16) {

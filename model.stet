@@ -9,12 +9,17 @@ import ./key { Key, rank }
 pub spec fn digit(call: DrawCall, place: Int) -> Int {
   claim 0 <= result < 256
 
-  bits = Int(if place < 4 { call.key.low } else { call.key.high })
-  match place % 4 {
-    0 => bits % 256
-    1 => bits / 256 % 256
-    2 => bits / 65_536 % 256
-    else => bits / 16_777_216
+  base = Int(call.key.base)
+  extra = Int(call.key.extra)
+  match place {
+    0 => extra % 256
+    1 => extra / 256 % 256
+    2 => extra / 65_536 % 256
+    3 => base % 256
+    4 => base / 256 % 256
+    5 => extra / 16_777_216
+    6 => base / 65_536 % 256
+    else => base / 16_777_216
   }
 }
 

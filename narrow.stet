@@ -37,20 +37,16 @@ const high_byte_shift = 29
 // A word has room for this many ids.
 pub const max_calls = 1 << layer_shift
 
+// The bits of a key's base that a word has no room for. It has none for any of `extra`.
+const wide_key_bits = ~u32(((layers - 1) << 16) | (materials - 1))
+
 // The last two passes hand on this many words at a time, which stay in the nearest cache.
 const batch_size = 1024
 
 type Batch = [u32; batch_size + row_size]
 
-// Those of the key's bits that the narrow passes have no room for. It's 0 for a small key.
-fn wide_bits(call: DrawCall) -> u32 {
-  (call.key.high & ~u32(((layers - 1) << 16) | (materials / 256 - 1)))
-    | (call.key.low & key.max_depth)
-}
-
-fn word_of(call: DrawCall) -> u32 {
-  (call.key.high <<% high_byte_shift) | ((call.key.high >> 16) <<% layer_shift) | call.id
-}
+// Reversing the base's bytes puts the low one on top, where the shift drops it.
+fn word_of(call: DrawCall) -> u32 { (call.key.base.swap_bytes() <<% (layer_shift - 8)) | call.id }
 
 fn high_byte_of(word: u32) -> u32 { word >> high_byte_shift }
 
@@ -59,10 +55,7 @@ fn layer_of(word: u32) -> u32 { (word >> layer_shift) % layers }
 fn call_of(word: u32, layer: u32, material: u16) -> DrawCall {
   require layer < layers
 
-  DrawCall {
-    key: key.of_bits((layer << 16) | (material >> 8), u32(material) <<% 24),
-    id: word % max_calls,
-  }
+  DrawCall { key: key.of_bits((layer << 16) | material, 0), id: word % max_calls }
 }
 
 spec fn has_small_key(call: DrawCall) -> Bool {

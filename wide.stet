@@ -194,8 +194,8 @@ spec fn stored(scratch: [u32]) -> [DrawCall] {
 
   claim result.size == scratch.size / words_per_call
   claim every slot, call in result {
-    call.key.high == scratch[words_per_call * slot]
-      and call.key.low == scratch[words_per_call * slot + 1]
+    call.key.base == scratch[words_per_call * slot]
+      and call.key.extra == scratch[words_per_call * slot + 1]
       and call.id == scratch[words_per_call * slot + 2]
   }
 
@@ -209,8 +209,8 @@ inline fn store(edit scratch: [u32], slot: Int, call: DrawCall) {
   require 0 <= slot < scratch.size / words_per_call
   claim stored(scratch) == stored(old scratch).with_item_at(slot, call)
 
-  scratch[words_per_call * slot] = call.key.high
-  scratch[words_per_call * slot + 1] = call.key.low
+  scratch[words_per_call * slot] = call.key.base
+  scratch[words_per_call * slot + 1] = call.key.extra
   scratch[words_per_call * slot + 2] = call.id
 }
 

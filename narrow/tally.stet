@@ -29,7 +29,7 @@ inline fn Tables.count(edit self, call: DrawCall, turn: Size, earlier: ProofOnly
   proved require has_small_key(call), earlier.size < max_calls, @have_counted(earlier)
   claim @have_counted(earlier + [call])
 
-  @by_material[turn % 2][call.key.material() % materials] += 1
+  @by_material[turn % 2][call.key.base % materials] += 1
   @by_layer[turn % 4][byte_of(call, layer_place)] += 1
 }
 
@@ -43,6 +43,9 @@ pub type Tally {
   claim @size == @counted.size <= max_calls
   claim @tables.have_counted(@counted)
   claim every call in @counted { call.id <= @id_bits }
+
+// Takes the words of one key, or of several ORed together.
+fn are_small(bases: u32, extras: u32) -> Bool { ((bases & wide_key_bits) | extras) == 0 }
 
 // Counts the calls up to the first whose key is too large for a word.
 pub simd fn Tally.of(calls: [DrawCall]) -> Tally {
@@ -59,15 +62,16 @@ pub simd fn Tally.of(calls: [DrawCall]) -> Tally {
 
     calls.prefetch(at + 128)
     row = calls[at..at + row_size]
-    var key_bits: u32 = 0
+    var bases: u32 = 0, extras: u32 = 0
     for k in 0..row_size {
-      invariant key_bits != 0 or every i in 0..k { has_small_key(row[i]) }
+      invariant not are_small(bases, extras) or every i in 0..k { has_small_key(row[i]) }
 
-      proof mask_finds_wide_keys(key_bits, row[k])  // One test at the end covers the row.
-      key_bits |= wide_bits(row[k])
+      proof mask_finds_wide_keys(bases, extras, row[k])  // One test at the end covers the row.
+      bases |= row[k].key.base
+      extras |= row[k].key.extra
     }
 
-    if key_bits != 0 { break }
+    if not are_small(bases, extras) { break }
     prove every i in at..at + row_size { has_small_key(calls[i]) }  // The whole row passed.
     for k in 0..row_size {
       invariant tally.tables.have_counted(calls[..at + k])       // Part of the row is counted.
@@ -81,18 +85,18 @@ pub simd fn Tally.of(calls: [DrawCall]) -> Tally {
     at += row_size
   }
 
-  while at < calls.size and wide_bits(calls[at]) == 0 {
+  while at < calls.size and are_small(calls[at].key.base, calls[at].key.extra) {
     invariant at <= calls.size and tally.tables.have_counted(calls[..at])
     invariant every i in 0..at { calls[i].id <= id_bits }  // An OR can only add bits.
 
-    proof mask_finds_wide_keys(0, calls[at])
+    proof mask_finds_wide_keys(0, 0, calls[at])
     prove calls[..at + 1] == calls[..at] + [calls[at]]  // One more call is counted.
     tally.tables.count(calls[at], turn: 0, earlier: proof_only(calls[..at]))
     id_bits |= calls[at].id
     at += 1
   }
 
-  proof if at < calls.size { mask_finds_wide_keys(0, calls[at]) }  // That's why it stopped.
+  proof if at < calls.size { mask_finds_wide_keys(0, 0, calls[at]) }  // That's why it stopped.
   tally.size = at
   tally.counted = proof_only(calls[..at])
   tally.id_bits = id_bits

@@ -2,8 +2,9 @@
 
 part of narrow
 
-proof fn mask_finds_wide_keys(key_bits: u32, call: DrawCall) {
-  claim ((key_bits | wide_bits(call)) == 0) == (key_bits == 0 and has_small_key(call))
+proof fn mask_finds_wide_keys(bases: u32, extras: u32, call: DrawCall) {
+  claim are_small(bases | call.key.base, extras | call.key.extra)
+    == (are_small(bases, extras) and has_small_key(call))
 }
 
 spec fn count_of_highs_below(calls: [DrawCall], high: Int, low: Int) -> Int {
