@@ -1,4 +1,4 @@
-// Puts a frame's draw calls in order, by layer, material and depth.
+// Puts a frame's draw calls in order, by layer, then by kind, and then as each kind needs.
 //
 //     var sorter = Sorter()  // Keep this from one frame to the next.
 //     var calls = [DrawCall { key: Key(1, 40), id: 0 }, DrawCall { key: Key(0, 7), id: 1 }]
@@ -9,11 +9,12 @@ pub module
 must not panic
 
 import ./call { words_per_call }
-import ./key
+import ./key { drawing_order }
 import ./model
 import ./radix
 
 pub type Key = key.Key
+pub type Kind = key.Kind
 pub type KeyError = key.KeyError
 pub type DrawCall = call.DrawCall
 
@@ -36,11 +37,12 @@ pub fn Sorter.new(capacity: Size = 0) -> Sorter {
   Sorter { scratch: new_scratch(capacity) }
 }
 
-// Sorts the calls by layer, material and depth. Those with equal keys stay in the order they were
-// in. Returns how many of the key's eight bytes got a pass, for a profiler to show.
+// Sorts the calls by layer. Within a layer, solid calls go by material and then nearest first,
+// translucent ones follow, farthest first and then by material, and overlays come last. Those that
+// tie stay in the order they were in. Returns how many of the key's eight bytes got a pass, for a
+// profiler to show.
 pub fn Sorter.sort(edit self, edit calls: [DrawCall]) -> ignorable Int {
-  claim calls
-    == (old calls).sorted_by(call => (call.key.layer(), call.key.material(), call.key.depth()))
+  claim calls == (old calls).sorted_by(call => drawing_order(call.key))
 
   // These say what would go wrong on the screen, without relying on another sort. Nothing is drawn
   // over what belongs above it, nothing is lost or drawn twice, and ties never swap and flicker.
@@ -55,14 +57,9 @@ pub fn Sorter.sort(edit self, edit calls: [DrawCall]) -> ignorable Int {
     model.passes_keep_ties(old calls, 8, shared)
   }
 
-  claim result
-    == Int(keys_differ(old calls, each => each.layer() / 256))
-      + Int(keys_differ(old calls, each => each.layer() % 256))
-      + Int(keys_differ(old calls, each => each.material() / 256))
-      + Int(keys_differ(old calls, each => each.material() % 256))
-      + Int(keys_differ(old calls, each => each.depth() / 65_536))
-      + Int(keys_differ(old calls, each => each.depth() / 256 % 256))
-      + Int(keys_differ(old calls, each => each.depth() % 256))
+  claim every layer: Int { overlays_on(calls, layer) == overlays_on(old calls, layer) }
+
+  claim result == passes_for(old calls)
 
   // `radix.sort` claims that it never allocates. No claim here can say that of just the frames that
   // fit, so only the tests would notice a line below that allocated without `new_scratch`.
@@ -87,7 +84,37 @@ pub fn Sorter.sort(edit self, edit calls: [DrawCall]) -> ignorable Int {
 fn new_scratch(calls: Size) -> List<u32> { List.filled(words_per_call * calls, 0) }
 
 pub spec fn may_go_before(a: Key, b: Key) -> Bool {
-  a.layer() < b.layer() or (a.layer() == b.layer() and a.material() <= b.material())
+  if a.layer() != b.layer() { return a.layer() < b.layer() }
+  match (a.kind(), b.kind()) {
+    (:solid, :solid) => (a.material(), a.depth()) <= (b.material(), b.depth())
+    (:translucent, :translucent) => (b.depth(), a.material()) <= (a.depth(), b.material())
+    (:solid, _) | (_, :overlay) => true
+    else => false
+  }
+}
+
+pub spec fn overlays_on(calls: [DrawCall], layer: Int) -> [DrawCall] {
+  calls.filter(call => call.key.kind() == :overlay and call.key.layer() == layer)
+}
+
+// This is the README's way to work out the number of passes.
+pub spec fn passes_for(calls: [DrawCall]) -> Int {
+  Int(keys_differ(calls, each => each.layer() / 256))
+    + Int(keys_differ(calls, each => each.layer() % 256))
+    + Int(keys_differ(calls, each => Int(each.kind())))
+    + Int(keys_differ(calls, each => order_in_kind(each) / (1 << 32)))
+    + Int(keys_differ(calls, each => order_in_kind(each) / (1 << 24) % 256))
+    + Int(keys_differ(calls, each => order_in_kind(each) / (1 << 16) % 256))
+    + Int(keys_differ(calls, each => order_in_kind(each) / (1 << 8) % 256))
+    + Int(keys_differ(calls, each => order_in_kind(each) % 256))
+}
+
+pub spec fn order_in_kind(each: Key) -> Int {
+  match each.kind() {
+    :solid => each.material() * 16_777_216 + each.depth()
+    :translucent => (16_777_215 - each.depth()) * 65_536 + each.material()
+    :overlay => 0
+  }
 }
 
 pub spec fn keys_differ(calls: [DrawCall], byte: fn(Key) -> Int) -> Bool {
@@ -97,8 +124,15 @@ pub spec fn keys_differ(calls: [DrawCall], byte: fn(Key) -> Int) -> Bool {
 }
 
 proof fn places_are_bytes_of_parts(calls: [DrawCall]) {
-  claim model.byte_varies(calls, 3) == keys_differ(calls, each => each.material() % 256)
-  claim model.byte_varies(calls, 4) == keys_differ(calls, each => each.material() / 256)
+  claim model.byte_varies(calls, 0) == keys_differ(calls, each => order_in_kind(each) % 256)
+  claim model.byte_varies(calls, 1)
+    == keys_differ(calls, each => order_in_kind(each) / (1 << 8) % 256)
+  claim model.byte_varies(calls, 2)
+    == keys_differ(calls, each => order_in_kind(each) / (1 << 16) % 256)
+  claim model.byte_varies(calls, 3)
+    == keys_differ(calls, each => order_in_kind(each) / (1 << 24) % 256)
+  claim model.byte_varies(calls, 4) == keys_differ(calls, each => order_in_kind(each) / (1 << 32))
+  claim model.byte_varies(calls, 5) == keys_differ(calls, each => Int(each.kind()))
   claim model.byte_varies(calls, 6) == keys_differ(calls, each => each.layer() % 256)
   claim model.byte_varies(calls, 7) == keys_differ(calls, each => each.layer() / 256)
 }

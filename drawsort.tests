@@ -29,6 +29,40 @@ test "solid calls go by material, and then nearest first" {
   expect sort_keys(keys).ids == [1, 3, 2, 4, 0]
 }
 
+test "translucent calls go farthest first, and then by material" {
+  parts = [(5, 255), (9, 65_536), (1, 256), (4, 65_536), (9, 65_536), (0, 0)]
+  keys = parts.map(((material, depth)) => Key.translucent(2, material, depth))
+  expect sort_keys(keys).ids == [3, 1, 4, 2, 0, 5]
+}
+
+test "overlays go in the order they arrived, and their materials cost no pass" {
+  keys = [40, 7, 65_535, 7].map(material => Key.overlay(9, material))
+  expect sort_keys(keys) == Sorted { ids: [0, 1, 2, 3], passes: 0 }
+  expect keys.map(overlay => overlay.material()) == [40, 7, 65_535, 7]
+  expect keys.all(overlay => overlay.depth() == 0)
+  expect keys[1] == keys[3] and keys[0] != keys[1]
+}
+
+test "the layer comes first, and then the kind" {
+  keys = [
+    Key.overlay(0, 8),
+    Key.translucent(1, 0, 16_777_215),
+    Key.solid(1, 65_535, 16_777_215),
+    Key.translucent(0, 65_535, 0),
+    Key.overlay(0, 2),
+    Key.solid(0, 6, 3),
+    Key.overlay(65_535, 0),
+    Key.solid(1, 0, 0),
+  ]
+
+  expect sort_keys(keys).ids == [5, 3, 0, 4, 7, 2, 1, 6]
+  expect keys.map(made => made.layer()) == [0, 1, 1, 0, 0, 0, 65_535, 1]
+  expect keys.map(made => made.material()) == [8, 0, 65_535, 65_535, 2, 6, 0, 0]
+  expect keys.map(made => made.depth()) == [0, 16_777_215, 16_777_215, 0, 0, 3, 0, 0]
+  expect keys.map(made => made.kind())
+    == [:overlay, :translucent, :solid, :translucent, :overlay, :solid, :overlay, :solid]
+}
+
 test "a depth that every solid call shares costs no pass" {
   parts = [(1, 300), (0, 12), (0, 3), (0, 3)]
   keys = parts.map(((layer, material)) => Key.solid(layer, material, 70_000))
@@ -95,6 +129,29 @@ test "a frame for either kind of pass allocates nothing after a larger one for t
   if later > 100 { calls[0].key = Key(max_layer, max_material) }  // This rules out narrow passes.
   sorter.sort(edit calls)
   expect sorter.bytes_allocated_to_sort(later) == 0
+}
+
+test "the first frame to have depths and other kinds allocates nothing" {
+  var sorter = Sorter(), rng = random.new(7), sprites = random_sprites(100_000)
+  expect sorter.bytes_allocated_to_sort(100_000) > 0
+  for edit sprite in sprites {
+    sprite.kind = Kind.all[rng.below(3)]
+    sprite.depth = rng.below(max_depth + 1)
+  }
+
+  var calls = calls_for(sprites)
+  expect sim.bytes_allocated(() => { sorter.sort(edit calls) }) == 0
+  expect calls == sorted_calls_for(sprites)
+}
+
+test "part of any list is sorted alone, and within the capacity allocates nothing" (
+  sprites: List<Sprite>,
+) {
+  first = DrawCall { key: Key.overlay(max_layer, 1), id: 7 }
+  last = DrawCall { key: Key(0, 0), id: 8 }
+  var sorter = Sorter(sprites.size), calls = [first] + calls_for(sprites) + [last]
+  expect sim.bytes_allocated(() => { sorter.sort(edit calls[1..1 + sprites.size]) }) == 0
+  expect calls == [first] + sorted_calls_for(sprites) + [last]
 }
 
 test "no frame allocates unless it's the largest so far" (counts: List<u8>) {

@@ -1,11 +1,12 @@
 // Counts how many keys have each value of each byte, which tells a pass where its buckets are.
 
 import ./call { DrawCall }
+import ./key { sorted_extra }
 import ./model { bucket_size, bucket_start, digit }
 
 pub const key_bytes = 8
 
-// Which byte of a key, where 0 is the least significant.
+// Which of the bytes that a key is sorted by, where 0 is the least significant.
 pub type BytePlace = Int where 0 <= it < key_bytes
 
 // How many keys have each value of one byte.
@@ -25,7 +26,7 @@ pub spec fn are_histograms(histograms: Histograms, calls: [DrawCall]) -> Bool {
 pub fn byte_of(call: DrawCall, place: BytePlace) -> u8 {
   claim result == digit(call, place)
 
-  word = if is_in_base(place) { call.key.base } else { call.key.extra }
+  word = if is_in_base(place) { call.key.base } else { sorted_extra(call.key) }
   u8.wrap(word >> shift_of(place))
 }
 

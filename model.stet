@@ -3,14 +3,14 @@
 part proofs/pass, proofs/stability
 
 import ./call { DrawCall }
-import ./key { Key, rank }
+import ./key { Key, drawing_order, rank, sorted_extra }
 
-// One byte of a call's key, where place 0 is the least significant.
+// One byte of a key's rank, where place 0 is the least significant.
 pub spec fn digit(call: DrawCall, place: Int) -> Int {
   claim 0 <= result < 256
 
   base = Int(call.key.base)
-  extra = Int(call.key.extra)
+  extra = Int(sorted_extra(call.key))
   match place {
     0 => extra % 256
     1 => extra / 256 % 256

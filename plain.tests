@@ -1,10 +1,12 @@
 // The plain version that the tests compare with. It knows nothing of how keys are packed.
 
 import ./call { DrawCall }
-import ./key { Key }
+import ./key { Key, Kind }
 
 pub type Depth = Int where 0 <= it <= 16_777_215
-pub data Sprite { layer: u16, material: u16, depth: Depth = 0 }
+
+// An overlay's depth is ignored.
+pub data Sprite { layer: u16, material: u16, depth: Depth = 0, kind: Kind = :solid }
 
 // Each call's id is its position in the order of arrival.
 pub fn calls_for(sprites: [Sprite]) -> List<DrawCall> {
@@ -18,25 +20,43 @@ pub fn sorted_calls_for(sprites: [Sprite]) -> List<DrawCall> {
   order.map(i => call_for(sprites, i))
 }
 
-// How many of the bytes of the layer, the material and the depth differ between sprites.
+// How many of the eight bytes that the README lists differ between sprites.
 pub fn varying_bytes(sprites: [Sprite]) -> Int {
   rows = sprites.map(sort_bytes)
-  List.filled_by(7, column => rows.any(row => row[column] != rows[0][column])).count(it => it)
+  List.filled_by(8, column => rows.any(row => row[column] != rows[0][column])).count(it => it)
 }
 
 fn sort_bytes(sprite: Sprite) -> List<u8> {
-  bytes_of(sprite.layer, 2) + bytes_of(sprite.material, 2) + bytes_of(sprite.depth, 3)
+  within_kind = match sprite.kind {
+    :solid => bytes_of(sprite.material, 2) + bytes_of(sprite.depth, 3)
+    :translucent => bytes_of(16_777_215 - sprite.depth, 3) + bytes_of(sprite.material, 2)
+    :overlay => List.filled(5, u8(0))
+  }
+
+  bytes_of(sprite.layer, 2) + bytes_of(Int(sprite.kind), 1) + within_kind
 }
 
 fn bytes_of(value: Int, count: Size) -> List<u8> { u32(value).be_bytes().last_items(count) }
 
 fn is_drawn_before(a: Sprite, b: Sprite) -> Bool {
   if a.layer != b.layer { return a.layer < b.layer }
-  if a.material != b.material { a.material < b.material } else { a.depth < b.depth }
+  if a.kind != b.kind { return a.kind is :solid or b.kind is :overlay }
+  match a.kind {
+    :solid => if a.material != b.material { a.material < b.material } else { a.depth < b.depth }
+    :translucent => if a.depth != b.depth { a.depth > b.depth } else { a.material < b.material }
+    :overlay => false
+  }
+}
+
+pub fn key_for(sprite: Sprite) -> Key {
+  match sprite.kind {
+    :solid => Key.solid(sprite.layer, sprite.material, sprite.depth)
+    :translucent => Key.translucent(sprite.layer, sprite.material, sprite.depth)
+    :overlay => Key.overlay(sprite.layer, sprite.material)
+  }
 }
 
 fn call_for(sprites: [Sprite], i: Int) -> DrawCall {
-  Sprite { layer, material, depth } = sprites[i]
-  key = Key.solid(layer, material, depth) catch e { panic("a sprite always fits: {e}") }
+  key = key_for(sprites[i]) catch e { panic("a sprite always fits: {e}") }
   DrawCall { key, id: u32(i) }
 }

@@ -1,4 +1,5 @@
 import random
+import ./key { Kind }
 import ./plain { Sprite, calls_for, sorted_calls_for, varying_bytes }
 
 // Also checks that each byte that varies got a pass, and no other, and that the result is the same
@@ -36,6 +37,22 @@ test "every frame of up to four calls, on either side of a byte's edge, matches 
   }))
 
   sprites = List.filled_by(each(1..=4), _ => kinds[each(0..4)])
+  expect radix_sorted(sprites) == sorted_calls_for(sprites)
+}
+
+// Each part has a few values, on either side of a byte's edge, so that many calls tie in each.
+fn crowded_sprites(count: Size, seed: Int) -> List<Sprite> {
+  var rng = random.new(seed)
+  List.filled_by(count, _ => Sprite {
+    layer: u16(255 + rng.below(2)),
+    material: [u16(0), 255, 256, 65_535][rng.below(4)],
+    depth: [0, 255, 256, 65_535, 65_536, 16_777_215][rng.below(6)],
+    kind: Kind.all[rng.below(3)],
+  })
+}
+
+test "a frame of all three kinds, with many ties, matches the plain sort" (count: u8, seed: u16) {
+  sprites = crowded_sprites(count, seed)
   expect radix_sorted(sprites) == sorted_calls_for(sprites)
 }
 
@@ -116,6 +133,13 @@ test "one key that's just small enough for a word, or just too large, may come a
 test "one call with a depth may come anywhere in a frame of small keys" {
   var sprites = small_sprites(21, seed: 1)
   sprites[each(0, 7, 8, 15, 16, 20)] = Sprite { ..sprites[19], depth: 1 << each(0..24) }
+  expect radix_sorted(sprites) == sorted_calls_for(sprites)
+}
+
+test "one call of another kind may come anywhere in a frame of small keys" {
+  var sprites = small_sprites(21, seed: 1)
+  kind = each(Kind.translucent, Kind.overlay)
+  sprites[each(0, 7, 8, 15, 16, 20)] = Sprite { ..sprites[19], kind, depth: each(0, 16_777_215) }
   expect radix_sorted(sprites) == sorted_calls_for(sprites)
 }
 

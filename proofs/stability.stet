@@ -130,7 +130,7 @@ proof fn tags_are_sources(calls: [DrawCall], tagged: [Tagged]) {
 
 pub proof fn bits_sort_as_parts_do(calls: [DrawCall]) {
   spec by_bits = calls.sorted_by(call => rank(call.key))
-  spec by_parts = calls.sorted_by(call => (call.key.layer(), call.key.material(), call.key.depth()))
+  spec by_parts = calls.sorted_by(call => drawing_order(call.key))
   claim by_bits == by_parts
 
   stable_sorts_agree(by_bits, by_parts, calls, (a, b) => rank(a.key) < rank(b.key))
