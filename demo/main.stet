@@ -1,6 +1,6 @@
 // Sorts 300 frames of a made-up city, and checks and times each against a plain comparison sort.
 
-import drawsort { DrawCall, Sorter }
+import drawsort { DrawCall, Key, Sorter }
 import ./city
 
 data Totals {
@@ -17,7 +17,7 @@ fn main() {
   totals = play(frames)
   Console.print("{frames} frames matched a stable comparison sort. The average frame:")
   print_row("draw calls", totals.calls / frames)
-  print_row("passes, out of 4", totals.passes / frames)
+  print_row("passes, out of 8", totals.passes / frames)
   print_row("material switches, unsorted", totals.switches_before / frames)
   print_row("material switches, sorted", totals.switches_after / frames)
   print_row("radix sort, microseconds", totals.radix_time.micros() / frames)
@@ -37,7 +37,7 @@ fn play(frames: Int) -> Totals {
     totals.switches_before += material_switches(calls)
 
     plain_start = Clock.monotonic()
-    expected = calls.sorted_by(call => (call.key.layer(), call.key.material()))
+    expected = calls.sorted_by(call => drawing_order(call.key))
     totals.plain_time += Clock.monotonic() - plain_start
 
     radix_start = Clock.monotonic()
@@ -49,6 +49,14 @@ fn play(frames: Int) -> Totals {
   }
 
   totals
+}
+
+fn drawing_order(key: Key) -> (Int, Int, Int, Int) {
+  match key.kind() {
+    :solid => (key.layer(), 0, key.material(), key.depth())
+    :translucent => (key.layer(), 1, -key.depth(), key.material())
+    :overlay => (key.layer(), 2, 0, 0)
+  }
 }
 
 // How often a renderer that drew the calls in this order would have to change its material.

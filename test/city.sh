@@ -7,4 +7,4 @@ report=$(timeout 60 tmp/city)
 echo "$report"
 echo "$report" | grep -q '^300 frames matched'
 echo "$report" | grep -q 'draw calls  *100,[0-9][0-9][0-9]$'
-echo "$report" | grep -q 'passes, out of 4  *3$'
+echo "$report" | grep -q 'passes, out of 8  *7$'
