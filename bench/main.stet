@@ -4,7 +4,7 @@
 //
 // That sorts 30 runs of 300 frames. It logs the times, and prints a checksum to compare builds by.
 
-import drawsort { DrawCall, Key, Sorter }
+import drawsort { DrawCall, Key, Sorter, max_depth }
 import random
 import ./city { City, Sprite }
 
@@ -14,6 +14,7 @@ table Load   | size: Int? {
   city       | none
   mixed_city | none     // The ground and the buildings share their materials.
   large_ids  | none     // The city, with ids that use all 32 bits.
+  all_kinds  | none     // The city, with all three kinds and depths over the whole range.
   random     | 100_000  // Every byte of the key takes every value.
   sorted     | 100_000  // Random keys that are already in order.
   equal      | 100_000  // One key, so every byte is skipped.
@@ -25,6 +26,7 @@ table Load   | size: Int? {
 // Packs and sorts frames, and keeps track of the time that it takes.
 type Renderer {
   id_step: u32,
+  has_all_kinds: Bool,
   sorter: Sorter = Sorter(),
   calls: List<DrawCall> = [],
   packing: Duration = 0s,
@@ -34,7 +36,12 @@ type Renderer {
 
 fn Renderer.draw(edit self, sprites: [Sprite]) {
   start = Clock.monotonic()
-  pack(sprites, @id_step, edit @calls)
+  if @has_all_kinds {
+    pack_all_kinds(sprites, edit @calls)
+  } else {
+    pack(sprites, @id_step, edit @calls)
+  }
+
   packed = Clock.monotonic()
   passes = @sorter.sort(edit @calls)
   @sorting += Clock.monotonic() - packed
@@ -52,6 +59,21 @@ fn pack(sprites: [Sprite], id_step: u32, edit calls: List<DrawCall>) {
   calls.clear()
   for i, sprite in sprites {
     calls.push(DrawCall { key: Key(sprite.layer, sprite.material), id: u32(i) *% id_step })
+  }
+}
+
+// A fifth of the calls are translucent, and one in twenty is an overlay.
+fn pack_all_kinds(sprites: [Sprite], edit calls: List<DrawCall>) {
+  calls.clear()
+  var rng = random.new(sprites.size)
+  for i, sprite in sprites {
+    key = match rng.below(20) {
+      0 => Key.overlay(sprite.layer, sprite.material)
+      1..=4 => Key.translucent(sprite.layer, sprite.material, rng.below(max_depth + 1))
+      else => Key.solid(sprite.layer, sprite.material, rng.below(max_depth + 1))
+    }
+
+    calls.push(DrawCall { key, id: u32(i) })
   }
 }
 
@@ -92,7 +114,11 @@ fn main() {
 
   city = City(frames_per_run, mixes_materials: load is :mixed_city)
   fixed = fixed_frame(load, city)
-  var renderer = Renderer { id_step: if load is :large_ids { 0x9e37_79b1 } else { 1 } }
+  var renderer = Renderer {
+    id_step: if load is :large_ids { 0x9e37_79b1 } else { 1 },
+    has_all_kinds: load is :all_kinds,
+  }
+
   for _ in 0..runs {
     for frame in 0..frames_per_run {
       renderer.draw(if fixed is some(sprites) { sprites[..] } else { city.view(frame) })

@@ -1,13 +1,21 @@
 // Compares large frames with a comparison sort in an optimized build. The other tests run vector
 // code a lane at a time, and this runs the real instructions.
 
-import drawsort { DrawCall, Key, Sorter }
+import drawsort { DrawCall, Key, Kind, Sorter, max_depth }
 import random
 
 // With an `id_step` of 1 the ids are positions, and with this they use all 32 bits.
 const large_id_step: u32 = 0x9e37_79b1
 
-data Shape { size: Size, layers: Int, ground_share: F64, materials: List<Int>, id_step: u32 }
+data Shape {
+  size: Size,
+  layers: Int,
+  ground_share: F64,
+  materials: List<Int>,
+  id_step: u32,
+  kinds: List<Kind> = [:solid],
+  depths: List<Int> = [0],
+}
 
 fn main() {
   var sorter = Sorter(), rng = random.new(1)
@@ -22,6 +30,19 @@ fn main() {
   }
 
   for _ in 0..1000 { _ = check(any_shape(edit rng), edit sorter, edit rng) }
+  for _ in 0..500 { _ = check(any_mixed_shape(edit rng), edit sorter, edit rng) }
+
+  largest = Shape {
+    size: (1 << 21) + 1,
+    layers: 65_536,
+    ground_share: 0.6,
+    materials,
+    id_step: large_id_step,
+    kinds: Kind.all,
+    depths: any_depths(100_000, edit rng),
+  }
+
+  if check(largest, edit sorter, edit rng) != 8 { panic("the largest frame didn't take 8 passes") }
 }
 
 fn any_shape(edit rng: random.Rng) -> Shape {
@@ -35,20 +56,48 @@ fn any_shape(edit rng: random.Rng) -> Shape {
   }
 }
 
+fn any_mixed_shape(edit rng: random.Rng) -> Shape {
+  kinds = List.filled_by(1 + rng.below(6), _ => Kind.all[rng.below(3)])
+  depth_count = [1, 3, 5000][rng.below(3)]
+  Shape { ..any_shape(edit rng), kinds, depths: any_depths(depth_count, edit rng) }
+}
+
+fn any_depths(count: Size, edit rng: random.Rng) -> List<Int> {
+  List.filled_by(count, _ => rng.below([1, 256, 65_536, max_depth + 1][rng.below(4)]))
+}
+
 // Returns the number of passes.
 fn check(shape: Shape, edit sorter: Sorter, edit rng: random.Rng) -> Int {
   var calls = List<DrawCall>()
   for i in 0..shape.size {
     layer = if rng.chance(shape.ground_share) { 0 } else { rng.below(shape.layers) }
     material = shape.materials[rng.below(shape.materials.size)]
-    calls.push(DrawCall { key: Key(layer, material), id: u32(i) *% shape.id_step })
+    depth = shape.depths[rng.below(shape.depths.size)]
+    key = match shape.kinds[rng.below(shape.kinds.size)] {
+      :solid => Key.solid(layer, material, depth)
+      :translucent => Key.translucent(layer, material, depth)
+      :overlay => Key.overlay(layer, material)
+    }
+
+    calls.push(DrawCall { key, id: u32(i) *% shape.id_step })
   }
 
-  expected = calls.sorted_by(call => (call.key.layer(), call.key.material()))
+  var expected = copy calls
+  expected.sort_with((a, b) => is_drawn_before(a.key, b.key))
   passes = sorter.sort(edit calls)
   if calls != expected {
     panic("{shape.size} calls on {shape.layers} layers were sorted wrongly")
   }
 
   passes
+}
+
+fn is_drawn_before(a: Key, b: Key) -> Bool {
+  if a.layer() != b.layer() { return a.layer() < b.layer() }
+  if a.kind() != b.kind() { return a.kind() is :solid or b.kind() is :overlay }
+  match a.kind() {
+    :solid => (a.material(), a.depth()) < (b.material(), b.depth())
+    :translucent => (b.depth(), a.material()) < (a.depth(), b.material())
+    :overlay => false
+  }
 }
