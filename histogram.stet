@@ -26,13 +26,19 @@ pub spec fn are_histograms(histograms: Histograms, calls: [DrawCall]) -> Bool {
 pub fn byte_of(call: DrawCall, place: BytePlace) -> u8 {
   claim result == digit(call, place)
 
-  word = if is_in_base(place) { call.key.base } else { sorted_extra(call.key) }
-  u8.wrap(word >> shift_of(place))
+  byte_at(call, is_in_base(place), shift_of(place))
+}
+
+// This is for a loop that finds where its byte is just once.
+pub inline fn byte_at(call: DrawCall, in_base: Bool, shift: Shift) -> u8 {
+  u8.wrap((if in_base { call.key.base } else { sorted_extra(call.key) }) >> shift)
 }
 
 pub fn is_in_base(place: BytePlace) -> Bool { place is 3 | 4 | 6 | 7 }
 
-table shift_of(place: BytePlace) -> Int {
+pub type Shift = Int where 0 <= it <= 24
+
+pub table shift_of(place: BytePlace) -> Shift {
   0 or 3 => 0
   1 or 4 => 8
   2 or 6 => 16

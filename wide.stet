@@ -2,7 +2,8 @@
 
 import ./call { DrawCall, words_per_call }
 import ./histogram {
-  BytePlace, Histogram, Histograms, are_histograms, bucket_starts, byte_of, is_histogram, key_bytes,
+  BytePlace, Histogram, Histograms, are_histograms, bucket_starts, byte_at, is_histogram,
+  is_in_base, key_bytes, shift_of,
 }
 import ./key
 import ./model { after_pass, after_passes, byte_varies, digit, slot_for, varying_bytes }
@@ -64,7 +65,12 @@ simd fn scatter_to_scratch(
   proved require is_histogram(histogram, calls, place), byte_varies(calls, place)
   claim stored(scratch) == after_pass(old calls, place)
 
-  scatter(edit calls, edit scratch, :in_calls, place, histogram)
+  // Each of a key's words gets its own copy of the loop, which then has no choice to make.
+  if is_in_base(place) {
+    scatter(edit calls, edit scratch, :in_calls, place, histogram, in_base: true)
+  } else {
+    scatter(edit calls, edit scratch, :in_calls, place, histogram, in_base: false)
+  }
 }
 
 simd fn scatter_from_scratch(
@@ -78,7 +84,11 @@ simd fn scatter_from_scratch(
     byte_varies(stored(scratch), place)
   claim calls == after_pass(stored(old scratch), place)
 
-  scatter(edit calls, edit scratch, :in_scratch, place, histogram)
+  if is_in_base(place) {
+    scatter(edit calls, edit scratch, :in_scratch, place, histogram, in_base: true)
+  } else {
+    scatter(edit calls, edit scratch, :in_scratch, place, histogram, in_base: false)
+  }
 }
 
 // Copies the calls to the other side, in order of one byte. Those that tie on it stay in the order
@@ -89,17 +99,19 @@ inline fn scatter(
   from: Side,
   place: BytePlace,
   histogram: Histogram,
+  in_base: Bool,
 ) {
   spec input = source(old calls, old scratch, from)
   spec goal = after_pass(input, place)
   require scratch.size == words_per_call * calls.size
-  proved require is_histogram(histogram, input, place)
+  proved require is_histogram(histogram, input, place), in_base == is_in_base(place)
   proved require byte_varies(input, place)  // No pass is spent on a byte that every key shares.
   claim target(calls, scratch, from) == goal
 
   // A call has to wait for the last one that went in its bucket. So the first half fills each
   // bucket from the front while the second half fills it from the back, and their waits overlap.
   size = calls.size
+  shift = shift_of(place)
   var fronts = bucket_starts(histogram, proof_only(input), proof_only(place)), backs = [0; 256]
   backs.copy_from(fronts[1..])
   proof model.buckets_cover_slots(input, place)
@@ -111,21 +123,21 @@ inline fn scatter(
 
     proof model.call_goes_to_its_slot(input, place, i)
     early = get(calls, scratch, from, i)
-    front = fronts[byte_of(early, place)]
+    front = fronts[byte_at(early, in_base, shift)]
     put(edit calls, edit scratch, from, early, front, ahead: 4)
-    fronts[byte_of(early, place)] = front + 1
+    fronts[byte_at(early, in_base, shift)] = front + 1
 
     proof model.call_goes_to_its_slot(input, place, size - 1 - i)
     late = get(calls, scratch, from, size - 1 - i)
-    back = backs[byte_of(late, place)] - 1
+    back = backs[byte_at(late, in_base, shift)] - 1
     put(edit calls, edit scratch, from, late, back, ahead: -4)
-    backs[byte_of(late, place)] = back
+    backs[byte_at(late, in_base, shift)] = back
   }
 
   if size % 2 == 1 {
     proof model.call_goes_to_its_slot(input, place, size / 2)
     middle = get(calls, scratch, from, size / 2)
-    slot = fronts[byte_of(middle, place)]
+    slot = fronts[byte_at(middle, in_base, shift)]
     put(edit calls, edit scratch, from, middle, slot, ahead: 0)
   }
 }
