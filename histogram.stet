@@ -56,38 +56,35 @@ pub fn count_bytes(calls: [DrawCall], edit histograms: Histograms) {
 
   claim never panics
 
-  // Neighbouring calls often share a byte, and then each increment has to wait for the one before.
-  // Counting the two halves side by side, in separate tables, lets those waits overlap.
-  var second_half = [[0; 256]; key_bytes]
-  half = calls.size / 2
+  // Many frames only have solid calls at depth 0, and four of those keys' bytes are always 0.
   spec before = histograms
-  for i in 0..half {
+  var plain: Size = 0
+  while plain < calls.size and calls[plain].key.extra == 0 {
+    invariant plain <= calls.size and every i in 0..plain { calls[i].key.extra == 0 }
+    invariant every place in 0..key_bytes {
+      every value in 0..256 {
+        histograms[place][value]
+          == before[place][value]
+            + if is_in_base(place) { bucket_size(calls[..plain], place, value) } else { 0 }
+      }
+    }
+
+    count_base(edit histograms, calls[plain])
+    plain += 1
+  }
+
+  for place in 0..key_bytes {
+    if not is_in_base(place) { histograms[place][0] += plain }
+  }
+
+  for i in plain..calls.size {
     invariant every place in 0..key_bytes {
       every value in 0..256 {
         histograms[place][value] == before[place][value] + bucket_size(calls[..i], place, value)
       }
     }
 
-    invariant are_histograms(second_half, calls[half..half + i])
-
     count_key(edit histograms, calls[i])
-    count_key(edit second_half, calls[half + i])
-  }
-
-  if calls.size % 2 == 1 { count_key(edit second_half, calls[calls.size - 1]) }
-  spec first_half = histograms
-  for place in 0..key_bytes {
-    for byte in 0..256 {
-      invariant every p in 0..key_bytes {
-        every v in 0..256 {
-          histograms[p][v]
-            == first_half[p][v]
-              + if p < place or (p == place and v < byte) { second_half[p][v] } else { 0 }
-        }
-      }
-
-      histograms[place][byte] += second_half[place][byte]
-    }
   }
 }
 
@@ -106,6 +103,20 @@ fn count_key(edit histograms: Histograms, call: DrawCall) {
   }
 
   for place in 0..key_bytes { histograms[place][byte_of(call, place)] += 1 }
+}
+
+fn count_base(edit histograms: Histograms, call: DrawCall) {
+  proved require counts_are_within(histograms, 1 << 57)
+  claim every place in 0..key_bytes {
+    every value in 0..256 {
+      histograms[place][value]
+        == (old histograms)[place][value] + Int(is_in_base(place) and digit(call, place) == value)
+    }
+  }
+
+  for place in 0..key_bytes {
+    if is_in_base(place) { histograms[place][byte_of(call, place)] += 1 }
+  }
 }
 
 // The bucket for the value v goes from `starts[v]` up to `starts[v + 1]`.
