@@ -261,12 +261,18 @@ simd fn scatter_by_low_byte(calls: [DrawCall], edit words: [u32], starts: [Int; 
   while at + row_size <= calls.size {
     invariant at <= calls.size and has_scattered(calls, at, words, next_slot)
 
-    calls.prefetch(at + 128)
+    prefetch_ahead(calls, at)
     for k in 0..row_size { put_word(calls, at + k, edit words, edit next_slot) }
     at += row_size
   }
 
   for i in at..calls.size { put_word(calls, i, edit words, edit next_slot) }
+}
+
+// A row of calls is longer than a cache line, so it takes two.
+inline fn prefetch_ahead(calls: [DrawCall], at: Size) {
+  calls.prefetch(at + 128)
+  calls.prefetch(at + 128 + row_size / 2)
 }
 
 // The first few calls have been put in their buckets.

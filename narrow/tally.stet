@@ -60,7 +60,7 @@ pub simd fn Tally.of(calls: [DrawCall]) -> Tally {
     invariant at <= calls.size and tally.tables.have_counted(calls[..at])
     invariant every i in 0..at { calls[i].id <= id_bits }
 
-    calls.prefetch(at + 128)
+    prefetch_ahead(calls, at)
     row = calls[at..at + row_size]
     var bases: u32 = 0, extras: u32 = 0
     for k in 0..row_size {
