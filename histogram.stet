@@ -2,7 +2,7 @@
 
 import ./call { DrawCall }
 import ./key { sorted_extra }
-import ./model { bucket_size, bucket_start, digit }
+import ./model { bucket_size, bucket_start, digit, have_no_extra }
 
 pub const key_bytes = 8
 
@@ -60,7 +60,7 @@ pub fn count_bytes(calls: [DrawCall], edit histograms: Histograms) {
   spec before = histograms
   var plain: Size = 0
   while plain < calls.size and calls[plain].key.extra == 0 {
-    invariant plain <= calls.size and every i in 0..plain { calls[i].key.extra == 0 }
+    invariant plain <= calls.size and have_no_extra(calls[..plain])
     invariant every place in 0..key_bytes {
       every value in 0..256 {
         histograms[place][value]
@@ -117,6 +117,14 @@ fn count_base(edit histograms: Histograms, call: DrawCall) {
   for place in 0..key_bytes {
     if is_in_base(place) { histograms[place][byte_of(call, place)] += 1 }
   }
+}
+
+// Whether every call is solid at depth 0.
+pub fn are_all_plain(histograms: Histograms, calls: [DrawCall]) -> Bool {
+  proved require are_histograms(histograms, calls)
+  claim result == have_no_extra(calls)
+
+  [0, 1, 2, 5].all(place => histograms[place][0] == calls.size)
 }
 
 // The bucket for the value v goes from `starts[v]` up to `starts[v + 1]`.

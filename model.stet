@@ -30,6 +30,10 @@ pub spec fn byte_varies(calls: [DrawCall], place: Int) -> Bool {
   }
 }
 
+pub spec fn have_no_extra(calls: [DrawCall]) -> Bool {
+  every call in calls { call.key.extra == 0 }
+}
+
 // How many of the lowest bytes vary.
 pub spec fn varying_bytes(calls: [DrawCall], bytes: Int) -> Int {
   decreases bytes

@@ -203,7 +203,7 @@ test "any ids come back unchanged, and have no effect on the order" (ids: List<u
 }
 
 // Both kinds of pass give the same result, so no claim would notice a frame taking the slower kind.
-// The wide passes write all over the scratch space, and the narrow ones only in its first third.
+// The wide passes write over most of the scratch space, and the narrow ones only its first third.
 test "a frame gets the narrow passes from 2,500 calls, if it has 20 for each material" {
   (size, materials, is_narrow) = each((2500, 125, true), (2499, 100, false), (2500, 126, false))
   sprites = List.filled_by(size, i => Sprite {
@@ -215,4 +215,12 @@ test "a frame gets the narrow passes from 2,500 calls, if it has 20 for each mat
   expect sort(edit calls, edit scratch) == 3
   expect calls == sorted_calls_for(sprites)
   expect scratch[size..].all(word => word == 0xffff_ffff) == is_narrow
+}
+
+test "the wide passes leave a third of the scratch space alone, unless a call has a depth" {
+  var sprites = small_sprites(100, seed: 7)
+  sprites[50].depth = each(0, 1)
+  var calls = calls_for(sprites), scratch = List.filled(words_per_call * 100, u32(0xffff_ffff))
+  _ = sort(edit calls, edit scratch)
+  expect scratch[200..].all(word => word == 0xffff_ffff) == (sprites[50].depth == 0)
 }

@@ -2,14 +2,22 @@
 
 import ./call { DrawCall, words_per_call }
 import ./histogram {
-  BytePlace, Histogram, Histograms, are_histograms, bucket_starts, byte_at, is_histogram,
-  is_in_base, key_bytes, shift_of,
+  BytePlace, Histogram, Histograms, are_all_plain, are_histograms, bucket_starts, byte_at,
+  is_histogram, is_in_base, key_bytes, shift_of,
 }
-import ./key
-import ./model { after_pass, after_passes, byte_varies, digit, slot_for, varying_bytes }
+import ./key { is_key }
+import ./model {
+  after_pass, after_passes, byte_varies, digit, have_no_extra, slot_for, varying_bytes,
+}
 
 // Where the calls are, between passes.
 type Side = in_calls | in_scratch
+
+// Each of these gets its own copy of a pass's loop, which then has no choice to make.
+type Mode =
+  | plain    // Every call is solid at depth 0, so the scratch space needn't hold the keys' `extra`.
+  | by_base  // The pass's byte is in the keys' `base`.
+  | by_extra
 
 // Makes a pass for each byte that varies, and returns how many it made.
 pub fn sort(
@@ -25,69 +33,92 @@ pub fn sort(
   claim result == varying_bytes(old calls, key_bytes)
   claim never panics
 
+  is_plain = are_all_plain(histograms, calls)
+
   // After an odd number of passes, the calls are in the scratch space.
   var passes = 0
-  for place, histogram in histograms {
+  for place, counts in histograms {
     spec so_far = after_passes(old calls, place)
 
     // A byte that's skipped leaves the calls just as its pass would have.
     invariant passes == varying_bytes(old calls, place)
-    invariant so_far == if passes % 2 == 1 { stored(scratch) } else { calls }
+    invariant if passes % 2 == 1 {
+      stored(scratch, is_plain) == all_bits(so_far)
+    } else {
+      calls == so_far
+    }
+
+    invariant if is_plain { have_no_extra(so_far) }
     invariant are_histograms(histograms, so_far)
     invariant every other in 0..key_bytes { varies[other] == byte_varies(so_far, other) }
 
     proof model.pass_keeps_counts(so_far, place)
+    proof model.pass_is_a_permutation(so_far, place)
     if not varies[place] {
       proof model.constant_byte_needs_no_pass(so_far, place)
       continue
     }
 
+    mode: Mode = if is_plain { :plain } else if is_in_base(place) { :by_base } else { :by_extra }
     if passes % 2 == 1 {
-      scatter_from_scratch(edit calls, edit scratch, place, histogram)
+      scatter_from_scratch(edit calls, edit scratch, mode, place, counts, proof_only(so_far))
     } else {
-      scatter_to_scratch(edit calls, edit scratch, place, histogram)
+      scatter_to_scratch(edit calls, edit scratch, mode, place, counts, proof_only(so_far))
     }
 
     passes += 1
   }
 
-  if passes % 2 == 1 { copy_back(scratch, edit calls) }
+  if passes % 2 == 1 {
+    copy_back(scratch, is_plain, edit calls, proof_only(after_passes(old calls, key_bytes)))
+  }
+
   passes
+}
+
+spec fn suits_a_pass(input: [DrawCall], mode: Mode, place: BytePlace, counts: Histogram) -> Bool {
+  is_histogram(counts, input, place)
+    and byte_varies(input, place)  // No pass is spent on a byte that every key shares.
+    and (mode is :by_extra) != is_in_base(place)
+    and (mode is not :plain or have_no_extra(input))
 }
 
 simd fn scatter_to_scratch(
   edit calls: [DrawCall],
   edit scratch: [u32],
+  mode: Mode,
   place: BytePlace,
-  histogram: Histogram,
+  counts: Histogram,
+  input: ProofOnly<List<DrawCall>>,
 ) {
   require scratch.size == words_per_call * calls.size
-  proved require is_histogram(histogram, calls, place), byte_varies(calls, place)
-  claim stored(scratch) == after_pass(old calls, place)
+  proved require calls == input, suits_a_pass(input, mode, place, counts)
+  claim stored(scratch, mode is :plain) == all_bits(after_pass(input, place))
 
-  // Each of a key's words gets its own copy of the loop, which then has no choice to make.
-  if is_in_base(place) {
-    scatter(edit calls, edit scratch, :in_calls, place, histogram, in_base: true)
-  } else {
-    scatter(edit calls, edit scratch, :in_calls, place, histogram, in_base: false)
+  match mode {
+    :plain => scatter(edit calls, edit scratch, :in_calls, :plain, place, counts, input)
+    :by_base => scatter(edit calls, edit scratch, :in_calls, :by_base, place, counts, input)
+    :by_extra => scatter(edit calls, edit scratch, :in_calls, :by_extra, place, counts, input)
   }
 }
 
 simd fn scatter_from_scratch(
   edit calls: [DrawCall],
   edit scratch: [u32],
+  mode: Mode,
   place: BytePlace,
-  histogram: Histogram,
+  counts: Histogram,
+  input: ProofOnly<List<DrawCall>>,
 ) {
   require scratch.size == words_per_call * calls.size
-  proved require is_histogram(histogram, stored(scratch), place),
-    byte_varies(stored(scratch), place)
-  claim calls == after_pass(stored(old scratch), place)
+  proved require stored(scratch, mode is :plain) == all_bits(input)
+  proved require suits_a_pass(input, mode, place, counts)
+  claim calls == after_pass(input, place)
 
-  if is_in_base(place) {
-    scatter(edit calls, edit scratch, :in_scratch, place, histogram, in_base: true)
-  } else {
-    scatter(edit calls, edit scratch, :in_scratch, place, histogram, in_base: false)
+  match mode {
+    :plain => scatter(edit calls, edit scratch, :in_scratch, :plain, place, counts, input)
+    :by_base => scatter(edit calls, edit scratch, :in_scratch, :by_base, place, counts, input)
+    :by_extra => scatter(edit calls, edit scratch, :in_scratch, :by_extra, place, counts, input)
   }
 }
 
@@ -97,77 +128,81 @@ inline fn scatter(
   edit calls: [DrawCall],
   edit scratch: [u32],
   from: Side,
+  mode: Mode,
   place: BytePlace,
-  histogram: Histogram,
-  in_base: Bool,
+  counts: Histogram,
+  input: ProofOnly<List<DrawCall>>,
 ) {
-  spec input = source(old calls, old scratch, from)
   spec goal = after_pass(input, place)
   require scratch.size == words_per_call * calls.size
-  proved require is_histogram(histogram, input, place), in_base == is_in_base(place)
-  proved require byte_varies(input, place)  // No pass is spent on a byte that every key shares.
-  claim target(calls, scratch, from) == goal
+  proved require source(calls, scratch, from, mode is :plain) == all_bits(input)
+  proved require suits_a_pass(input, mode, place, counts)
+  claim target(calls, scratch, from, mode is :plain) == all_bits(goal)
+
+  is_plain = mode is :plain
+  in_base = mode is not :by_extra
+  shift = shift_of(place)
 
   // A call has to wait for the last one that went in its bucket. So the first half fills each
   // bucket from the front while the second half fills it from the back, and their waits overlap.
   size = calls.size
-  shift = shift_of(place)
-  var fronts = bucket_starts(histogram, proof_only(input), proof_only(place)), backs = [0; 256]
+  var fronts = bucket_starts(counts, proof_only(input), proof_only(place)), backs = [0; 256]
   backs.copy_from(fronts[1..])
   proof model.buckets_cover_slots(input, place)
   for i in 0..size / 2 {
-    invariant source(calls, scratch, from) == input
+    invariant source(calls, scratch, from, is_plain) == all_bits(input)
     invariant every value in 0..256 { fronts[value] == slot_for(input, place, i, value) }
     invariant every value in 0..256 { backs[value] == slot_for(input, place, size - i, value) }
-    invariant has_ends(target(calls, scratch, from), goal, place, fronts, backs)
+    invariant has_ends(target(calls, scratch, from, is_plain), goal, place, fronts, backs)
 
     proof model.call_goes_to_its_slot(input, place, i)
-    early = get(calls, scratch, from, i)
+    early = get(calls, scratch, from, is_plain, i)
     front = fronts[byte_at(early, in_base, shift)]
-    put(edit calls, edit scratch, from, early, front, ahead: 4)
+    put(edit calls, edit scratch, from, is_plain, early, front, ahead: 4)
     fronts[byte_at(early, in_base, shift)] = front + 1
 
     proof model.call_goes_to_its_slot(input, place, size - 1 - i)
-    late = get(calls, scratch, from, size - 1 - i)
+    late = get(calls, scratch, from, is_plain, size - 1 - i)
     back = backs[byte_at(late, in_base, shift)] - 1
-    put(edit calls, edit scratch, from, late, back, ahead: -4)
+    put(edit calls, edit scratch, from, is_plain, late, back, ahead: -4)
     backs[byte_at(late, in_base, shift)] = back
   }
 
   if size % 2 == 1 {
     proof model.call_goes_to_its_slot(input, place, size / 2)
-    middle = get(calls, scratch, from, size / 2)
+    middle = get(calls, scratch, from, is_plain, size / 2)
     slot = fronts[byte_at(middle, in_base, shift)]
-    put(edit calls, edit scratch, from, middle, slot, ahead: 0)
+    put(edit calls, edit scratch, from, is_plain, middle, slot, ahead: 0)
   }
 }
 
 // Each bucket has its final calls, apart from those between its front and its back.
 spec fn has_ends(
-  out: [DrawCall],
+  out: [Bits],
   goal: [DrawCall],
   place: Int,
   fronts: [Int; 257],
   backs: [Int; 256],
 ) -> Bool {
   out.size == goal.size and every slot, call in goal {
-    fronts[digit(call, place)] <= slot < backs[digit(call, place)] or out[slot] == call
+    fronts[digit(call, place)] <= slot < backs[digit(call, place)] or out[slot] == bits_of(call)
   }
 }
 
-spec fn source(calls: [DrawCall], scratch: [u32], from: Side) -> [DrawCall] {
-  if from is :in_calls { calls } else { stored(scratch) }
+spec fn source(calls: [DrawCall], scratch: [u32], from: Side, is_plain: Bool) -> [Bits] {
+  if from is :in_calls { all_bits(calls) } else { stored(scratch, is_plain) }
 }
 
-spec fn target(calls: [DrawCall], scratch: [u32], from: Side) -> [DrawCall] {
-  if from is :in_calls { stored(scratch) } else { calls }
+spec fn target(calls: [DrawCall], scratch: [u32], from: Side, is_plain: Bool) -> [Bits] {
+  if from is :in_calls { stored(scratch, is_plain) } else { all_bits(calls) }
 }
 
-inline fn get(calls: [DrawCall], scratch: [u32], from: Side, at: Int) -> DrawCall {
+inline fn get(calls: [DrawCall], scratch: [u32], from: Side, is_plain: Bool, at: Int) -> DrawCall {
   require scratch.size == words_per_call * calls.size, 0 <= at < calls.size
-  claim result == source(calls, scratch, from)[at]
+  proved require is_call(source(calls, scratch, from, is_plain)[at])
+  claim bits_of(result) == source(calls, scratch, from, is_plain)[at]
 
-  if from is :in_calls { calls[at] } else { load(scratch, at) }
+  if from is :in_calls { calls[at] } else { load(scratch, is_plain, at) }
 }
 
 // There are more buckets than the processor can follow, so this is told how far ahead to prefetch.
@@ -175,63 +210,87 @@ inline fn put(
   edit calls: [DrawCall],
   edit scratch: [u32],
   from: Side,
+  is_plain: Bool,
   call: DrawCall,
   slot: Int,
   ahead: i8,
 ) {
   require scratch.size == words_per_call * calls.size, 0 <= slot < calls.size
-  claim source(calls, scratch, from) == source(old calls, old scratch, from)
-  claim target(calls, scratch, from)
-    == target(old calls, old scratch, from).with_item_at(slot, call)
+  proved require not is_plain or call.key.extra == 0
+  claim source(calls, scratch, from, is_plain) == source(old calls, old scratch, from, is_plain)
+  claim target(calls, scratch, from, is_plain)
+    == target(old calls, old scratch, from, is_plain).with_item_at(slot, bits_of(call))
 
   if from is :in_calls {
-    store(edit scratch, slot, call)
-    scratch.prefetch(words_per_call * (slot + ahead))
+    store(edit scratch, is_plain, slot, call)
+    scratch.prefetch(slot_size(is_plain) * (slot + ahead))
   } else {
     calls[slot] = call
     calls.prefetch(slot + ahead)
   }
 }
 
-simd fn copy_back(scratch: [u32], edit calls: [DrawCall]) {
+simd fn copy_back(
+  scratch: [u32],
+  is_plain: Bool,
+  edit calls: [DrawCall],
+  sorted: ProofOnly<List<DrawCall>>,
+) {
   require scratch.size == words_per_call * calls.size
-  claim calls == stored(scratch)
+  proved require stored(scratch, is_plain) == all_bits(sorted)
+  claim calls == sorted
 
-  for i in 0..calls.size { calls[i] = load(scratch, i) }
+  for i in 0..calls.size { calls[i] = load(scratch, is_plain, i) }
 }
 
-// The calls that the scratch space holds.
-spec fn stored(scratch: [u32]) -> [DrawCall] {
+// What a slot of the scratch space holds. Until a pass has written it, that may be no call at all.
+spec data Bits { base: u32, extra: u32, id: u32 }
+
+spec fn is_call(bits: Bits) -> Bool { is_key(bits.base, bits.extra) }
+
+spec fn bits_of(call: DrawCall) -> Bits {
+  Bits { base: call.key.base, extra: call.key.extra, id: call.id }
+}
+
+spec fn all_bits(calls: [DrawCall]) -> [Bits] { calls.map(call => bits_of(call)) }
+
+fn slot_size(is_plain: Bool) -> Int {
+  if is_plain { 2 } else { words_per_call }
+}
+
+spec fn bits_at(scratch: [u32], is_plain: Bool, slot: Int) -> Bits {
+  require 0 <= slot < scratch.size / words_per_call
+
+  at = if is_plain { 2 * slot } else { words_per_call * slot }
+  Bits { base: scratch[at], id: scratch[at + 1], extra: if is_plain { 0 } else { scratch[at + 2] } }
+}
+
+spec fn stored(scratch: [u32], is_plain: Bool) -> [Bits] {
   opaque
 
   claim result.size == scratch.size / words_per_call
-  claim every slot, call in result {
-    call.key.base == scratch[words_per_call * slot]
-      and call.key.extra == scratch[words_per_call * slot + 1]
-      and call.id == scratch[words_per_call * slot + 2]
-  }
+  claim every slot, bits in result { bits == bits_at(scratch, is_plain, slot) }
 
-  range_list(0, scratch.size / words_per_call).map(slot => DrawCall {
-    key: key.of_bits(scratch[words_per_call * slot], scratch[words_per_call * slot + 1]),
-    id: scratch[words_per_call * slot + 2],
-  })
+  range_list(0, scratch.size / words_per_call).map(slot => bits_at(scratch, is_plain, slot))
 }
 
-inline fn store(edit scratch: [u32], slot: Int, call: DrawCall) {
+inline fn store(edit scratch: [u32], is_plain: Bool, slot: Int, call: DrawCall) {
   require 0 <= slot < scratch.size / words_per_call
-  claim stored(scratch) == stored(old scratch).with_item_at(slot, call)
+  proved require not is_plain or call.key.extra == 0
+  claim stored(scratch, is_plain) == stored(old scratch, is_plain).with_item_at(slot, bits_of(call))
 
-  scratch[words_per_call * slot] = call.key.base
-  scratch[words_per_call * slot + 1] = call.key.extra
-  scratch[words_per_call * slot + 2] = call.id
+  at = slot_size(is_plain) * slot
+  scratch[at] = call.key.base
+  scratch[at + 1] = call.id
+  if not is_plain { scratch[at + 2] = call.key.extra }
 }
 
-inline fn load(scratch: [u32], slot: Int) -> DrawCall {
+inline fn load(scratch: [u32], is_plain: Bool, slot: Int) -> DrawCall {
   require 0 <= slot < scratch.size / words_per_call
-  claim result == stored(scratch)[slot]
+  proved require is_call(stored(scratch, is_plain)[slot])
+  claim bits_of(result) == stored(scratch, is_plain)[slot]
 
-  DrawCall {
-    key: key.of_bits(scratch[words_per_call * slot], scratch[words_per_call * slot + 1]),
-    id: scratch[words_per_call * slot + 2],
-  }
+  at = slot_size(is_plain) * slot
+  extra = if is_plain { 0 } else { scratch[at + 2] }
+  DrawCall { key: key.of_bits(scratch[at], extra), id: scratch[at + 1] }
 }
