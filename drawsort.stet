@@ -48,16 +48,21 @@ pub fn Sorter.sort(edit self, edit calls: [DrawCall]) -> ignorable Int {
   // over what belongs above it, nothing is lost or drawn twice, and ties never swap and flicker.
   claim every later in 0..calls.size {
     every earlier in 0..later { may_go_before(calls[earlier].key, calls[later].key) }
+  } by {
+    prove key.rank(calls[earlier].key) <= key.rank(calls[later].key)
+    lower_rank_may_go_before(calls[earlier].key, calls[later].key)
   }
 
   claim is_permutation(calls, old calls)
   claim every shared: Key {
     calls.filter(call => call.key == shared) == (old calls).filter(call => call.key == shared)
   } by {
-    model.passes_keep_ties(old calls, 8, shared)
+    equal_keys_keep_their_order(old calls, shared)
   }
 
-  claim every layer: Int { overlays_on(calls, layer) == overlays_on(old calls, layer) }
+  claim every layer: Int { overlays_on(calls, layer) == overlays_on(old calls, layer) } by {
+    overlays_keep_their_order(old calls, layer)
+  }
 
   claim result == passes_for(old calls)
 
@@ -84,6 +89,8 @@ pub fn Sorter.sort(edit self, edit calls: [DrawCall]) -> ignorable Int {
 fn new_scratch(calls: Size) -> List<u32> { List.filled(words_per_call * calls, 0) }
 
 pub spec fn may_go_before(a: Key, b: Key) -> Bool {
+  opaque
+
   if a.layer() != b.layer() { return a.layer() < b.layer() }
   match (a.kind(), b.kind()) {
     (:solid, :solid) => (a.material(), a.depth()) <= (b.material(), b.depth())
@@ -123,6 +130,10 @@ pub spec fn keys_differ(calls: [DrawCall], byte: fn(Key) -> Int) -> Bool {
   }
 }
 
+proof fn lower_rank_may_go_before(a: Key, b: Key) {
+  claim may_go_before(a, b) == (key.rank(a) <= key.rank(b))
+}
+
 proof fn places_are_bytes_of_parts(calls: [DrawCall]) {
   claim model.byte_varies(calls, 0) == keys_differ(calls, each => order_in_kind(each) % 256)
   claim model.byte_varies(calls, 1)
@@ -135,4 +146,23 @@ proof fn places_are_bytes_of_parts(calls: [DrawCall]) {
   claim model.byte_varies(calls, 5) == keys_differ(calls, each => Int(each.kind()))
   claim model.byte_varies(calls, 6) == keys_differ(calls, each => each.layer() % 256)
   claim model.byte_varies(calls, 7) == keys_differ(calls, each => each.layer() / 256)
+}
+
+proof fn equal_keys_keep_their_order(calls: [DrawCall], shared: Key) {
+  claim model.after_passes(calls, 8).filter(call => call.key == shared)
+    == calls.filter(call => call.key == shared)
+
+  model.passes_keep_ties(calls, 8, call => call.key == shared, DrawCall { key: shared, id: 0 })
+}
+
+proof fn overlays_keep_their_order(calls: [DrawCall], layer: Int) {
+  claim overlays_on(model.after_passes(calls, 8), layer) == overlays_on(calls, layer)
+
+  one = DrawCall { key: key.of_bits(u32(layer.floor_mod(65_536) * 65_536), 2 << 24), id: 0 }
+  model.passes_keep_ties(
+    calls,
+    8,
+    call => call.key.kind() == :overlay and call.key.layer() == layer,
+    one,
+  )
 }

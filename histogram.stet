@@ -26,24 +26,23 @@ pub spec fn are_histograms(histograms: Histograms, calls: [DrawCall]) -> Bool {
 pub fn byte_of(call: DrawCall, place: BytePlace) -> u8 {
   claim result == digit(call, place)
 
-  byte_at(call, is_in_base(place), shift_of(place))
+  byte_in(call, place, is_in_base(place))
 }
 
-// This is for a loop that finds where its byte is just once.
-pub inline fn byte_at(call: DrawCall, in_base: Bool, shift: Shift) -> u8 {
-  u8.wrap((if in_base { call.key.base } else { sorted_extra(call.key) }) >> shift)
+// This is for a loop that's built for just one of a key's words.
+pub inline fn byte_in(call: DrawCall, place: BytePlace, in_base: Bool) -> u8 {
+  proved require in_base == is_in_base(place)
+  claim result == digit(call, place) by { cases place }
+
+  u8.wrap((if in_base { call.key.base } else { sorted_extra(call.key) }) >> shifts[place])
 }
 
+// Which of a key's words has each byte, and where. key.stet has the layout.
 pub fn is_in_base(place: BytePlace) -> Bool { place is 3 | 4 | 6 | 7 }
 
-pub type Shift = Int where 0 <= it <= 24
+type Shift = Int where 0 <= it <= 24
 
-pub table shift_of(place: BytePlace) -> Shift {
-  0 or 3 => 0
-  1 or 4 => 8
-  2 or 6 => 16
-  else   => 24
-}
+const shifts: [Shift; key_bytes] = [0, 8, 16, 0, 8, 24, 16, 24]
 
 // Adds all the bytes of the calls' keys to the histograms, in one pass.
 pub fn count_bytes(calls: [DrawCall], edit histograms: Histograms) {
@@ -124,7 +123,11 @@ pub fn are_all_plain(histograms: Histograms, calls: [DrawCall]) -> Bool {
   proved require are_histograms(histograms, calls)
   claim result == have_no_extra(calls)
 
-  [0, 1, 2, 5].all(place => histograms[place][0] == calls.size)
+  proof model.extra_is_four_digits(calls)
+  histograms[0][0] == calls.size
+    and histograms[1][0] == calls.size
+    and histograms[2][0] == calls.size
+    and histograms[5][0] == calls.size
 }
 
 // The bucket for the value v goes from `starts[v]` up to `starts[v + 1]`.

@@ -149,11 +149,15 @@ pub spec fn parts(key: Key) -> (Int, Kind, Int, Int) {
 // `extra` as the sort sees it, which is without an overlay's material.
 pub fn sorted_extra(key: Key) -> u32 { min(key.extra, overlay_bits) }
 
-// The number that calls are sorted by, whose eight bytes the passes take in turn.
+// The eight bytes that calls are sorted by, as one number. The kind's only needs two bits.
 pub spec fn rank(key: Key) -> Int {
+  opaque
+
+  claim 0 <= result < 1 << 58
+
   base = Int(key.base)
   extra = Int(sorted_extra(key))
-  layer_and_kind = base / 65_536 * 256 + extra / 16_777_216
+  layer_and_kind = base / 65_536 * 4 + extra / 16_777_216
   (layer_and_kind * 65_536 + base % 65_536) * 16_777_216 + extra % 16_777_216
 }
 

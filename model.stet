@@ -3,10 +3,12 @@
 part proofs/pass, proofs/stability
 
 import ./call { DrawCall }
-import ./key { Key, drawing_order, rank, sorted_extra }
+import ./key { bits_give_drawing_order, drawing_order, rank, sorted_extra }
 
-// One byte of a key's rank, where place 0 is the least significant.
+// One of the bytes that a call is sorted by, where place 0 is the least significant.
 pub spec fn digit(call: DrawCall, place: Int) -> Int {
+  opaque
+
   claim 0 <= result < 256
 
   base = Int(call.key.base)

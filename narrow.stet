@@ -67,6 +67,9 @@ spec fn has_small_key(call: DrawCall) -> Bool {
     and digit(call, top_place) == 0
 }
 
+// These bytes are 0 in every small key.
+fn is_zero_place(place: Int) -> Bool { place is 0 | 1 | 2 | 5 or place == top_place }
+
 spec fn fits_a_word(call: DrawCall) -> Bool { has_small_key(call) and call.id < max_calls }
 
 spec fn words_for(calls: [DrawCall]) -> [u32] { calls.map(call => word_of(call)) }

@@ -2,8 +2,8 @@
 
 import ./call { DrawCall, words_per_call }
 import ./histogram {
-  BytePlace, Histogram, Histograms, are_all_plain, are_histograms, bucket_starts, byte_at,
-  is_histogram, is_in_base, key_bytes, shift_of,
+  BytePlace, Histogram, Histograms, are_all_plain, are_histograms, bucket_starts, byte_in,
+  is_histogram, is_in_base, key_bytes,
 }
 import ./key { is_key }
 import ./model {
@@ -141,7 +141,6 @@ inline fn scatter(
 
   is_plain = mode is :plain
   in_base = mode is not :by_extra
-  shift = shift_of(place)
 
   // A call has to wait for the last one that went in its bucket. So the first half fills each
   // bucket from the front while the second half fills it from the back, and their waits overlap.
@@ -157,21 +156,21 @@ inline fn scatter(
 
     proof model.call_goes_to_its_slot(input, place, i)
     early = get(calls, scratch, from, is_plain, i)
-    front = fronts[byte_at(early, in_base, shift)]
+    front = fronts[byte_in(early, place, in_base)]
     put(edit calls, edit scratch, from, is_plain, early, front, ahead: 4)
-    fronts[byte_at(early, in_base, shift)] = front + 1
+    fronts[byte_in(early, place, in_base)] = front + 1
 
     proof model.call_goes_to_its_slot(input, place, size - 1 - i)
     late = get(calls, scratch, from, is_plain, size - 1 - i)
-    back = backs[byte_at(late, in_base, shift)] - 1
+    back = backs[byte_in(late, place, in_base)] - 1
     put(edit calls, edit scratch, from, is_plain, late, back, ahead: -4)
-    backs[byte_at(late, in_base, shift)] = back
+    backs[byte_in(late, place, in_base)] = back
   }
 
   if size % 2 == 1 {
     proof model.call_goes_to_its_slot(input, place, size / 2)
     middle = get(calls, scratch, from, is_plain, size / 2)
-    slot = fronts[byte_at(middle, in_base, shift)]
+    slot = fronts[byte_in(middle, place, in_base)]
     put(edit calls, edit scratch, from, is_plain, middle, slot, ahead: 0)
   }
 }

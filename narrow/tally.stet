@@ -121,68 +121,53 @@ pub simd fn Tally.histograms(self) -> Histograms {
   claim are_histograms(result, @counted)
   claim never panics
 
-  var histograms = [[0; 256]; key_bytes]
+  var lows = [0; 256], highs = [0; 256]
   for high in 0..materials / 256 {
+    invariant every v in 0..256 { lows[v] == count_of_highs_below(@counted, high, v) }
     invariant every v in 0..256 {
-      histograms[low_place][v] == count_of_highs_below(@counted, high, v)
-    }
-
-    invariant every v in 0..256 {
-      histograms[high_place][v] == if v < high { bucket_size(@counted, high_place, v) } else { 0 }
-    }
-
-    invariant every v in 0..256 {
-      histograms[layer_place][v] == 0 and histograms[top_place][v] == 0
+      highs[v] == if v < high { bucket_size(@counted, high_place, v) } else { 0 }
     }
 
     var total = 0
     for low in 0..256 {
       invariant every v in 0..256 {
-        histograms[low_place][v] == count_of_highs_below(@counted, high + Int(v < low), v)
-      }
-
-      invariant every v in 0..256 {
-        histograms[high_place][v] == if v < high { bucket_size(@counted, high_place, v) } else { 0 }
-      }
-
-      invariant every v in 0..256 {
-        histograms[layer_place][v] == 0 and histograms[top_place][v] == 0
+        lows[v] == count_of_highs_below(@counted, high + Int(v < low), v)
       }
 
       invariant total == count_of_lows_below(@counted, high, low)
 
       count = @calls_with(256 * high + low)
       proof material_counts_add_up(@counted, high, low)
-      histograms[low_place][low] += count
+      lows[low] += count
       total += count
     }
 
-    histograms[high_place][high] = total
+    highs[high] = total
   }
 
-  prove is_histogram(histograms[low_place], @counted, low_place)
-  prove is_histogram(histograms[high_place], @counted, high_place)
-  spec so_far = histograms
+  var on_layers = [0; layers]
   for turn, counts in @tables.by_layer {
-    invariant histograms[low_place] == so_far[low_place]
-      and histograms[high_place] == so_far[high_place]
-      and histograms[top_place] == so_far[top_place]
-    invariant every v in 0..layers { histograms[layer_place][v] == @tables.layer_count(turn, v) }
+    invariant every v in 0..layers { on_layers[v] == @tables.layer_count(turn, v) }
 
     for layer in 0..layers {
-      invariant histograms[low_place] == so_far[low_place]
-        and histograms[high_place] == so_far[high_place]
-        and histograms[top_place] == so_far[top_place]
       invariant every v in 0..layers {
-        histograms[layer_place][v] == @tables.layer_count(turn + Int(v < layer), v)
+        on_layers[v] == @tables.layer_count(turn + Int(v < layer), v)
       }
 
-      histograms[layer_place][layer] += counts[layer]
+      on_layers[layer] += counts[layer]
     }
   }
 
-  for place in [0, 1, 2, 5, top_place] { histograms[place][0] = @size }
-  prove is_histogram(histograms[layer_place], @counted, layer_place)
-  prove is_histogram(histograms[top_place], @counted, top_place)
-  histograms
+  var zeros = [0; 256]
+  zeros[0] = @size
+  prove is_histogram(lows, @counted, low_place)
+  prove is_histogram(highs, @counted, high_place)
+  prove is_histogram(on_layers, @counted, layer_place)
+  prove every place in 0..key_bytes {
+    not is_zero_place(place) or is_histogram(zeros, @counted, place)
+  } by {
+    if is_zero_place(place) { zero_byte_has_one_bucket(@counted, place) }
+  }
+
+  [zeros, zeros, zeros, lows, highs, zeros, on_layers, zeros]
 }

@@ -126,13 +126,13 @@ pub proof fn pass_is_a_permutation(calls: [DrawCall], place: Int) {
 
 // So the opening pass's counts are still right when each byte's turn comes.
 pub proof fn pass_keeps_counts(calls: [DrawCall], place: Int) {
-  claim every other in 0..4 {
+  claim every other in 0..8 {
     every value in 0..256 {
       bucket_size(after_pass(calls, place), other, value) == bucket_size(calls, other, value)
     }
   }
 
-  claim every other in 0..4 {
+  claim every other in 0..8 {
     byte_varies(after_pass(calls, place), other) == byte_varies(calls, other)
   }
 
@@ -196,4 +196,29 @@ pub proof fn stretch_goes_to_its_slots(
 
   stretch_is_in_its_bucket(calls, place, from, to, value)
   pass_has_bucket(calls, place, value)
+}
+
+proof fn full_bucket_has_every_call(calls: [DrawCall], place: Int, value: Int) {
+  claim (bucket_size(calls, place, value) == calls.size)
+    == every call in calls { digit(call, place) == value }
+}
+
+pub proof fn extra_is_four_digits(calls: [DrawCall]) {
+  claim have_no_extra(calls)
+    == (bucket_size(calls, 0, 0) == calls.size
+      and bucket_size(calls, 1, 0) == calls.size
+      and bucket_size(calls, 2, 0) == calls.size
+      and bucket_size(calls, 5, 0) == calls.size)
+
+  full_bucket_has_every_call(calls, 0, 0)
+  full_bucket_has_every_call(calls, 1, 0)
+  full_bucket_has_every_call(calls, 2, 0)
+  full_bucket_has_every_call(calls, 5, 0)
+  prove every call in calls {
+    (call.key.extra == 0)
+      == (digit(call, 0) == 0
+        and digit(call, 1) == 0
+        and digit(call, 2) == 0
+        and digit(call, 5) == 0)
+  }
 }

@@ -133,44 +133,69 @@ pub proof fn bits_sort_as_parts_do(calls: [DrawCall]) {
   spec by_parts = calls.sorted_by(call => drawing_order(call.key))
   claim by_bits == by_parts
 
+  prove every a: DrawCall {
+    every b: DrawCall {
+      (rank(a.key) < rank(b.key)) == (drawing_order(a.key) < drawing_order(b.key))
+    }
+  } by {
+    bits_give_drawing_order(a.key, b.key)
+  }
+
   stable_sorts_agree(by_bits, by_parts, calls, (a, b) => rank(a.key) < rank(b.key))
 }
 
-spec fn with_key(calls: [DrawCall], shared: Key) -> [DrawCall] {
-  calls.filter(call => call.key == shared)
-}
-
-proof fn bucket_keeps_ties(calls: [DrawCall], place: Int, value: Int, shared: Key) {
-  claim with_key(bucket(calls, place, value), shared)
-    == if digit(DrawCall { key: shared, id: 0 }, place) == value {
-      with_key(calls, shared)
-    } else {
-      []
+// The calls that are picked all tie with this one.
+spec fn all_tie(is_picked: fn(DrawCall) -> Bool, one: DrawCall) -> Bool {
+  every call: DrawCall {
+    every place in 0..8 {
+      not is_picked(call) or digit(call, place) == digit(one, place)
     }
-}
-
-proof fn buckets_keep_ties(calls: [DrawCall], place: Int, limit: Int, shared: Key) {
-  decreases limit
-  claim with_key(buckets_below(calls, place, limit), shared)
-    == if digit(DrawCall { key: shared, id: 0 }, place) < limit {
-      with_key(calls, shared)
-    } else {
-      []
-    }
-
-  if limit > 0 {
-    buckets_keep_ties(calls, place, limit - 1, shared)
-    bucket_keeps_ties(calls, place, limit - 1, shared)
   }
 }
 
-pub proof fn passes_keep_ties(calls: [DrawCall], bytes: Int, shared: Key) {
+proof fn bucket_keeps_ties(
+  calls: [DrawCall],
+  place: Int,
+  value: Int,
+  is_picked: fn(DrawCall) -> Bool,
+  one: DrawCall,
+) {
+  require 0 <= place < 8, all_tie(is_picked, one)
+  claim bucket(calls, place, value).filter(is_picked)
+    == if digit(one, place) == value { calls.filter(is_picked) } else { [] }
+}
+
+proof fn buckets_keep_ties(
+  calls: [DrawCall],
+  place: Int,
+  limit: Int,
+  is_picked: fn(DrawCall) -> Bool,
+  one: DrawCall,
+) {
+  require 0 <= place < 8, all_tie(is_picked, one)
+  decreases limit
+  claim buckets_below(calls, place, limit).filter(is_picked)
+    == if digit(one, place) < limit { calls.filter(is_picked) } else { [] }
+
+  if limit > 0 {
+    buckets_keep_ties(calls, place, limit - 1, is_picked, one)
+    bucket_keeps_ties(calls, place, limit - 1, is_picked, one)
+  }
+}
+
+pub proof fn passes_keep_ties(
+  calls: [DrawCall],
+  bytes: Int,
+  is_picked: fn(DrawCall) -> Bool,
+  one: DrawCall,
+) {
+  require bytes <= 8, all_tie(is_picked, one)
   decreases bytes
-  claim with_key(after_passes(calls, bytes), shared) == with_key(calls, shared)
+  claim after_passes(calls, bytes).filter(is_picked) == calls.filter(is_picked)
 
   if bytes > 0 {
     earlier = after_passes(calls, bytes - 1)
-    passes_keep_ties(calls, bytes - 1, shared)
-    buckets_keep_ties(earlier, bytes - 1, 256, shared)
+    passes_keep_ties(calls, bytes - 1, is_picked, one)
+    buckets_keep_ties(earlier, bytes - 1, 256, is_picked, one)
   }
 }

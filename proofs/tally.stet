@@ -31,3 +31,12 @@ spec fn Tables.layer_count(self, turns: Int, layer: Int) -> Int {
     + (if turns > 2 { Int(@by_layer[2][layer]) } else { 0 })
     + (if turns > 3 { Int(@by_layer[3][layer]) } else { 0 })
 }
+
+proof fn zero_byte_has_one_bucket(calls: [DrawCall], place: Int) {
+  require is_zero_place(place), every call in calls { has_small_key(call) }
+  claim every value in 0..256 {
+    bucket_size(calls, place, value) == if value == 0 { calls.size } else { 0 }
+  }
+
+  prove every call in calls { digit(call, place) == 0 }
+}

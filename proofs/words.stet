@@ -44,7 +44,7 @@ proof fn splitting_words_splits_calls(calls: [DrawCall], layer: Int) {
   }
 }
 
-// The layer's high byte is 0 in every small key.
+// The depth, the kind and the layer's high byte are 0 in every small key.
 proof fn three_passes_are_enough(calls: [DrawCall]) {
   require every call in calls { has_small_key(call) }
   claim after_pass(after_pass(after_pass(calls, low_place), high_place), layer_place)
@@ -60,5 +60,20 @@ proof fn three_passes_are_enough(calls: [DrawCall]) {
   model.pass_is_a_permutation(calls, low_place)
   model.pass_is_a_permutation(first, high_place)
   model.pass_is_a_permutation(second, layer_place)
-  model.constant_byte_needs_no_pass(after_pass(second, layer_place), top_place)
+  zero_byte_needs_no_pass(calls, 0)
+  zero_byte_needs_no_pass(calls, 1)
+  zero_byte_needs_no_pass(calls, 2)
+  prove after_passes(calls, 3) == calls and varying_bytes(calls, 3) == 0
+  zero_byte_needs_no_pass(calls, 5)
+  zero_byte_needs_no_pass(second, 5)
+  prove after_passes(calls, 6) == second
+  zero_byte_needs_no_pass(calls, top_place)
+  zero_byte_needs_no_pass(after_pass(second, layer_place), top_place)
+}
+
+proof fn zero_byte_needs_no_pass(calls: [DrawCall], place: Int) {
+  require is_zero_place(place), every call in calls { has_small_key(call) }
+  claim not byte_varies(calls, place) and after_pass(calls, place) == calls
+
+  model.constant_byte_needs_no_pass(calls, place)
 }
