@@ -8,6 +8,8 @@ pub module
 
 must not panic
 
+part proofs/rules
+
 import ./call { words_per_call }
 import ./key { drawing_order }
 import ./model
@@ -48,9 +50,6 @@ pub fn Sorter.sort(edit self, edit calls: [DrawCall]) -> ignorable Int {
   // over what belongs above it, nothing is lost or drawn twice, and ties never swap and flicker.
   claim every later in 0..calls.size {
     every earlier in 0..later { may_go_before(calls[earlier].key, calls[later].key) }
-  } by {
-    prove key.rank(calls[earlier].key) <= key.rank(calls[later].key)
-    lower_rank_may_go_before(calls[earlier].key, calls[later].key)
   }
 
   claim is_permutation(calls, old calls)
@@ -64,7 +63,17 @@ pub fn Sorter.sort(edit self, edit calls: [DrawCall]) -> ignorable Int {
     overlays_keep_their_order(old calls, layer)
   }
 
-  claim result == passes_for(old calls)
+  claim result == differing_bytes(old calls, 8)
+  claim if are_solid_at_one_depth(old calls) {
+    result
+      == Int(keys_differ(old calls, each => each.layer() / 256))
+        + Int(keys_differ(old calls, each => each.layer() % 256))
+        + Int(keys_differ(old calls, each => each.material() / 256))
+        + Int(keys_differ(old calls, each => each.material() % 256))
+  } by {
+    shared_depth_costs_no_pass(old calls)
+    solid_places_are_bytes_of_parts(old calls)
+  }
 
   // `radix.sort` claims that it never allocates. No claim here can say that of just the frames that
   // fit, so only the tests would notice a line below that allocated without `new_scratch`.
@@ -76,7 +85,8 @@ pub fn Sorter.sort(edit self, edit calls: [DrawCall]) -> ignorable Int {
   proof {
     model.eight_passes_are_a_stable_sort(calls)
     model.bits_sort_as_parts_do(calls)
-    places_are_bytes_of_parts(calls)
+    nothing_is_drawn_too_early(calls)
+    places_are_bytes_of_parts(calls, 8)
   }
 
   words = words_per_call * calls.size
@@ -104,19 +114,38 @@ pub spec fn overlays_on(calls: [DrawCall], layer: Int) -> [DrawCall] {
   calls.filter(call => call.key.kind() == :overlay and call.key.layer() == layer)
 }
 
-// This is the README's way to work out the number of passes.
-pub spec fn passes_for(calls: [DrawCall]) -> Int {
-  Int(keys_differ(calls, each => each.layer() / 256))
-    + Int(keys_differ(calls, each => each.layer() % 256))
-    + Int(keys_differ(calls, each => Int(each.kind())))
-    + Int(keys_differ(calls, each => order_in_kind(each) / (1 << 32)))
-    + Int(keys_differ(calls, each => order_in_kind(each) / (1 << 24) % 256))
-    + Int(keys_differ(calls, each => order_in_kind(each) / (1 << 16) % 256))
-    + Int(keys_differ(calls, each => order_in_kind(each) / (1 << 8) % 256))
-    + Int(keys_differ(calls, each => order_in_kind(each) % 256))
+pub spec fn are_solid_at_one_depth(calls: [DrawCall]) -> Bool {
+  every call in calls {
+    call.key.kind() == :solid and call.key.depth() == calls[0].key.depth()
+  }
+}
+
+// How many of the lowest bytes differ between keys. It's the README's way to count the passes.
+pub spec fn differing_bytes(calls: [DrawCall], bytes: Int) -> Int {
+  decreases bytes
+
+  if bytes <= 0 { return 0 }
+  differing_bytes(calls, bytes - 1) + Int(keys_differ(calls, each => sort_byte(each, bytes - 1)))
+}
+
+pub spec fn sort_byte(each: Key, place: Int) -> Int {
+  opaque
+
+  match place {
+    7 => each.layer() / 256
+    6 => each.layer() % 256
+    5 => Int(each.kind())
+    4 => order_in_kind(each) / (1 << 32)
+    3 => order_in_kind(each) / (1 << 24) % 256
+    2 => order_in_kind(each) / (1 << 16) % 256
+    1 => order_in_kind(each) / (1 << 8) % 256
+    else => order_in_kind(each) % 256
+  }
 }
 
 pub spec fn order_in_kind(each: Key) -> Int {
+  opaque
+
   match each.kind() {
     :solid => each.material() * 16_777_216 + each.depth()
     :translucent => (16_777_215 - each.depth()) * 65_536 + each.material()
@@ -128,41 +157,4 @@ pub spec fn keys_differ(calls: [DrawCall], byte: fn(Key) -> Int) -> Bool {
   any a in calls {
     any b in calls { byte(a.key) != byte(b.key) }
   }
-}
-
-proof fn lower_rank_may_go_before(a: Key, b: Key) {
-  claim may_go_before(a, b) == (key.rank(a) <= key.rank(b))
-}
-
-proof fn places_are_bytes_of_parts(calls: [DrawCall]) {
-  claim model.byte_varies(calls, 0) == keys_differ(calls, each => order_in_kind(each) % 256)
-  claim model.byte_varies(calls, 1)
-    == keys_differ(calls, each => order_in_kind(each) / (1 << 8) % 256)
-  claim model.byte_varies(calls, 2)
-    == keys_differ(calls, each => order_in_kind(each) / (1 << 16) % 256)
-  claim model.byte_varies(calls, 3)
-    == keys_differ(calls, each => order_in_kind(each) / (1 << 24) % 256)
-  claim model.byte_varies(calls, 4) == keys_differ(calls, each => order_in_kind(each) / (1 << 32))
-  claim model.byte_varies(calls, 5) == keys_differ(calls, each => Int(each.kind()))
-  claim model.byte_varies(calls, 6) == keys_differ(calls, each => each.layer() % 256)
-  claim model.byte_varies(calls, 7) == keys_differ(calls, each => each.layer() / 256)
-}
-
-proof fn equal_keys_keep_their_order(calls: [DrawCall], shared: Key) {
-  claim model.after_passes(calls, 8).filter(call => call.key == shared)
-    == calls.filter(call => call.key == shared)
-
-  model.passes_keep_ties(calls, 8, call => call.key == shared, DrawCall { key: shared, id: 0 })
-}
-
-proof fn overlays_keep_their_order(calls: [DrawCall], layer: Int) {
-  claim overlays_on(model.after_passes(calls, 8), layer) == overlays_on(calls, layer)
-
-  one = DrawCall { key: key.of_bits(u32(layer.floor_mod(65_536) * 65_536), 2 << 24), id: 0 }
-  model.passes_keep_ties(
-    calls,
-    8,
-    call => call.key.kind() == :overlay and call.key.layer() == layer,
-    one,
-  )
 }

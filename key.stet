@@ -163,6 +163,8 @@ pub spec fn rank(key: Key) -> Int {
 
 // The order of drawing, as a comparison sort would be told it.
 pub spec fn drawing_order(key: Key) -> (Int, Int, Int, Int) {
+  opaque
+
   match key.kind() {
     :solid => (key.layer(), 0, key.material(), key.depth())
     :translucent => (key.layer(), 1, -key.depth(), key.material())

@@ -1,0 +1,96 @@
+// Why the model's passes give the rules that `Sorter.sort` states in terms of a key's parts.
+
+part of drawsort
+
+proof fn lower_rank_may_go_before(a: Key, b: Key) {
+  claim may_go_before(a, b) == (key.rank(a) <= key.rank(b))
+
+  key.bits_give_drawing_order(a, b)
+}
+
+proof fn nothing_is_drawn_too_early(calls: [DrawCall]) {
+  spec sorted = calls.sorted_by(call => key.rank(call.key))
+  claim every later in 0..sorted.size {
+    every earlier in 0..later { may_go_before(sorted[earlier].key, sorted[later].key) }
+  } by {
+    lower_rank_may_go_before(sorted[earlier].key, sorted[later].key)
+  }
+}
+
+proof fn digit_is_sort_byte(call: DrawCall, place: Int) {
+  require 0 <= place < 8
+  claim model.digit(call, place) == sort_byte(call.key, place) by { cases place }
+
+  prove order_in_kind(call.key)
+    == Int(call.key.base) % 65_536 * 16_777_216 + key.sorted_extra(call.key) % 16_777_216
+}
+
+proof fn same_bytes_vary_alike(calls: [DrawCall], place: Int, byte: fn(Key) -> Int) {
+  require every call in calls { model.digit(call, place) == byte(call.key) }
+  claim model.byte_varies(calls, place) == keys_differ(calls, byte)
+}
+
+proof fn places_are_bytes_of_parts(calls: [DrawCall], bytes: Int) {
+  require bytes <= 8
+  decreases bytes
+  claim model.varying_bytes(calls, bytes) == differing_bytes(calls, bytes)
+
+  if bytes > 0 {
+    places_are_bytes_of_parts(calls, bytes - 1)
+    prove every call in calls {
+      model.digit(call, bytes - 1) == sort_byte(call.key, bytes - 1)
+    } by {
+      digit_is_sort_byte(call, bytes - 1)
+    }
+
+    same_bytes_vary_alike(calls, bytes - 1, each => sort_byte(each, bytes - 1))
+  }
+}
+
+proof fn shared_depth_costs_no_pass(calls: [DrawCall]) {
+  require are_solid_at_one_depth(calls)
+  claim model.varying_bytes(calls, 8)
+    == Int(model.byte_varies(calls, 3))
+      + Int(model.byte_varies(calls, 4))
+      + Int(model.byte_varies(calls, 6))
+      + Int(model.byte_varies(calls, 7))
+
+  prove every call in calls { call.key.extra == calls[0].key.extra }
+  prove not model.byte_varies(calls, 0) and not model.byte_varies(calls, 1)
+  prove not model.byte_varies(calls, 2) and not model.byte_varies(calls, 5)
+  prove model.varying_bytes(calls, 3) == 0
+  prove model.varying_bytes(calls, 6)
+    == Int(model.byte_varies(calls, 3)) + Int(model.byte_varies(calls, 4))
+}
+
+proof fn solid_places_are_bytes_of_parts(calls: [DrawCall]) {
+  require every call in calls { call.key.kind() == :solid }
+  claim model.byte_varies(calls, 3) == keys_differ(calls, each => each.material() % 256)
+  claim model.byte_varies(calls, 4) == keys_differ(calls, each => each.material() / 256)
+  claim model.byte_varies(calls, 6) == keys_differ(calls, each => each.layer() % 256)
+  claim model.byte_varies(calls, 7) == keys_differ(calls, each => each.layer() / 256)
+
+  same_bytes_vary_alike(calls, 3, each => each.material() % 256)
+  same_bytes_vary_alike(calls, 4, each => each.material() / 256)
+  same_bytes_vary_alike(calls, 6, each => each.layer() % 256)
+  same_bytes_vary_alike(calls, 7, each => each.layer() / 256)
+}
+
+proof fn equal_keys_keep_their_order(calls: [DrawCall], shared: Key) {
+  claim model.after_passes(calls, 8).filter(call => call.key == shared)
+    == calls.filter(call => call.key == shared)
+
+  model.passes_keep_ties(calls, 8, call => call.key == shared, DrawCall { key: shared, id: 0 })
+}
+
+proof fn overlays_keep_their_order(calls: [DrawCall], layer: Int) {
+  claim overlays_on(model.after_passes(calls, 8), layer) == overlays_on(calls, layer)
+
+  one = DrawCall { key: key.of_bits(u32(layer.floor_mod(65_536) * 65_536), 2 << 24), id: 0 }
+  model.passes_keep_ties(
+    calls,
+    8,
+    call => call.key.kind() == :overlay and call.key.layer() == layer,
+    one,
+  )
+}
