@@ -32,7 +32,7 @@ pub fn byte_of(call: DrawCall, place: BytePlace) -> u8 {
 // This is for a loop that's built for just one of a key's words.
 pub inline fn byte_in(call: DrawCall, place: BytePlace, in_base: Bool) -> u8 {
   proved require in_base == is_in_base(place)
-  claim result == digit(call, place) by { cases place }
+  claim result == digit(call, place)
 
   u8.wrap((if in_base { call.key.base } else { sorted_extra(call.key) }) >> shifts[place])
 }

@@ -102,6 +102,8 @@ simd fn LayerPass.put(
       material,
       edit calls[start..start + run_size],
     )
+
+    // Here too, the run has filled its slots before the rest is scattered.
     proof run_fills_its_slots(before, calls, goal, slots_before, @next_slot, busiest)
     scatter_by_layer(
       @elsewhere[..words.size - run_size],

@@ -99,8 +99,6 @@ proof fn full_bucket_has_all(calls: [DrawCall], from: Int, to: Int, high: Int) {
 
   // So the filter drops nothing.
   prove every call in calls { digit(call, high_place) == high }
-
-  filter_all(calls[from..to], call => digit(call, high_place) == high)
 }
 
 proof fn material_is_a_bucket_of_a_bucket(calls: [DrawCall], high: Int, low: Int) {
@@ -182,7 +180,6 @@ proof fn parts_of_batch(words: [u32], batch: [DrawCall], material: Int, busiest:
   claim if run.size == words.size { run == batch }
 
   splitting_words_splits_calls(batch, busiest)
-  rest_keeps_other_layers(batch, busiest)
 }
 
 // Only the busiest layer's next slot has changed.

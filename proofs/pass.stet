@@ -169,9 +169,7 @@ pub proof fn stretch_is_in_its_bucket(
 
   // Cut off what follows the stretch.
   prove end <= bucket(calls, place, value).size
-      and bucket(calls, place, value)[..end] == bucket(calls[..to], place, value) by {
-    bucket_splits(calls, place, to, value)
-  }
+    and bucket(calls, place, value)[..end] == bucket(calls[..to], place, value)
 
   // Then cut off what comes before it.
   prove bucket(calls[..to], place, value)[start..] == bucket(calls[from..to], place, value) by {
@@ -198,27 +196,10 @@ pub proof fn stretch_goes_to_its_slots(
   pass_has_bucket(calls, place, value)
 }
 
-proof fn full_bucket_has_every_call(calls: [DrawCall], place: Int, value: Int) {
-  claim (bucket_size(calls, place, value) == calls.size)
-    == every call in calls { digit(call, place) == value }
-}
-
 pub proof fn extra_is_four_digits(calls: [DrawCall]) {
   claim have_no_extra(calls)
     == (bucket_size(calls, 0, 0) == calls.size
       and bucket_size(calls, 1, 0) == calls.size
       and bucket_size(calls, 2, 0) == calls.size
       and bucket_size(calls, 5, 0) == calls.size)
-
-  full_bucket_has_every_call(calls, 0, 0)
-  full_bucket_has_every_call(calls, 1, 0)
-  full_bucket_has_every_call(calls, 2, 0)
-  full_bucket_has_every_call(calls, 5, 0)
-  prove every call in calls {
-    (call.key.extra == 0)
-      == (digit(call, 0) == 0
-        and digit(call, 1) == 0
-        and digit(call, 2) == 0
-        and digit(call, 5) == 0)
-  }
 }

@@ -2,25 +2,18 @@
 
 part of drawsort
 
-proof fn lower_rank_may_go_before(a: Key, b: Key) {
-  claim may_go_before(a, b) == (key.rank(a) <= key.rank(b))
-
-  key.bits_give_drawing_order(a, b)
-}
-
 proof fn nothing_is_drawn_too_early(calls: [DrawCall]) {
   spec sorted = calls.sorted_by(call => key.rank(call.key))
   claim every later in 0..sorted.size {
     every earlier in 0..later { may_go_before(sorted[earlier].key, sorted[later].key) }
-  } by {
-    lower_rank_may_go_before(sorted[earlier].key, sorted[later].key)
   }
 }
 
 proof fn digit_is_sort_byte(call: DrawCall, place: Int) {
   require 0 <= place < 8
-  claim model.digit(call, place) == sort_byte(call.key, place) by { cases place }
+  claim model.digit(call, place) == sort_byte(call.key, place)
 
+  // Every kind keeps the five bytes that order it in the same bits.
   prove order_in_kind(call.key)
     == Int(call.key.base) % 65_536 * 16_777_216 + key.sorted_extra(call.key) % 16_777_216
 }
@@ -42,8 +35,6 @@ proof fn places_are_bytes_of_parts(calls: [DrawCall], bytes: Int) {
     } by {
       digit_is_sort_byte(call, bytes - 1)
     }
-
-    same_bytes_vary_alike(calls, bytes - 1, each => sort_byte(each, bytes - 1))
   }
 }
 
@@ -54,13 +45,6 @@ proof fn shared_depth_costs_no_pass(calls: [DrawCall]) {
       + Int(model.byte_varies(calls, 4))
       + Int(model.byte_varies(calls, 6))
       + Int(model.byte_varies(calls, 7))
-
-  prove every call in calls { call.key.extra == calls[0].key.extra }
-  prove not model.byte_varies(calls, 0) and not model.byte_varies(calls, 1)
-  prove not model.byte_varies(calls, 2) and not model.byte_varies(calls, 5)
-  prove model.varying_bytes(calls, 3) == 0
-  prove model.varying_bytes(calls, 6)
-    == Int(model.byte_varies(calls, 3)) + Int(model.byte_varies(calls, 4))
 }
 
 proof fn solid_places_are_bytes_of_parts(calls: [DrawCall]) {

@@ -37,6 +37,4 @@ proof fn zero_byte_has_one_bucket(calls: [DrawCall], place: Int) {
   claim every value in 0..256 {
     bucket_size(calls, place, value) == if value == 0 { calls.size } else { 0 }
   }
-
-  prove every call in calls { digit(call, place) == 0 }
 }

@@ -60,13 +60,11 @@ proof fn three_passes_are_enough(calls: [DrawCall]) {
   model.pass_is_a_permutation(calls, low_place)
   model.pass_is_a_permutation(first, high_place)
   model.pass_is_a_permutation(second, layer_place)
-  zero_byte_needs_no_pass(calls, 0)
-  zero_byte_needs_no_pass(calls, 1)
-  zero_byte_needs_no_pass(calls, 2)
+
+  // The depth's three bytes come first, and change nothing.
   prove after_passes(calls, 3) == calls and varying_bytes(calls, 3) == 0
   zero_byte_needs_no_pass(calls, 5)
   zero_byte_needs_no_pass(second, 5)
-  prove after_passes(calls, 6) == second
   zero_byte_needs_no_pass(calls, top_place)
   zero_byte_needs_no_pass(after_pass(second, layer_place), top_place)
 }
