@@ -22,3 +22,5 @@ None.
 
 ## Other rules
 - If several parts are out of range, the error names the first of layer, material and depth.
+- A key's bytes, for rule 5, are the eight that README.md lists, and an overlay's last five are 0.
+  So one overlay among other calls may add passes, but the same ones whatever its material.

@@ -1,8 +1,15 @@
 # drawsort
 
-A Stet package that puts a frame's draw calls in order: by layer, then by material, and then in the
-order they arrived. It's a stable radix sort that counts all of a key's bytes in one opening pass,
-skips any byte that's the same in every key, and reuses its scratch space from frame to frame.
+A Stet package that puts a frame's draw calls in order. It's a stable radix sort that counts all of
+a key's bytes in one opening pass, skips any byte that's the same in every key, and reuses its
+scratch space from frame to frame.
+
+A lower layer is always drawn first. Within a layer, the three kinds of call go in this order:
+1. **Solid** calls go by material, lowest first, and within a material nearest first.
+2. **Translucent** calls go farthest first. Those at one depth go by material, lowest first.
+3. **Overlays** go in the order they arrived, whatever their materials.
+
+Any tie that's left keeps the order of arrival.
 
 ## Using it
 
@@ -37,55 +44,94 @@ fn main() {
 
 | Call | What it does |
 |-|-|
-| `Key(layer, material)` | Packs a key. It fails with a `KeyError` unless both are from 0 to 65,535 (`max_layer`, `max_material`). |
-| `key.layer()`, `key.material()`, `key.bits` | Read a key. `bits` is a u32 with the layer in its high half. |
+| `Key.solid(layer, material, depth)` | Packs a solid call's key. |
+| `Key(layer, material)` | The same, at depth 0. |
+| `Key.translucent(layer, material, depth)` | Packs a translucent call's key. |
+| `Key.overlay(layer, material)` | Packs an overlay's key, whose depth is 0. |
+| `key.layer()`, `key.kind()`, `key.material()`, `key.depth()` | Read a key. A `Kind` is `:solid`, `:translucent` or `:overlay`. Two keys are equal exactly when all four parts are. |
 | `DrawCall { key, id }` | What's sorted. The id is any u32 of yours, and has no effect on the order. |
-| `Sorter(capacity = 0)` | Makes a sorter with scratch space for that many calls, at 8 bytes each. |
-| `sorter.sort(edit calls)` | Sorts a list or a slice in place, and returns how many passes it made, from 0 to 4. |
+| `Sorter(capacity = 0)` | Makes a sorter with scratch space for that many calls. |
+| `sorter.sort(edit calls)` | Sorts a list or a slice in place, and returns how many passes it made, from 0 to 8. |
+
+A layer or a material is from 0 to 65,535 (`max_layer`, `max_material`). A depth is from 0 to
+16,777,215 (`max_depth`), and a larger one is farther from the viewer. Anything else fails with a
+`KeyError`, which names the first of layer, material and depth that doesn't fit.
 
 `sort` only allocates when a frame outgrows the scratch space, and then makes room for half as many
-calls again. The space is freed with the sorter. Keeping all layers below 256 saves a pass, and so
-does keeping all materials below 256.
+calls again. Kinds and depths make no difference to that. The space is freed with the sorter.
+
+## Layout and sizes
+
+A key is 8 bytes, a call is 12, and the scratch space is 12 for each call. A key's raw bits are two
+u32s, `key.base` and `key.extra`. Comparing those doesn't give the order of drawing. Below,
+*nearness* is 16,777,215 minus the depth.
+
+| Kind | `base`, bits 31 to 16 | 15 to 0 | `extra`, bits 31 to 24 | 23 to 0 |
+|-|-|-|-|-|
+| Solid | layer | material | 0 | depth |
+| Translucent | layer | nearness's top two bytes | 1 | nearness's low byte, then material |
+| Overlay | layer | 0 | 2 | material |
+
+## Working out the number of passes
+
+Write each call as these eight bytes, with each number's high byte first. There's one pass for each
+of the eight columns that isn't the same for every call in the frame.
+
+| Kind | 7 | 6 | 5 | 4 | 3 | 2 | 1 | 0 |
+|-|-|-|-|-|-|-|-|-|
+| Solid | layer | layer | 0 | material | material | depth | depth | depth |
+| Translucent | layer | layer | 1 | nearness | nearness | nearness | material | material |
+| Overlay | layer | layer | 2 | 0 | 0 | 0 | 0 | 0 |
+
+So solid calls that share a depth take at most four passes, and one layer's overlays take none.
+Keeping all layers below 256 saves a pass. In a frame that's all solid or all translucent, so does
+keeping materials below 256, or depths below 65,536. A frame that mixes those two kinds usually
+takes seven passes or eight.
 
 ## Speed
 
 The sort runs on the calling thread, and its tables take some tens of kilobytes of stack.
 
-It's fastest on a frame of 2,500 to 2 million calls whose layers are below 256 and whose materials
-are below 2,048. There each call is carried through the passes in four bytes (narrow.stet), and if
-the ids are below 2^21 too, only half of the scratch space is touched. Such a frame needs at least
-20 calls for each material that it uses, and more than one layer and low byte of material. Any other
-frame is moved as whole calls (wide.stet), with the same result.
+It's fastest on a frame of 2,500 to 2 million solid calls at depth 0, whose layers are below 256 and
+whose materials are below 2,048. There each call is carried through the passes in four bytes
+(narrow.stet), and if the ids are below 2^21 too, only a third of the scratch space is touched. Such
+a frame needs at least 20 calls for each material that it uses, and more than one layer and low byte
+of material. Any other frame is moved as whole calls (wide.stet), with the same result. One call
+with a depth or of another kind is enough for that.
 
     stet build bench/main.stet -o tmp/bench && tmp/bench city 30
 
-These are the times to sort a frame on one core of an Intel Xeon (Emerald Rapids). Packing 100,000
-keys takes the caller another 0.1 ms.
+These are the median times to sort a frame on one core of a shared 2 GHz Intel Xeon, where they vary
+by a third from run to run. Packing 100,000 keys takes the caller another 0.2 ms. The last column
+compares each with the package as it was before keys had depths, with the two run in turns.
 
-| Load | The frame | Time |
-|-|-|-|
-| `city` | 100,000 calls, over half on the ground, with 201 layers and 336 materials | 0.31 ms |
-| `mixed_city` | The same, but the ground and the buildings share their materials | 0.35 ms |
-| `large_ids` | The city, with ids that use all 32 bits | 0.42 ms |
-| `random` | 100,000 random keys, which need all four passes | 0.75 ms |
-| `small` | 1,000 calls of the city | 7 µs |
-| `tiny` | 10 calls of the city | 0.8 µs |
+| Load | The frame | Time | Against before |
+|-|-|-|-|
+| `city` | 100,000 calls with no depths, over half on the ground, with 201 layers and 336 materials | 0.47 ms | 1.1 to 1.2 times |
+| `mixed_city` | The same, but the ground and the buildings share their materials | 0.88 ms | 1.16 |
+| `large_ids` | The city, with ids that use all 32 bits | 1.1 ms | 1.15 |
+| `all_kinds` | The city as a mixed frame, 75% solid, 20% translucent and 5% overlays, with depths over the whole range. It takes seven passes | 3.2 ms | |
+| `random` | 100,000 random layers and materials, which need four passes | 1.9 ms | 1.25 |
+| `small` | 1,000 calls of the city | 12 µs | 1.0 |
+| `tiny` | 10 calls of the city | 1.3 µs | 0.8 |
 
 ## The demo
 
     stet build demo/main.stet -o tmp/city && tmp/city
 
-It pans across a made-up city for 300 frames of about 100,000 calls, and checks each against a
-comparison sort. On the same machine, a frame sorts in about 0.27 ms, against 2.2 ms for the
-comparison sort, and the whole demo takes about a second.
+It pans across a made-up city, with smoke and labels, for 300 frames of about 100,000 calls, and
+checks each against a comparison sort. On the same machine, a frame sorts in about 3 ms, against
+18 ms for the comparison sort, and the whole demo takes about seven seconds.
 
 ## What's proved, and what isn't
 
 Proved of `Sorter.sort`, for every frame and whatever the sorter did before (drawsort.stet):
-- The result is exactly that of std's stable sort by layer and then material. So the calls are in
-  drawing order, none is lost, repeated or changed, and ties keep the order they arrived in. Each of
-  those three is also claimed by itself.
-- It returns the number of bytes that differ between keys.
+- The result is exactly that of std's stable sort by the rules at the top of this page.
+- These are also claimed by themselves. Nothing is drawn over a higher layer. Within a layer, no
+  translucent call is drawn before a solid one or after a nearer translucent one, and overlays come
+  last, in the order they arrived. No call is lost, repeated or changed, and ties never swap.
+- It returns the number of passes that's worked out above, in which an overlay's material has no
+  part. For solid calls that share a depth, that's how many bytes of layer and material differ.
 - The sorter's capacity starts as the one asked for, is at least the size of each frame that's been
   sorted, and only changes when a frame outgrows it. The counting and the passes never allocate.
 - It always ends.
@@ -96,10 +142,10 @@ Proved of the passes (radix.stet, wide.stet and narrow.stet):
   passes, the calls are copied back from the scratch space, which doesn't count as a pass.
 
 Proved of keys (key.stet):
-- A key is made exactly when its layer and material are both from 0 to 65,535, and it gives both
-  back unchanged. Making one never allocates.
-- A refusal names the part that doesn't fit, and its value. If neither fits, it names the layer.
-- Comparing two keys' bits is the same as comparing their layers and then their materials.
+- A key of any kind is made exactly when its parts are in range, and it gives all four back
+  unchanged. Making one never allocates.
+- A refusal names the first of layer, material and depth that doesn't fit, and its value.
+- Two keys are equal exactly when all four parts are.
 
 Nothing in the package can panic: every index, sum and conversion is proved to be in range. A few of
 the hot loops' indexes are still checked at run time as well.
@@ -112,8 +158,9 @@ Where the proofs stop:
 
 Only tested:
 - That the built vector instructions do what the source says. An optimized build sorts the demo's
-  300 frames and 1,000 generated ones, and compares each with a comparison sort.
-- That a frame that suits the narrow passes gets them, and leaves half of the scratch space alone.
+  300 frames and 1,500 generated ones, and compares each with a comparison sort.
+- That a frame that suits the narrow passes gets them, and leaves two thirds of the scratch space
+  alone. Any other frame of solid calls at depth 0 leaves one third.
 - That a frame within the capacity allocates nothing at all. The proofs don't rule out an allocation
   in the few lines of `Sorter.sort` itself.
 - That the scratch space grows with room to spare.
@@ -123,10 +170,10 @@ The times above are only measured.
 
 ### How the proof goes
 
-model.stet says what a pass should do, and proofs/stability.stet shows that four such passes make a
+model.stet says what a pass should do, and proofs/stability.stet shows that eight such passes make a
 stable sort. Each real pass claims to give what the model's does, and a constant byte's pass is
 shown to change nothing. The other files in proofs/ have the lemmas for that. A `ProofOnly`
 parameter or field only serves a proof, and isn't in the built program.
 
-`stet prove` checks it all, in under a minute. A program that imports the package proves some of the
+`stet prove` checks it all, in about a minute. A program that imports the package proves some of the
 claims again when it's released, since they're what rules out a panic. test/importer.sh tries that.

@@ -1,5 +1,6 @@
-// The passes for a large frame of small keys, which is what a game usually has. They carry each
-// call in one word, so there's half as much to move, and it's likelier to stay in the cache.
+// The passes for a large frame of small keys, which are solid at depth 0, with a low layer and
+// material. They carry each call in one word, so there's less to move, and it's likelier to stay
+// in the cache.
 //
 //     bits 31 to 29   the material's high byte
 //     bits 28 to 21   layer

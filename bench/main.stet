@@ -15,7 +15,7 @@ table Load   | size: Int? {
   mixed_city | none     // The ground and the buildings share their materials.
   large_ids  | none     // The city, with ids that use all 32 bits.
   all_kinds  | none     // The city, with all three kinds and depths over the whole range.
-  random     | 100_000  // Every byte of the key takes every value.
+  random     | 100_000  // Every byte of the layer and the material takes every value.
   sorted     | 100_000  // Random keys that are already in order.
   equal      | 100_000  // One key, so every byte is skipped.
   varied     | 5000     // Small keys, with almost as many materials as a frame could have.
