@@ -107,13 +107,13 @@ compares each with the package as it was before keys had depths, with the two ru
 
 | Load | The frame | Time | Against before |
 |-|-|-|-|
-| `city` | 100,000 calls with no depths, over half on the ground, with 201 layers and 336 materials | 0.47 ms | 1.1 to 1.2 times |
-| `mixed_city` | The same, but the ground and the buildings share their materials | 0.88 ms | 1.16 |
-| `large_ids` | The city, with ids that use all 32 bits | 1.1 ms | 1.15 |
-| `all_kinds` | The city as a mixed frame, 75% solid, 20% translucent and 5% overlays, with depths over the whole range. It takes seven passes | 3.2 ms | |
-| `random` | 100,000 random layers and materials, which need four passes | 1.9 ms | 1.25 |
-| `small` | 1,000 calls of the city | 12 µs | 1.0 |
-| `tiny` | 10 calls of the city | 1.3 µs | 0.8 |
+| `city` | 100,000 calls with no depths, over half on the ground, with 201 layers and 336 materials | 0.63 ms | 1.17 times |
+| `mixed_city` | The same, but the ground and the buildings share their materials | 0.78 ms | 1.17 times |
+| `large_ids` | The city, with ids that use all 32 bits | 0.94 ms | 1.19 times |
+| `all_kinds` | The city as a mixed frame, 75% solid, 20% translucent and 5% overlays, with depths over the whole range. It takes seven passes | 3.3 ms | |
+| `random` | 100,000 random layers and materials, which need four passes | 1.6 ms | 1.22 times |
+| `small` | 1,000 calls of the city | 13 µs | 1.03 times |
+| `tiny` | 10 calls of the city | 1.3 µs | 0.79 times |
 
 ## The demo
 
