@@ -17,8 +17,14 @@ None.
 5. A byte that's the same in every key costs no pass, and skipping it never changes the result. An
    overlay's material never costs a pass.
 6. Sorting a frame that's within the sorter's capacity, or no larger than an earlier one, allocates
-   nothing, whatever kinds and depths it has.
+   nothing, whatever kinds and depths it has, and whether or not its batches are asked for.
 7. Two keys are equal exactly when their layers, kinds, materials and depths all are.
+8. Every sorted call is in exactly one batch, which has that call's kind and material, and drawing
+   the batches in turn draws the calls in sorted order.
+9. No batch is empty, and no two neighbouring batches share both kind and material.
+10. Asking for batches changes neither the order of the calls nor the number of passes.
+11. A frame's batches can be read until the sorter's next sort, whatever happens to the list. A
+    number that's out of range gives no batch.
 
 ## Other rules
 - If several parts are out of range, the error names the first of layer, material and depth.
