@@ -10,6 +10,7 @@ must not panic
 
 part proofs/rules
 
+import ./batch
 import ./call { words_per_call }
 import ./key { drawing_order }
 import ./model
@@ -19,13 +20,15 @@ pub type Key = key.Key
 pub type Kind = key.Kind
 pub type KeyError = key.KeyError
 pub type DrawCall = call.DrawCall
+pub type Batch = batch.Batch
 
 pub const max_layer = key.max_layer
 pub const max_material = key.max_material
 pub const max_depth = key.max_depth
 
-// Holds the scratch space that sorting needs, which grows to fit the largest frame so far.
-pub type Sorter { scratch: List<u32> }
+// Holds the scratch space that sorting needs, which grows to fit the largest frame so far. Between
+// sorts, that space holds the last frame's batches, if they were asked for.
+pub type Sorter { scratch: List<u32>, stored_batches: Size = 0 }
   // Room that one frame needed is still there for every later frame.
   claim every method { @capacity() >= (old self).capacity() }
 
@@ -42,7 +45,7 @@ pub fn Sorter.new(capacity: Size = 0) -> Sorter {
 // Sorts the calls by layer. Within a layer, solid calls go by material and then nearest first,
 // translucent ones follow, farthest first and then by material, and overlays come last. Those that
 // tie stay in the order they were in. Returns how many of the key's eight bytes got a pass, for a
-// profiler to show.
+// profiler to show. It leaves the sorter with no batches.
 pub fn Sorter.sort(edit self, edit calls: [DrawCall]) -> ignorable Int {
   claim calls == (old calls).sorted_by(call => drawing_order(call.key))
 
@@ -89,11 +92,29 @@ pub fn Sorter.sort(edit self, edit calls: [DrawCall]) -> ignorable Int {
     places_are_bytes_of_parts(calls, 8)
   }
 
+  @stored_batches = 0
   words = words_per_call * calls.size
 
   // Frames vary in size, so without room to spare the next one would often allocate again.
   if words > @scratch.size { @scratch = new_scratch(calls.size + calls.size / 2) }
   radix.sort(edit calls, edit @scratch[..words])
+}
+
+// Sorts the calls just as `sort` does, and finds their batches too. Those can be read until the
+// next sort, whatever happens to the calls.
+pub fn Sorter.sort_and_batch(edit self, edit calls: [DrawCall]) -> ignorable Int {
+  passes = @sort(edit calls)
+  @stored_batches = batch.find_all(calls, edit @scratch)
+  passes
+}
+
+// How many batches the last sort found. It's 0 unless that was `sort_and_batch`.
+pub fn Sorter.batch_count(self) -> Int { @stored_batches }
+
+// Batches are numbered from 0, in drawing order. Returns none if the number is out of range.
+pub fn Sorter.batch(self, number: Int) -> Batch? {
+  if not (0 <= number < @stored_batches) { return none }
+  batch.load(@scratch, number)
 }
 
 fn new_scratch(calls: Size) -> List<u32> { List.filled(words_per_call * calls, 0) }

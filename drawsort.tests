@@ -1,6 +1,7 @@
 import random
 import sim
-import ./plain { Sprite, calls_for, sorted_calls_for, varying_bytes }
+import tasks
+import ./plain { Sprite, batches_for, calls_for, sorted_calls_for, varying_bytes }
 
 fn random_sprites(count: Size) -> List<Sprite> {
   var rng = random.new(count)
@@ -12,12 +13,15 @@ fn Sorter.bytes_allocated_to_sort(edit self, count: Size) -> Int {
   sim.bytes_allocated(() => { @sort(edit calls) })
 }
 
+fn numbered(keys: [Key]) -> List<DrawCall> {
+  List.filled_by(keys.size, i => DrawCall { key: keys[i], id: u32(i) })
+}
+
 data Sorted { ids: List<u32>, passes: Int }
 
 // Gives the keys ids from 0 and sorts them. Also checks that each id still has its own key.
 fn sort_keys(keys: [Key]) -> Sorted {
-  var sorter = Sorter()
-  var calls = List.filled_by(keys.size, i => DrawCall { key: keys[i], id: u32(i) })
+  var sorter = Sorter(), calls = numbered(keys)
   passes = sorter.sort(edit calls)
   expect calls.all(call => call.key == keys[call.id])
   Sorted { ids: calls.map(call => call.id), passes }
@@ -170,4 +174,126 @@ test "a very large frame allocates nothing the second time, and nor does a small
   expect sim.bytes_allocated(() => { sorter.sort(edit calls) }) > 0
   expect sim.bytes_allocated(() => { sorter.sort(edit calls) }) == 0
   expect sorter.bytes_allocated_to_sort(10) == 0
+}
+
+fn Sorter.all_batches(self) -> List<Batch> {
+  List.filled_by(@batch_count(), number => @batch(number) else panic("no batch {number}"))
+}
+
+fn batch_of(kind: Kind, material: Int, start: Int, count: Int) -> Batch {
+  Batch { kind, material, start, count }
+}
+
+fn solid_calls(parts: [(Int, Int, Int)]) -> List<DrawCall> {
+  numbered(parts.map(((layer, material, depth)) => Key.solid(layer, material, depth)))
+}
+
+test "batches are numbered in drawing order, and a number that's out of range gives none" {
+  var sorter = Sorter(), calls = solid_calls([(1, 300, 0), (0, 12, 0), (0, 3, 900), (0, 3, 20)])
+  expect sorter.sort_and_batch(edit calls) == 5
+  expect calls.map(call => call.id) == [3, 2, 1, 0]
+  expect sorter.all_batches()
+    == [batch_of(:solid, 3, 0, 2), batch_of(:solid, 12, 2, 1), batch_of(:solid, 300, 3, 1)]
+  for number in [-1, 3, Int.min_value(), Int.max_value()] { expect sorter.batch(number) is none }
+}
+
+test "a batch goes on across layers and depths, and outlasts the list until the next sort" {
+  var sorter = Sorter()
+  var calls = solid_calls([(2, 7, 0), (0, 7, 0), (1, 7, 5), (0, 4, 0), (3, 4, 0)])
+  sorter.sort_and_batch(edit calls)
+  expected = [batch_of(:solid, 4, 0, 1), batch_of(:solid, 7, 1, 3), batch_of(:solid, 4, 4, 1)]
+  expect calls.map(call => call.id) == [3, 1, 2, 0, 4]
+  expect sorter.all_batches() == expected
+
+  calls.clear()
+  expect sorter.all_batches() == expected
+
+  if each(true, false) { sorter.sort_and_batch(edit calls) } else { sorter.sort(edit calls) }
+  expect sorter.batch_count() == 0 and sorter.batch(0) is none
+}
+
+test "translucent calls of one material are split by another that's between them" {
+  parts = [(5, 10), (9, 20), (5, 30), (5, 65_536)]
+  var sorter = Sorter()
+  var calls = numbered(parts.map(((material, depth)) => Key.translucent(2, material, depth)))
+  sorter.sort_and_batch(edit calls)
+  expect calls.map(call => call.id) == [3, 2, 1, 0]
+  expect sorter.all_batches() == [
+    batch_of(:translucent, 5, 0, 2),
+    batch_of(:translucent, 9, 2, 1),
+    batch_of(:translucent, 5, 3, 1),
+  ]
+}
+
+test "a change of kind ends a batch, and so does a change of an overlay's material" {
+  var sorter = Sorter()
+  var calls = numbered([
+    Key.overlay(0, 65_535),
+    Key.translucent(0, 65_535, 16_777_215),
+    Key.solid(0, 65_535, 0),
+    Key.overlay(0, 255),
+    Key.overlay(0, 255),
+    Key.overlay(0, 65_535),
+  ])
+
+  sorter.sort_and_batch(edit calls)
+  expect calls.map(call => call.id) == [2, 1, 0, 3, 4, 5]
+  expect sorter.all_batches() == [
+    batch_of(:solid, 65_535, 0, 1),
+    batch_of(:translucent, 65_535, 1, 1),
+    batch_of(:overlay, 65_535, 2, 1),
+    batch_of(:overlay, 255, 3, 2),
+    batch_of(:overlay, 65_535, 5, 1),
+  ]
+}
+
+test "the batches of part of a list count from that part's first call" {
+  var sorter = Sorter(), calls = numbered([2, 8, 2, 8, 8].map(material => Key(0, material)))
+  sorter.sort_and_batch(edit calls[1..4])
+  expect calls.map(call => call.id) == [0, 2, 1, 3, 4]
+  expect sorter.all_batches() == [batch_of(:solid, 2, 0, 1), batch_of(:solid, 8, 1, 2)]
+}
+
+test "a batch's start and count can be over 65,535" {
+  var sorter = Sorter(), calls = numbered(List.filled(70_000, Key(0, 1)) + [Key(0, 2)])
+  sorter.sort_and_batch(edit calls)
+  expect sorter.all_batches() == [batch_of(:solid, 1, 0, 70_000), batch_of(:solid, 2, 70_000, 1)]
+}
+
+test "a sorter has just its last frame's batches, and only if they were asked for" (
+  capacity: u8,
+  frames: List<(List<Sprite>, Bool)>,
+) {
+  materials = each(2, 65_536)  // With few materials, batches are long and cross layers.
+  var sorter = Sorter(capacity)
+  expect sorter.batch_count() == 0 and sorter.batch(0) is none
+  for (drawn, wants_batches) in frames {
+    sprites = drawn.map(sprite => Sprite { ..sprite, material: u16(sprite.material % materials) })
+    var calls = calls_for(sprites)
+    passes = if wants_batches { sorter.sort_and_batch(edit calls) } else { sorter.sort(edit calls) }
+    expect passes == varying_bytes(sprites)
+    expect calls == sorted_calls_for(sprites)
+    expect sorter.all_batches() == if wants_batches { batches_for(sprites) } else { [] }
+    expect sorter.batch(sorter.batch_count()) is none
+  }
+}
+
+test "the first frame to ask for batches allocates nothing, even with a batch for each call" {
+  var sorter = Sorter(capacity: each(0, 3000))
+  if sorter.scratch.is_empty() { expect sorter.bytes_allocated_to_sort(3000) > 0 }
+
+  sprites = List.filled_by(3000, i => Sprite { layer: 0, material: u16(i % 2), kind: :overlay })
+  var calls = calls_for(sprites)
+  expect sim.bytes_allocated(() => { sorter.sort_and_batch(edit calls) }) == 0
+  expect sorter.batch_count() == 3000
+  expect sorter.all_batches() == batches_for(sprites)
+}
+
+test "several tasks can read the batches at once" {
+  sprites = random_sprites(20)
+  var sorter = Sorter(), calls = calls_for(sprites)
+  sorter.sort_and_batch(edit calls)
+  numbers = List.filled_by(sorter.batch_count(), number => number)
+  found = tasks.map(numbers, number => sorter.batch(number))
+  expect found.filter_map(it => it) == batches_for(sprites)
 }

@@ -1,5 +1,6 @@
 // The plain version that the tests compare with. It knows nothing of how keys are packed.
 
+import ./batch { Batch }
 import ./call { DrawCall }
 import ./key { Key, Kind }
 
@@ -18,6 +19,18 @@ pub fn sorted_calls_for(sprites: [Sprite]) -> List<DrawCall> {
   var order = List.filled_by(sprites.size, i => i)
   order.sort_with((i, j) => is_drawn_before(sprites[i], sprites[j]))
   order.map(i => call_for(sprites, i))
+}
+
+// The longest runs of neighbouring calls that share a kind and a material, in sorted order.
+pub fn batches_for(sprites: [Sprite]) -> List<Batch> {
+  sorted = sorted_calls_for(sprites).map(call => sprites[call.id])
+  var batches = List<Batch>(), start = 0
+  for run in sorted.chunks_by(sprite => (sprite.kind, sprite.material)) {
+    batches.push(Batch { kind: run[0].kind, material: run[0].material, start, count: run.size })
+    start += run.size
+  }
+
+  batches
 }
 
 // How many of the eight bytes that the README lists differ between sprites.
