@@ -8,6 +8,7 @@ data Totals {
   passes: Int = 0,
   switches_before: Int = 0,
   switches_after: Int = 0,
+  batches: Int = 0,
   radix_time: Duration = 0s,
   plain_time: Duration = 0s,
 }
@@ -20,6 +21,7 @@ fn main() {
   print_row("passes, out of 8", totals.passes / frames)
   print_row("material switches, unsorted", totals.switches_before / frames)
   print_row("material switches, sorted", totals.switches_after / frames)
+  print_row("batches", totals.batches / frames)
   print_row("radix sort, microseconds", totals.radix_time.micros() / frames)
   print_row("comparison sort, microseconds", totals.plain_time.micros() / frames)
 }
@@ -41,11 +43,12 @@ fn play(frames: Int) -> Totals {
     totals.plain_time += Clock.monotonic() - plain_start
 
     radix_start = Clock.monotonic()
-    totals.passes += sorter.sort(edit calls)
+    totals.passes += sorter.sort_and_batch(edit calls)
     totals.radix_time += Clock.monotonic() - radix_start
 
     if calls != expected { panic("the two sorts disagree on frame {frame}") }
-    totals.switches_after += material_switches(calls)  // A game would draw the calls here.
+    totals.switches_after += material_switches(calls)
+    totals.batches += sorter.batch_count()  // A game would draw the batches here.
   }
 
   totals

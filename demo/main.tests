@@ -7,6 +7,11 @@ test "a frame of the city has about 100,000 calls, and skips the layer's high by
   expect totals.switches_after < totals.switches_before / 5
 }
 
+test "each switch of material starts a batch, since no two kinds in the city share a material" {
+  totals = play(1)
+  expect totals.batches == totals.switches_after + 1
+}
+
 test "the smoke is drawn back to front, and then each label's panel, icon and text" {
   var sorter = Sorter(), calls = List<DrawCall>()
   city.emit_calls(0, edit calls)
@@ -21,9 +26,10 @@ test "the smoke is drawn back to front, and then each label's panel, icon and te
 
 test "once the city is under way, building and sorting a frame allocates nothing" {
   var sorter = Sorter(), calls = List<DrawCall>()
+  wants_batches = each(false, true)
   allocated = List.filled_by(6, frame => sim.bytes_allocated(() => {
     city.emit_calls(frame, edit calls)
-    sorter.sort(edit calls)
+    if wants_batches { sorter.sort_and_batch(edit calls) } else { sorter.sort(edit calls) }
   }))
 
   expect allocated[0] > 0

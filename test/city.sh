@@ -8,3 +8,4 @@ echo "$report"
 echo "$report" | grep -q '^300 frames matched'
 echo "$report" | grep -q 'draw calls  *100,[0-9][0-9][0-9]$'
 echo "$report" | grep -q 'passes, out of 8  *7$'
+echo "$report" | grep -q 'batches  *13,[23][0-9][0-9]$'
