@@ -3,6 +3,7 @@
 //     stet build bench/main.stet -o tmp/bench && tmp/bench city 30
 //
 // That sorts 30 runs of 300 frames. It logs the times, and prints a checksum to compare builds by.
+// With `batches` as a third argument, each sort finds the frame's batches too.
 
 import drawsort { DrawCall, Key, Sorter, max_depth }
 import random
@@ -27,6 +28,7 @@ table Load   | size: Int? {
 type Renderer {
   id_step: u32,
   has_all_kinds: Bool,
+  wants_batches: Bool,
   sorter: Sorter = Sorter(),
   calls: List<DrawCall> = [],
   packing: Duration = 0s,
@@ -43,7 +45,12 @@ fn Renderer.draw(edit self, sprites: [Sprite]) {
   }
 
   packed = Clock.monotonic()
-  passes = @sorter.sort(edit @calls)
+  passes = if @wants_batches {
+    @sorter.sort_and_batch(edit @calls)
+  } else {
+    @sorter.sort(edit @calls)
+  }
+
   @sorting += Clock.monotonic() - packed
   @packing += packed - start
 
@@ -102,12 +109,15 @@ type Usage {}
 
 Usage is Shown {
   fn text(self) -> Text {
-    "usage: bench {Load.all.map(load => load.name).join("|")} RUNS"
+    "usage: bench {Load.all.map(load => load.name).join("|")} RUNS [batches]"
   }
 }
 
 fn main() {
-  [name, count] = Env.args() else fail Usage {}
+  args = Env.args()
+  [name, count, ..] = args else fail Usage {}
+  wants_batches = args.size == 3 and "{args[2]}" == "batches"
+  if args.size > 2 and not wants_batches { fail Usage {} }
   load = Load.from_name("{name}") else fail Usage {}
   runs = count.to_int() else fail Usage {}
   if runs < 1 { fail Usage {} }
@@ -117,6 +127,7 @@ fn main() {
   var renderer = Renderer {
     id_step: if load is :large_ids { 0x9e37_79b1 } else { 1 },
     has_all_kinds: load is :all_kinds,
+    wants_batches,
   }
 
   for _ in 0..runs {
@@ -127,6 +138,10 @@ fn main() {
 
   frames = runs * frames_per_run
   Console.print("{load.name}: {renderer.calls.size} calls, checksum {renderer.checksum}")
+  if wants_batches {
+    Console.print("the last frame has {renderer.sorter.batch_count()} batches")
+  }
+
   Log.line("packing takes {renderer.packing.micros() * 1000 / frames} ns a frame")
   Log.line("sorting takes {renderer.sorting.micros() * 1000 / frames} ns a frame")
 }

@@ -1,7 +1,7 @@
 // Compares large frames with a comparison sort in an optimized build. The other tests run vector
 // code a lane at a time, and this runs the real instructions.
 
-import drawsort { DrawCall, Key, Kind, Sorter, max_depth }
+import drawsort { Batch, DrawCall, Key, Kind, Sorter, max_depth }
 import random
 
 // With an `id_step` of 1 the ids are positions, and with this they use all 32 bits.
@@ -84,12 +84,31 @@ fn check(shape: Shape, edit sorter: Sorter, edit rng: random.Rng) -> Int {
 
   var expected = copy calls
   expected.sort_with((a, b) => is_drawn_before(a.key, b.key))
+  var batched = copy calls
   passes = sorter.sort(edit calls)
   if calls != expected {
     panic("{shape.size} calls on {shape.layers} layers were sorted wrongly")
   }
 
+  if sorter.sort_and_batch(edit batched) != passes or batched != expected {
+    panic("asking for batches changed how {shape.size} calls were sorted")
+  }
+
+  check_batches(sorter, expected)
   passes
+}
+
+fn check_batches(sorter: Sorter, sorted: [DrawCall]) {
+  var number = 0, start = 0
+  for run in sorted.chunks_by(call => (call.key.kind(), call.key.material())) {
+    key = run[0].key
+    expected = Batch { kind: key.kind(), material: key.material(), start, count: run.size }
+    if sorter.batch(number) != expected { panic("batch {number} isn't {expected}") }
+    number += 1
+    start += run.size
+  }
+
+  if sorter.batch_count() != number { panic("{sorted.size} calls didn't make {number} batches") }
 }
 
 fn is_drawn_before(a: Key, b: Key) -> Bool {
