@@ -29,6 +29,8 @@ pub const max_depth = key.max_depth
 // Holds the scratch space that sorting needs, which grows to fit the largest frame so far. Between
 // sorts, that space holds the last frame's batches, if they were asked for.
 pub type Sorter { scratch: List<u32>, stored_batches: Size = 0 }
+  claim batch.can_load(@scratch, @stored_batches)
+
   // Room that one frame needed is still there for every later frame.
   claim every method { @capacity() >= (old self).capacity() }
 
@@ -38,6 +40,7 @@ pub spec fn Sorter.capacity(self) -> Int { @scratch.size / words_per_call }
 // Frames of up to `capacity` calls are sorted without allocating, even the first. It isn't a limit.
 pub fn Sorter.new(capacity: Size = 0) -> Sorter {
   claim result.capacity() == capacity
+  claim result.batch_count() == 0
 
   Sorter { scratch: new_scratch(capacity) }
 }
@@ -78,6 +81,8 @@ pub fn Sorter.sort(edit self, edit calls: [DrawCall]) -> ignorable Int {
     solid_places_are_bytes_of_parts(old calls)
   }
 
+  claim @batch_count() == 0
+
   // `radix.sort` claims that it never allocates. No claim here can say that of just the frames that
   // fit, so only the tests would notice a line below that allocated without `new_scratch`.
   claim @capacity() >= calls.size
@@ -103,21 +108,80 @@ pub fn Sorter.sort(edit self, edit calls: [DrawCall]) -> ignorable Int {
 // Sorts the calls just as `sort` does, and finds their batches too. Those can be read until the
 // next sort, whatever happens to the calls.
 pub fn Sorter.sort_and_batch(edit self, edit calls: [DrawCall]) -> ignorable Int {
+  claim calls == (old calls).sorted_by(call => drawing_order(call.key))
+  claim result == differing_bytes(old calls, 8)
+
+  claim every each in @batches() { is_run_of(each, calls) }
+  claim lie_end_to_end(@batches(), calls.size)
+  claim neighbours_differ(@batches())
+
+  // A renderer that goes by the batches alone draws each call once, in order, and with its own kind
+  // and material bound.
+  claim drawn_by(@batches(), calls)
+    == calls.map(call => (call.key.kind(), call.key.material(), call))
+
+  claim @capacity() >= calls.size
+  claim if calls.size <= (old self).capacity() { @capacity() == (old self).capacity() }
+  claim if calls.size <= (old self).capacity() { new_scratch never called }
+  claim terminates
+
   passes = @sort(edit calls)
   @stored_batches = batch.find_all(calls, edit @scratch)
+  proof batches_draw_their_calls(@batches(), calls, calls.size)
   passes
 }
 
 // How many batches the last sort found. It's 0 unless that was `sort_and_batch`.
-pub fn Sorter.batch_count(self) -> Int { @stored_batches }
+pub fn Sorter.batch_count(self) -> Int {
+  claim result == @batches().size
+
+  @stored_batches
+}
 
 // Batches are numbered from 0, in drawing order. Returns none if the number is out of range.
 pub fn Sorter.batch(self, number: Int) -> Batch? {
+  claim result == @batches().get(number)
+  claim never allocates
+
   if not (0 <= number < @stored_batches) { return none }
   batch.load(@scratch, number)
 }
 
 fn new_scratch(calls: Size) -> List<u32> { List.filled(words_per_call * calls, 0) }
+
+// All the batches that `batch` gives, in order.
+pub spec fn Sorter.batches(self) -> [Batch] {
+  range_list(0, @stored_batches).map(number => batch.load(@scratch, number))
+}
+
+// The batch has some of these calls, and they all have its kind and material.
+pub spec fn is_run_of(run: Batch, calls: [DrawCall]) -> Bool {
+  0 <= run.start < run.start + run.count <= calls.size
+    and every i in run.start..run.start + run.count {
+      calls[i].key.kind() == run.kind and calls[i].key.material() == run.material
+    }
+}
+
+// The batches go from 0 to the size, with no gap or overlap.
+pub spec fn lie_end_to_end(batches: [Batch], size: Int) -> Bool {
+  final = batches.last() else return size == 0
+  batches[0].start == 0 and final.start + final.count == size and every i in 1..batches.size {
+    batches[i].start == batches[i - 1].start + batches[i - 1].count
+  }
+}
+
+pub spec fn neighbours_differ(batches: [Batch]) -> Bool {
+  every i in 1..batches.size {
+    batches[i].kind != batches[i - 1].kind or batches[i].material != batches[i - 1].material
+  }
+}
+
+// The calls that are drawn by taking the batches in turn, each with what's bound at the time.
+pub spec fn drawn_by(batches: [Batch], calls: [DrawCall]) -> [(Kind, Int, DrawCall)] {
+  final = batches.last() else return []
+  run = calls.slice(final.start, final.start + final.count) else return []
+  drawn_by(batches[..batches.size - 1], calls) + run.map(call => (final.kind, final.material, call))
+}
 
 pub spec fn may_go_before(a: Key, b: Key) -> Bool {
   opaque

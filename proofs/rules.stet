@@ -78,3 +78,15 @@ proof fn overlays_keep_their_order(calls: [DrawCall], layer: Int) {
     one,
   )
 }
+
+proof fn batches_draw_their_calls(batches: [Batch], calls: [DrawCall], size: Int) {
+  require 0 <= size <= calls.size, lie_end_to_end(batches, size)
+  require every each in batches { is_run_of(each, calls) }
+  decreases batches.size
+  claim drawn_by(batches, calls)
+    == calls[..size].map(call => (call.key.kind(), call.key.material(), call))
+
+  if batches.last() is some(final) {
+    batches_draw_their_calls(batches[..batches.size - 1], calls, final.start)
+  }
+}

@@ -18,6 +18,10 @@ fn main() {
   var calls = [DrawCall { key: Key(1, 40), id: 0 }, DrawCall { key: Key(0, 7), id: 1 }]
   sorter.sort(edit calls)
   Console.print("{calls[0].id} {calls[1].id}")
+
+  sorter.sort_and_batch(edit calls)
+  batch = sorter.batch(1) else return
+  Console.print("{sorter.batch_count()} {batch.material} {batch.start} {batch.count}")
 }
 END
 
@@ -26,4 +30,5 @@ echo "$report"
 if echo "$report" | grep -q 'guard'; then exit 1; fi
 
 stet release
-test "$(out/main)" = "1 0"
+test "$(out/main)" = "1 0
+2 40 1 1"
