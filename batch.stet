@@ -26,6 +26,7 @@ pub fn find_all(calls: [DrawCall], edit words: [u32]) -> Size {
 
   var count = 0, previous: u32 = 0
   for i, call in calls {
+    // There are never more batches than calls, so the next one always has room.
     invariant 0 <= count <= i and can_load(words, count)
     invariant are_batches_of(words, count, calls[..i])
     invariant if i > 0 { count > 0 and previous == stored_tag(words, count - 1) }
