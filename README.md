@@ -2,7 +2,8 @@
 
 A Stet package that puts a frame's draw calls in order. It's a stable radix sort that counts all of
 a key's bytes in one opening pass, skips any byte that's the same in every key, and reuses its
-scratch space from frame to frame.
+scratch space from frame to frame. It can also give the sorted frame's batches, for a renderer to
+bind each material once and draw a run of calls in one go.
 
 A lower layer is always drawn first. Within a layer, the three kinds of call go in this order:
 1. **Solid** calls go by material, lowest first, and within a material nearest first.
@@ -52,13 +53,40 @@ fn main() {
 | `DrawCall { key, id }` | What's sorted. The id is any u32 of yours, and has no effect on the order. |
 | `Sorter(capacity = 0)` | Makes a sorter with scratch space for that many calls. |
 | `sorter.sort(edit calls)` | Sorts a list or a slice in place, and returns how many passes it made, from 0 to 8. |
+| `sorter.sort_and_batch(edit calls)` | The same, with the same order and passes, and it finds the frame's batches too. |
+| `sorter.batch_count()` | How many batches the last sort found. It's 0 after a plain `sort`, and before any. |
+| `sorter.batch(number)` | Gives one batch, in constant time, or none if the number is out of range. |
+| `Batch { kind, material, start, count }` | A batch. Its start counts from the first call of the list or slice that was sorted. |
 
 A layer or a material is from 0 to 65,535 (`max_layer`, `max_material`). A depth is from 0 to
 16,777,215 (`max_depth`), and a larger one is farther from the viewer. Anything else fails with a
 `KeyError`, which names the first of layer, material and depth that doesn't fit.
 
-`sort` only allocates when a frame outgrows the scratch space, and then makes room for half as many
-calls again. Kinds and depths make no difference to that. The space is freed with the sorter.
+A sort only allocates when a frame outgrows the scratch space, and then makes room for half as many
+calls again. Kinds, depths and batches make no difference to that. The space is freed with the
+sorter.
+
+### Drawing in batches
+
+A batch is a run of neighbouring calls, in sorted order, that share a kind and a material, and it's
+as long as it can be. A change of layer or depth alone doesn't end one. To draw by batches, replace
+the last two lines of the frame above with these:
+
+```stet
+sorter.sort_and_batch(edit calls)
+for number in 0..sorter.batch_count() {
+  batch = sorter.batch(number) else break
+  Console.print("bind {batch.kind} material {batch.material}")  // 3, 12, 300
+  for call in calls[batch.start..batch.start + batch.count] {
+    Console.print("  draw {sprites[call.id].name}")
+  }
+}
+```
+
+Batches are numbered from 0, in drawing order, and an empty frame has none. Reading one doesn't
+change the sorter, so several command buffers can each take a range of numbers. They describe the
+frame as it was sorted, and can be read until the sorter's next sort of either kind, even if the
+list has been changed or cleared. They're kept in the scratch space, so they take no more memory.
 
 ## Layout and sizes
 
@@ -115,13 +143,29 @@ compares each with the package as it was before keys had depths, with the two ru
 | `small` | 1,000 calls of the city | 13 µs | 1.03 times |
 | `tiny` | 10 calls of the city | 1.3 µs | 0.79 times |
 
+### What batches cost
+
+    tmp/bench city 30 batches
+
+Finding them takes one more walk through the sorted calls, at 2 to 3 ns a call. These are the
+medians of 15 runs in turns, on a different day from the times above. In the same runs, a plain
+`sort` took as long as it did before there were batches, within the noise.
+
+| Load | Batches | `sort` | `sort_and_batch` |
+|-|-|-|-|
+| `city` | 9,400 | 0.62 ms | 0.82 ms |
+| `all_kinds` | 32,000 | 2.5 ms | 2.8 ms |
+| `random` | 100,000 | 1.35 ms | 1.55 ms |
+| `small` | 490 | 12 µs | 14 µs |
+
 ## The demo
 
     stet build demo/main.stet -o tmp/city && tmp/city
 
 It pans across a made-up city, with smoke and labels, for 300 frames of about 100,000 calls, and
-checks each against a comparison sort. On the same machine, a frame sorts in about 3 ms, against
-18 ms for the comparison sort, and the whole demo takes about seven seconds.
+checks each against a comparison sort. The average frame has about 13,300 batches. Sorting it and
+finding them takes about 3 ms, against 13 to 18 ms for the comparison sort, and the whole demo takes
+five to seven seconds.
 
 ## What's proved, and what isn't
 
@@ -134,7 +178,17 @@ Proved of `Sorter.sort`, for every frame and whatever the sorter did before (dra
   part. For solid calls that share a depth, that's how many bytes of layer and material differ.
 - The sorter's capacity starts as the one asked for, is at least the size of each frame that's been
   sorted, and only changes when a frame outgrows it. The counting and the passes never allocate.
-- It always ends.
+- It always ends, and leaves the sorter with no batches.
+
+Proved of `Sorter.sort_and_batch`, and of what `batch_count` and `batch` then give (drawsort.stet):
+- The order and the number of passes are the same as for `sort`, and so are the rules on capacity.
+  It always ends.
+- The batches lie end to end from the first call to the last, so every call is in exactly one, and
+  that batch has the call's kind and material.
+- Drawing the batches in turn draws each call once, in sorted order, with its own kind and material.
+- No batch is empty, and no two neighbours share both kind and material.
+- A number gives a batch exactly when it's at least 0 and less than the count.
+- Finding the batches never allocates, and nor does reading one.
 
 Proved of the passes (radix.stet, wide.stet and narrow.stet):
 - The opening pass is never repeated, even if a frame turns out not to suit the narrow passes.
@@ -158,11 +212,12 @@ Where the proofs stop:
 
 Only tested:
 - That the built vector instructions do what the source says. An optimized build sorts the demo's
-  300 frames and 1,500 generated ones, and compares each with a comparison sort.
+  300 frames and 1,500 generated ones, and compares each with a comparison sort. The generated ones'
+  batches are compared with a plain walk.
 - That a frame that suits the narrow passes gets them, and leaves two thirds of the scratch space
   alone. Any other frame of solid calls at depth 0 leaves one third.
 - That a frame within the capacity allocates nothing at all. The proofs don't rule out an allocation
-  in the few lines of `Sorter.sort` itself.
+  in the few lines of `Sorter.sort` and `Sorter.sort_and_batch` themselves.
 - That the scratch space grows with room to spare.
 - The wording of a refused key's message.
 
@@ -174,6 +229,10 @@ model.stet says what a pass should do, and proofs/stability.stet shows that eigh
 stable sort. Each real pass claims to give what the model's does, and a constant byte's pass is
 shown to change nothing. The other files in proofs/ have the lemmas for that. A `ProofOnly`
 parameter or field only serves a proof, and isn't in the built program.
+
+proofs/stored_batches.stet says what batch.stet leaves in the scratch space. The "batches" in
+narrow.stet, narrow/ and proofs/batches.stet are something else: groups of calls on their way from
+one pass to the next.
 
 `stet prove` checks it all, in about a minute. A program that imports the package proves some of the
 claims again when it's released, since they're what rules out a panic. test/importer.sh tries that.
