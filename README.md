@@ -171,11 +171,13 @@ five to seven seconds.
 
 Proved of `Sorter.sort`, for every frame and whatever the sorter did before (drawsort.stet):
 - The result is exactly that of std's stable sort by the rules at the top of this page.
-- These are also claimed by themselves. Nothing is drawn over a higher layer. Within a layer, no
-  translucent call is drawn before a solid one or after a nearer translucent one, and overlays come
-  last, in the order they arrived. No call is lost, repeated or changed, and ties never swap.
-- It returns the number of passes that's worked out above, in which an overlay's material has no
-  part. For solid calls that share a depth, that's how many bytes of layer and material differ.
+- No call is lost, repeated or changed, and ties never swap.
+- A lower layer is never drawn after a higher one. Within a layer, no translucent call is drawn
+  before a solid one or after a nearer translucent one, and overlays come last, in the order they
+  arrived.
+- The number that it returns is the one from "Working out the number of passes". An overlay's
+  material never changes it. For solid calls that share a depth, it's how many bytes of layer and
+  material differ.
 - The sorter's capacity starts as the one asked for, is at least the size of each frame that's been
   sorted, and only changes when a frame outgrows it. The counting and the passes never allocate.
 - It always ends, and leaves the sorter with no batches.
@@ -190,8 +192,10 @@ Proved of `Sorter.sort_and_batch`, and of what `batch_count` and `batch` then gi
 - A number gives a batch exactly when it's at least 0 and less than the count.
 - Finding the batches never allocates, and nor does reading one.
 
-Proved of the passes (radix.stet, wide.stet and narrow.stet):
-- The opening pass is never repeated, even if a frame turns out not to suit the narrow passes.
+Proved of the passes, both the narrow ones that carry a call in four bytes and the wide ones that
+move it whole (radix.stet, narrow.stet and wide.stet):
+- One run of the radix sort has just one opening pass, even if the frame turns out not to suit the
+  narrow passes.
 - No later pass is ever run on a byte that's the same in every key. After an odd number of wide
   passes, the calls are copied back from the scratch space, which doesn't count as a pass.
 
@@ -207,15 +211,21 @@ the hot loops' indexes are still checked at run time as well.
 Where the proofs stop:
 - They assume that memory doesn't run out, as it would with an enormous `capacity`. They also rely
   on std's claims.
+- A negative `capacity` never reaches the package. It stops the program at the caller's line.
+- They don't rule out work that's done twice. Both sort methods run the radix sort once, with one
+  pass for each byte that differs, but a repeat would leave the proofs true and show only in the
+  times.
 - They're about the source, and say nothing of speed. They don't cover the demo or the benchmark.
-- What's said of allocating doesn't cover a JavaScript build, where Stet doesn't check it.
+- What's said of allocating is checked in this package's own build. Stet doesn't check it again in
+  a program that imports the package, or at all in a JavaScript build.
 
 Only tested:
 - That the built vector instructions do what the source says. An optimized build sorts the demo's
   300 frames and 1,500 generated ones, and compares each with a comparison sort. The generated ones'
   batches are compared with a plain walk.
-- That a frame that suits the narrow passes gets them, and leaves two thirds of the scratch space
-  alone. Any other frame of solid calls at depth 0 leaves one third.
+- That a frame that suits the narrow passes gets them. If its ids are below 2^21, they leave two
+  thirds of the scratch space alone. For any other frame of solid calls at depth 0, the passes leave
+  one third.
 - That a frame within the capacity allocates nothing at all. The proofs don't rule out an allocation
   in the few lines of `Sorter.sort` and `Sorter.sort_and_batch` themselves.
 - That the scratch space grows with room to spare.
