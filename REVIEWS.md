@@ -34,3 +34,57 @@ None of these gives a wrong answer.
   number comes from a setting or a file.
 - **Nothing proves that a frame is sorted only once.** With `sort` or `sort_and_batch` changed to
   sort a copy first, every claim was still proved. The committed code does sort just once.
+
+## 2027-01-06, a second review of the same code
+
+No bug was found. This one looked at other builds, at threads and at stricter callers.
+
+### What was tried
+All of it was done from separate programs that import the package.
+- 4,000 frames were built from known answers. Each was written out in drawing order, and then
+  shuffled so that its ties kept their order. They took every number of passes from 0 to 8. Each was
+  sorted with and without batches, and then again once it was in order. The order, passes and
+  batches were all right, and numbers out of range, up to either end of Int, gave no batch.
+- Those frames were right in a plain build, a release, builds with `--dev`, `--min` and
+  `--no-avx512`, a Wasm library and a WASI program. They were right too with a debugger forcing the
+  code that's for processors without AVX2. No ARM build was run.
+- 16,000 more were right when several threads sorted at once. So were 400 neighbouring parts of one
+  list, sorted in parallel, and one sorter's batches, read in parallel. A frame that was sorted at
+  build time, in a constant, matched one sorted at run time.
+- A C program sorted 400 of the frames on four threads, through a small wrapper in Stet. Valgrind
+  found no bad access and no leak.
+- Nine patterns of keys were timed at five sizes, from 2,499 calls to a million. They included one
+  odd call in a plain frame, and buckets of equal size. None took much over 30 ns a call, with
+  batches, even in a sorter with room for 50 million.
+
+### For the owner to decide
+None of these gives a wrong answer.
+- **A program that says `must not panic` can't be released if it sorts.** This one builds and runs:
+
+  ```stet
+  must not panic
+
+  import city/drawsort { DrawCall, Sorter }
+
+  fn main() {
+    var sorter = Sorter(), calls = List<DrawCall>()
+    sorter.sort(edit calls)
+  }
+  ```
+
+  But `stet release` refuses it, even with `--thorough`. It says that "`sort` may panic", at
+  histogram.stet:76 and 17 other places. It refuses `sort_and_batch` and `batch` too. A user wouldn't
+  expect that from README.md, which says that nothing in the package can panic, and that an
+  importer's release proves the claims that rule it out. test/importer.sh has no `must` line, so it
+  doesn't see this. It isn't counted as a bug, since no panic was seen and the package's own proof
+  passes. So does the caller's, with `claim never panics` in its function in place of the `must`
+  line, so the limit may be Stet's. Should such callers be supported, or told to use the claim?
+- **README.md's drawing loop is refused under `must only panic explicitly`.** The release can't
+  prove that `calls[batch.start..batch.start + batch.count]` is in range, though it can under
+  `claim never panics` alone. With `calls.slice(…) else panic(…)`, it's released.
+- **A sort needs about 70 KiB of stack.** The C program crashed with 64 KiB for each thread, and ran
+  with 96 KiB. That matters only to a host with small stacks, such as an engine's fibers. README.md
+  says "some tens of kilobytes", and could give the number.
+- **Wasm is fast enough where JavaScript isn't.** Under node, a Wasm library sorted 100,000 calls
+  and found their batches in 1.1 ms, or 3.2 ms for a mixed frame. That bears on the last review's
+  first question: README.md could send web users to Wasm.
