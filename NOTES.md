@@ -25,6 +25,8 @@ None.
 10. Asking for batches changes neither the order of the calls nor the number of passes.
 11. A frame's batches can be read until the sorter's next sort, whatever happens to the list. A
     number that's out of range gives no batch.
+12. In an optimized native build, any frame can be sorted, and its batches found, on a thread with
+    64 KiB of stack.
 
 ## Other rules
 - If several parts are out of range, the error names the first of layer, material and depth.

@@ -88,6 +88,13 @@ change the sorter, so several command buffers can each take a range of numbers. 
 frame as it was sorted, and can be read until the sorter's next sort of either kind, even if the
 list has been changed or cleared. They're kept in the scratch space, so they take no more memory.
 
+### On a small stack
+
+The sort runs on the calling thread, and keeps its tables on the stack. In an optimized native
+build, any frame can be sorted, with or without batches, on a thread that has 64 KiB. The most that
+a sort was measured to take is **54,184 bytes** (53 KiB), on x86-64 Linux. The caller's own frames,
+the thread's own data and any signal handler have to fit in the rest. A `--dev` build takes 66 KiB.
+
 ## Layout and sizes
 
 A key is 8 bytes, a call is 12, and the scratch space is 12 for each call. A key's raw bits are two
@@ -118,10 +125,8 @@ takes seven passes or eight.
 
 ## Speed
 
-The sort runs on the calling thread, and its tables take some tens of kilobytes of stack.
-
-It's fastest on a frame of 2,500 to 2 million solid calls at depth 0, whose layers are below 256 and
-whose materials are below 2,048. There each call is carried through the passes in four bytes
+The sort is fastest on a frame of 2,500 to 2 million solid calls at depth 0, whose layers are below
+256 and whose materials are below 2,048. There each call is carried through the passes in four bytes
 (narrow.stet), and if the ids are below 2^21 too, only a third of the scratch space is touched. Such
 a frame needs at least 20 calls for each material that it uses, and more than one layer and low byte
 of material. Any other frame is moved as whole calls (wide.stet), with the same result. One call
@@ -228,6 +233,9 @@ Only tested:
   one third.
 - That a frame within the capacity allocates nothing at all. The proofs don't rule out an allocation
   in the few lines of `Sorter.sort` and `Sorter.sort_and_batch` themselves.
+- That a sort fits on a small stack. The compiler's count of the deepest chain of calls has to be
+  within 56 KiB, for x86-64 and arm64, and a C program sorts 1,000 generated frames on a thread with
+  64 KiB (test/small_stack.sh).
 - That the scratch space grows with room to spare.
 - The wording of a refused key's message.
 
