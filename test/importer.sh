@@ -1,16 +1,13 @@
 #!/bin/sh
-# Releases a program that imports the package, as a user would. That proves the claims that rule out
+# Releases programs that import the package, as a user would. That proves the claims that rule out
 # a panic again, without proofs/found/, so a proof that only just passes here can fail there.
 set -e
 
-package=$(pwd)
-work=$(mktemp -d)
-trap 'rm -rf "$work"' EXIT
-cd "$work"
-stet new game tool empty > /dev/null
-cd game
-rm -f src/main.tests
-cat > src/main.stet <<'END'
+. test/game/new.sh
+if echo "$report" | grep -q 'guard'; then exit 1; fi
+
+releases_and_prints "1 0
+2 40 1 1" <<'END'
 import city/drawsort { DrawCall, Key, Sorter }
 
 fn main() {
@@ -25,10 +22,26 @@ fn main() {
 }
 END
 
-report=$(stet add "$package" city/drawsort 2>&1)
-echo "$report"
-if echo "$report" | grep -q 'guard'; then exit 1; fi
+releases_and_prints "1 0
+1 0
+7
+40" <<'END'
+must not panic
 
-stet release
-test "$(out/main)" = "1 0
-2 40 1 1"
+import city/drawsort { DrawCall, Key, Sorter }
+
+fn main() {
+  frame = [DrawCall { key: Key(1, 40), id: 0 }, DrawCall { key: Key(0, 7), id: 1 }]
+  var sorter = Sorter(), calls = copy frame
+  sorter.sort(edit calls)
+  Console.print("{calls[0].id} {calls[1].id}")
+
+  calls = copy frame
+  sorter.sort_and_batch(edit calls)
+  Console.print("{calls[0].id} {calls[1].id}")
+  for number in 0..sorter.batch_count() {
+    batch = sorter.batch(number) else never
+    Console.print("{batch.material}")
+  }
+}
+END
