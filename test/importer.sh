@@ -45,3 +45,38 @@ fn main() {
   }
 }
 END
+
+# This calls every public function, on values that are only known when it runs.
+releases_and_prints "done" <<'END'
+must not panic
+
+import city/drawsort { DrawCall, Key, Sorter }
+
+fn any_int() -> Int { Random.below(70_000) - 1000 }
+
+fn any_key() -> Key {
+  match Random.below(4) {
+    0 => Key(any_int(), any_int())
+    1 => Key.solid(any_int(), any_int(), any_int())
+    2 => Key.translucent(any_int(), any_int(), any_int())
+    else => Key.overlay(any_int(), any_int())
+  }
+}
+
+fn main() {
+  var sorter = Sorter(Random.below(100)), calls = List<DrawCall>(), output = ""
+  for id in 0..Random.below(5000) {
+    key = any_key() catch e {
+      output.add("{e}")
+      continue
+    }
+
+    output.add("{key.layer()} {key.kind()} {key.material()} {key.depth()} {key == Key(0, 0)}")
+    calls.push(DrawCall { key, id: u32(id) })
+  }
+
+  output.add("{sorter.sort(edit calls)} {sorter.sort_and_batch(edit calls)}")
+  if sorter.batch(any_int()) is some(batch) { output.add("{batch} of {sorter.batch_count()}") }
+  if not output.is_empty() { Console.print("done") }
+}
+END
