@@ -27,6 +27,7 @@ None.
     number that's out of range gives no batch.
 12. In an optimized native build, any frame can be sorted, and its batches found, on a thread with
     64 KiB of stack.
+13. A program that says `must not panic` can use all of the package, and be released.
 
 ## Other rules
 - If several parts are out of range, the error names the first of layer, material and depth.

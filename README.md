@@ -211,7 +211,8 @@ Proved of keys (key.stet):
 - Two keys are equal exactly when all four parts are.
 
 Nothing in the package can panic: every index, sum and conversion is proved to be in range. A few of
-the hot loops' indexes are still checked at run time as well.
+the hot loops' indexes are still checked at run time as well. A program that says `must not panic`
+can use all of the package, and its release proves this again, in under a minute the first time.
 
 Where the proofs stop:
 - They assume that memory doesn't run out, as it would with an enormous `capacity`. They also rely
@@ -253,4 +254,5 @@ narrow.stet, narrow/ and proofs/batches.stet are something else: groups of calls
 one pass to the next.
 
 `stet prove` checks it all, in about a minute. A program that imports the package proves some of the
-claims again when it's released, since they're what rules out a panic. test/importer.sh tries that.
+claims again when it's released, since they're what rules out a panic. test/importer.sh tries that,
+with and without `must not panic`. The top of model.stet has a rule that it depends on.

@@ -2,7 +2,7 @@
 
 import ./call { DrawCall }
 import ./key { sorted_extra }
-import ./model { bucket_size, bucket_start, digit, have_no_extra }
+import ./model { bucket_size, bucket_start, digit, have_no_extra, is_base_digit }
 
 pub const key_bytes = 8
 
@@ -31,7 +31,7 @@ pub fn byte_of(call: DrawCall, place: BytePlace) -> u8 {
 
 // This is for a loop that's built for just one of a key's words.
 pub inline fn byte_in(call: DrawCall, place: BytePlace, in_base: Bool) -> u8 {
-  proved require in_base == is_in_base(place)
+  proved require in_base == is_base_digit(place)
   claim result == digit(call, place)
 
   u8.wrap((if in_base { call.key.base } else { sorted_extra(call.key) }) >> shifts[place])

@@ -1,9 +1,13 @@
 // What the passes are meant to do, for claims to compare the real ones with. None of it runs.
+//
+// A `proved require` or a type's claim mustn't call an ordinary function of ours, even through a
+// spec function. It would only be proved supposing that the call returns, and an importer's
+// `must not panic` would then reject the package's guards.
 
 part proofs/pass, proofs/stability
 
 import ./call { DrawCall }
-import ./key { bits_give_drawing_order, drawing_order, rank, sorted_extra }
+import ./key { bits_give_drawing_order, drawing_order, rank }
 
 // One of the bytes that a call is sorted by, where place 0 is the least significant.
 pub spec fn digit(call: DrawCall, place: Int) -> Int {
@@ -12,7 +16,7 @@ pub spec fn digit(call: DrawCall, place: Int) -> Int {
   claim 0 <= result < 256
 
   base = Int(call.key.base)
-  extra = Int(sorted_extra(call.key))
+  extra = min(Int(call.key.extra), 2 * 16_777_216)  // An overlay's material is left out.
   match place {
     0 => extra % 256
     1 => extra / 256 % 256
@@ -24,6 +28,9 @@ pub spec fn digit(call: DrawCall, place: Int) -> Int {
     else => base / 16_777_216
   }
 }
+
+// Whether `digit` takes this byte from the key's base.
+pub spec fn is_base_digit(place: Int) -> Bool { place is 3 | 4 | 6 | 7 }
 
 // Whether the keys differ in this byte.
 pub spec fn byte_varies(calls: [DrawCall], place: Int) -> Bool {

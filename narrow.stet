@@ -73,7 +73,12 @@ fn is_zero_place(place: Int) -> Bool { place is 0 | 1 | 2 | 5 or place == top_pl
 
 spec fn fits_a_word(call: DrawCall) -> Bool { has_small_key(call) and call.id < max_calls }
 
-spec fn words_for(calls: [DrawCall]) -> [u32] { calls.map(call => word_of(call)) }
+// What `word_of` gives. A `proved require` can't call that, for the reason in model.stet.
+spec fn word_for(call: DrawCall) -> u32 {
+  (call.key.base.swap_bytes() <<% (layer_shift - 8)) | call.id
+}
+
+spec fn words_for(calls: [DrawCall]) -> [u32] { calls.map(call => word_for(call)) }
 
 // Sorts calls that were all counted in the tally, and returns how many passes it made.
 pub simd fn sort(
@@ -285,7 +290,7 @@ spec fn has_scattered(calls: [DrawCall], done: Int, words: [u32], next_slot: [In
     and words.size == calls.size
     and (every low in 0..256 { next_slot[low] == slot_for(calls, low_place, done, low) })
     and every slot, call in after_pass(calls, low_place) {
-      if slot < next_slot[digit(call, low_place)] { words[slot] == word_of(call) }
+      if slot < next_slot[digit(call, low_place)] { words[slot] == word_for(call) }
     }
 }
 

@@ -7,7 +7,8 @@ import ./histogram {
 }
 import ./key { is_key }
 import ./model {
-  after_pass, after_passes, byte_varies, digit, have_no_extra, slot_for, varying_bytes,
+  after_pass, after_passes, byte_varies, digit, have_no_extra, is_base_digit, slot_for,
+  varying_bytes,
 }
 
 // Where the calls are, between passes.
@@ -79,7 +80,7 @@ pub fn sort(
 spec fn suits_a_pass(input: [DrawCall], mode: Mode, place: BytePlace, counts: Histogram) -> Bool {
   is_histogram(counts, input, place)
     and byte_varies(input, place)  // No pass is spent on a byte that every key shares.
-    and (mode is :by_extra) != is_in_base(place)
+    and (mode is :by_extra) != is_base_digit(place)
     and (mode is not :plain or have_no_extra(input))
 }
 

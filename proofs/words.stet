@@ -4,11 +4,11 @@ part of narrow
 
 proof fn word_has_the_call(call: DrawCall) {
   require fits_a_word(call)
-  claim high_byte_of(word_of(call)) == digit(call, high_place)
-  claim layer_of(word_of(call)) == digit(call, layer_place)
+  claim high_byte_of(word_for(call)) == digit(call, high_place)
+  claim layer_of(word_for(call)) == digit(call, layer_place)
   claim call_of(
-    word_of(call),
-    layer_of(word_of(call)),
+    word_for(call),
+    layer_of(word_for(call)),
     u16(256 * digit(call, high_place) + digit(call, low_place)),
   ) == call
 }
@@ -22,7 +22,7 @@ proof fn picking_words_picks_calls(calls: [DrawCall], high: Int) {
     earlier = calls[..calls.size - 1]
     picking_words_picks_calls(earlier, high)
     word_has_the_call(call)
-    prove words_for(calls) == words_for(earlier) + [word_of(call)]
+    prove words_for(calls) == words_for(earlier) + [word_for(call)]
   }
 }
 
@@ -40,7 +40,7 @@ proof fn splitting_words_splits_calls(calls: [DrawCall], layer: Int) {
     earlier = calls[..calls.size - 1]
     splitting_words_splits_calls(earlier, layer)
     word_has_the_call(call)
-    prove words_for(calls) == words_for(earlier) + [word_of(call)]
+    prove words_for(calls) == words_for(earlier) + [word_for(call)]
   }
 }
 
