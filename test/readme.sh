@@ -1,5 +1,5 @@
 #!/bin/sh
-# Releases README.md's example, just as a user would copy it.
+# Releases all of the code in README.md, just as a user would copy it.
 set -e
 
 . test/game/new.sh
@@ -10,12 +10,25 @@ block() {
     "$package/README.md"
 }
 
+# A new block needs a release below.
+test -z "$(block 3)"
+
 # The drawing loop takes the place of the example's plain sort and all that follows it.
 example_with_batches() {
   block 1 | sed '/sorter\.sort(/,$d'
   block 2 | sed 's/^./  &/'
   echo '}'
 }
+
+# A real game's sprites aren't known until it runs, so a proof can't rely on there being four.
+with_any_sprites() {
+  sed 's/^  ]$/  ].flat_map(sprite => List.filled(1 + Env.args().size, sprite))/'
+}
+
+drawn_in_order="lawn
+park
+road
+bakery"
 
 drawn_in_batches="bind solid material 3
   draw lawn
@@ -29,4 +42,16 @@ releases_and_prints "$drawn_in_batches" <<END
 must only panic explicitly
 
 $(example_with_batches)
+END
+
+releases_and_prints "$drawn_in_batches" <<END
+must only panic explicitly
+
+$(example_with_batches | with_any_sprites)
+END
+
+releases_and_prints "$drawn_in_order" <<END
+must only panic explicitly
+
+$(block 1 | with_any_sprites)
 END
