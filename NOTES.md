@@ -28,6 +28,7 @@ None.
 12. In an optimized native build, any frame can be sorted, and its batches found, on a thread with
     64 KiB of stack.
 13. A program that says `must not panic` can use all of the package, and be released.
+14. What README.md tells a caller to write can be released, and skips no batch or call.
 
 ## Other rules
 - If several parts are out of range, the error names the first of layer, material and depth.

@@ -35,11 +35,15 @@ fn main() {
   // Do this in each frame.
   calls.clear()
   for i, sprite in sprites {
-    calls.push(DrawCall { key: Key(sprite.layer, sprite.material), id: u32(i) })
+    id = u32.of(i) else panic("too many sprites")
+    calls.push(DrawCall { key: Key(sprite.layer, sprite.material), id })
   }
 
   sorter.sort(edit calls)
-  for call in calls { Console.print(sprites[call.id].name) }  // lawn, park, road, bakery
+  for call in calls {
+    sprite = sprites.get(call.id) else panic("a call has no sprite")
+    Console.print(sprite.name)  // lawn, park, road, bakery
+  }
 }
 ```
 
@@ -70,18 +74,23 @@ sorter.
 
 A batch is a run of neighbouring calls, in sorted order, that share a kind and a material, and it's
 as long as it can be. A change of layer or depth alone doesn't end one. To draw by batches, replace
-the last two lines of the frame above with these:
+the sort and the loop after it, in the example above, with these:
 
 ```stet
 sorter.sort_and_batch(edit calls)
 for number in 0..sorter.batch_count() {
-  batch = sorter.batch(number) else break
+  batch = sorter.batch(number) else never
   Console.print("bind {batch.kind} material {batch.material}")  // 3, 12, 300
-  for call in calls[batch.start..batch.start + batch.count] {
-    Console.print("  draw {sprites[call.id].name}")
+  run = calls.slice(batch.start, batch.start + batch.count) else panic("the list has shrunk")
+  for call in run {
+    sprite = sprites.get(call.id) else panic("a call has no sprite")
+    Console.print("  draw {sprite.name}")
   }
 }
 ```
+
+Both examples can be released as they are in a program that says `must only panic explicitly`. In
+one that says `must not panic`, change each `else panic(…)` to an `else fail` with your own error.
 
 Batches are numbered from 0, in drawing order, and an empty frame has none. Reading one doesn't
 change the sorter, so several command buffers can each take a range of numbers. They describe the
@@ -237,6 +246,7 @@ Only tested:
 - That a sort fits on a small stack. The compiler's count of the deepest chain of calls has to be
   within 56 KiB, for x86-64 and arm64, and a C program sorts 1,000 generated frames on a thread with
   64 KiB (test/small_stack.sh).
+- That the examples on this page can be released, and print what they say (test/readme.sh).
 - That the scratch space grows with room to spare.
 - The wording of a refused key's message.
 

@@ -55,3 +55,11 @@ must only panic explicitly
 
 $(block 1 | with_any_sprites)
 END
+
+releases_and_prints "$drawn_in_batches" <<END
+must not panic
+
+$(example_with_batches | with_any_sprites | sed 's/else panic(.*)/else fail BadFrame {}/')
+
+type BadFrame {}
+END
