@@ -14,7 +14,8 @@ Any tie that's left keeps the order of arrival.
 
 ## Using it
 
-Add this folder to your program with `stet add DIR city/drawsort`.
+Add this folder to your program with `stet add DIR city/drawsort`. A web game should build it as
+Wasm, since JavaScript is too slow (see On the web, below).
 
 ```stet
 import city/drawsort { DrawCall, Key, Sorter }
@@ -96,6 +97,29 @@ Batches are numbered from 0, in drawing order, and an empty frame has none. Read
 change the sorter, so several command buffers can each take a range of numbers. They describe the
 frame as it was sorted, and can be read until the sorter's next sort of either kind, even if the
 list has been changed or cleared. They're kept in the scratch space, so they take no more memory.
+
+### On the web
+
+**Build a web game's sorting as Wasm.** As JavaScript, one sort of 100,000 calls takes longer than a
+whole frame, which is 17 ms at 60 a second.
+
+| 100,000 calls, with batches | JavaScript | Wasm |
+|-|-|-|
+| `city` (see Speed, below) | 25 ms | 1.4 ms |
+| `all_kinds` | 52 ms | 3.4 ms |
+
+Those are the medians of five runs in turns, under node 22. No browser was timed. For the other
+column, write `--js` in place of `--wasm`:
+
+    stet run bench/main.stet --wasm --release -- city 1 batches
+
+Put the code that sorts in a module of your own, with an `export fn` for the game to call.
+- If the game is in JavaScript, use `stet release FILE --lib wasm -o DIR`, and not `--lib js`.
+- A Stet page is JavaScript unless it says otherwise, so name that module in its settings, as in
+  `site.Config { wasm: ["site/src/frame"] }`.
+
+Each call into Wasm copies its arguments, which the times above leave out. So keep the sorter and
+the calls on the Wasm side between frames (`stet doc BROWSER.wasm`).
 
 ### On a small stack
 
@@ -246,7 +270,8 @@ Only tested:
 - That a sort fits on a small stack. The compiler's count of the deepest chain of calls has to be
   within 56 KiB, for x86-64 and arm64, and a C program sorts 1,000 generated frames on a thread with
   64 KiB (test/small_stack.sh).
-- That the examples on this page can be released, and print what they say (test/readme.sh).
+- That the examples on this page can be released, and print what they say (test/readme.sh), and that
+  a library and a page can be released with the package as Wasm (test/web.sh).
 - That the scratch space grows with room to spare.
 - The wording of a refused key's message.
 

@@ -1,5 +1,7 @@
 # Reviews
 
+The owner has settled every question below. README.md says what holds today.
+
 ## 2027-01-06, after batches were added
 
 No bug was found.

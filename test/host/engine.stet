@@ -1,4 +1,4 @@
-// What a game would build for a host in another language to call. host.c calls it on a small stack.
+// What a game would build for a host in another language to call, as host.c and ../web.sh do.
 
 import drawsort { Batch, DrawCall, Key, Kind, Sorter }
 
