@@ -125,8 +125,8 @@ the calls on the Wasm side between frames (`stet doc BROWSER.wasm`).
 
 The sort runs on the calling thread, and keeps its tables on the stack. In an optimized native
 build, any frame can be sorted, with or without batches, on a thread that has 64 KiB. The most that
-a sort was measured to take is **54,184 bytes** (53 KiB), on x86-64 Linux. The caller's own frames,
-the thread's own data and any signal handler have to fit in the rest. A `--dev` build takes 66 KiB.
+a sort was measured to take is **54,248 bytes** (53 KiB), on x86-64 Linux. The caller's own frames,
+the thread's own data and any signal handler have to fit in the rest. A `--dev` build takes 68 KiB.
 
 ## Layout and sizes
 

@@ -1,6 +1,5 @@
 // A stable radix sort of draw calls, which takes their keys a byte at a time, lowest byte first.
 
-import hint
 import ./call { DrawCall, words_per_call }
 import ./histogram { Histograms, are_histograms, byte_of, count_bytes, key_bytes }
 import ./key { rank }
@@ -33,40 +32,33 @@ pub fn sort(edit calls: [DrawCall], edit scratch: [u32], prefer_narrow: Bool = f
   proof model.eight_passes_are_a_stable_sort(calls)
   if calls.is_empty() { return 0 }
 
-  // A function's tables take up stack for its whole call, whichever branch runs. So each of these
-  // has its own and isn't inlined, since both sets together wouldn't fit in 64 KiB.
-  if (prefer_narrow or calls.size >= smallest_narrow_frame) and calls.size <= narrow.max_calls {
-    sort_large(edit calls, edit scratch, prefer_narrow)
-  } else {
-    sort_wide(edit calls, edit scratch)
-  }
-}
-
-// Uses the wide passes, for a frame that's too small or too large for the narrow ones.
-fn sort_wide(edit calls: [DrawCall], edit scratch: [u32]) -> Int {
-  require scratch.size == words_per_call * calls.size, not calls.is_empty()
-  claim calls == after_passes(old calls, key_bytes)
-  claim result == model.varying_bytes(old calls, key_bytes)
-
-  hint.no_inline()
+  // These take 16 KiB of stack whichever way a frame goes, and a second set wouldn't fit in 64 KiB.
   var histograms = [[0; 256]; key_bytes]
+  if (prefer_narrow or calls.size >= smallest_narrow_frame) and calls.size <= narrow.max_calls {
+    return sort_large(edit calls, edit scratch, edit histograms, prefer_narrow)
+  }
+
   count_bytes(calls, edit histograms)
   varies = varying_places(calls, histograms)
   wide.sort(edit calls, edit scratch, histograms, varies)
 }
 
 // Uses the narrow passes if the calls turn out to suit them.
-fn sort_large(edit calls: [DrawCall], edit scratch: [u32], prefer_narrow: Bool) -> Int {
+fn sort_large(
+  edit calls: [DrawCall],
+  edit scratch: [u32],
+  edit histograms: Histograms,
+  prefer_narrow: Bool,
+) -> Int {
   require scratch.size == words_per_call * calls.size, 0 < calls.size <= narrow.max_calls
+  proved require are_histograms(histograms, [])
   claim calls == after_passes(old calls, key_bytes)
   claim result == model.varying_bytes(old calls, key_bytes)
   claim narrow.Tally.of.calls.size <= 1 and count_bytes.calls.size <= 1
 
-  hint.no_inline()
-
   // There's still just one opening pass, since `count_bytes` goes on from where the tally stopped.
   tally = narrow.Tally.of(calls)
-  var histograms = tally.histograms()
+  tally.fill_in(edit histograms)
   count_bytes(calls[tally.size..], edit histograms)
   varies = varying_places(calls, histograms)
 

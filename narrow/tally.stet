@@ -117,8 +117,10 @@ pub simd fn Tally.is_worthwhile(self) -> Bool {
   @size >= 20 * materials_used
 }
 
-pub simd fn Tally.histograms(self) -> Histograms {
-  claim are_histograms(result, @counted)
+// Puts the counts in histograms that have none yet.
+pub simd fn Tally.fill_in(self, edit histograms: Histograms) {
+  proved require are_histograms(histograms, [])
+  claim are_histograms(histograms, @counted)
   claim never panics
 
   var lows = [0; 256], highs = [0; 256]
@@ -158,16 +160,19 @@ pub simd fn Tally.histograms(self) -> Histograms {
     }
   }
 
-  var zeros = [0; 256]
-  zeros[0] = @size
+  for place in 0..key_bytes {
+    if is_zero_place(place) { histograms[place][0] = @size }
+  }
+
+  histograms[low_place] = lows
+  histograms[high_place] = highs
+  histograms[layer_place] = on_layers
   prove is_histogram(lows, @counted, low_place)
   prove is_histogram(highs, @counted, high_place)
   prove is_histogram(on_layers, @counted, layer_place)
   prove every place in 0..key_bytes {
-    not is_zero_place(place) or is_histogram(zeros, @counted, place)
+    not is_zero_place(place) or is_histogram(histograms[place], @counted, place)
   } by {
     if is_zero_place(place) { zero_byte_has_one_bucket(@counted, place) }
   }
-
-  [zeros, zeros, zeros, lows, highs, zeros, on_layers, zeros]
 }
