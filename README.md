@@ -108,8 +108,8 @@ whole frame, which is 17 ms at 60 a second.
 | `city` (see Speed, below) | 25 ms | 1.4 ms |
 | `all_kinds` | 52 ms | 3.4 ms |
 
-Those are the medians of five runs in turns, under node 22. No browser was timed. For the other
-column, write `--js` in place of `--wasm`:
+Those are the medians of five runs in turns, under node 22. No browser was timed. This times the
+Wasm, and with `--js` in place of `--wasm` it times the JavaScript:
 
     stet run bench/main.stet --wasm --release -- city 1 batches
 
@@ -248,8 +248,8 @@ the hot loops' indexes are still checked at run time as well. A program that say
 can use all of the package, and its release proves this again, in under a minute the first time.
 
 Where the proofs stop:
-- They assume that memory doesn't run out, as it would with an enormous `capacity`. They also rely
-  on std's claims.
+- They assume that memory doesn't run out, as it would with an enormous `capacity`, and that the
+  thread has enough stack (see On a small stack). They also rely on std's claims.
 - A negative `capacity` never reaches the package. It stops the program at the caller's line.
 - They don't rule out work that's done twice. Both sort methods run the radix sort once, with one
   pass for each byte that differs, but a repeat would leave the proofs true and show only in the
