@@ -4,33 +4,27 @@
 None.
 
 ## Rules that must always hold
-1. Calls come out in drawing order. A lower layer goes down before a higher one, whatever the kind
-   or depth. Within a layer:
+1. Calls come out in drawing order, whether or not their batches are asked for, and those that tie
+   keep the order they arrived in. A lower layer goes down before a higher one, whatever the kind or
+   depth. Within a layer:
    - Solid calls come first, by material, lowest first, and within a material nearest first.
    - Translucent calls come next, farthest first, and at one depth by material, lowest first.
    - Overlays come last, in the order they arrived, whatever their materials.
 2. Every call is drawn exactly once, with its layer, kind, material, depth and id unchanged. None is
    left over from an earlier frame.
-3. Calls that tie under rule 1 keep the order they arrived in.
-4. A layer, a material or a depth that doesn't fit its part of the key is refused, and never changes
-   another part. Every value that fits is accepted, for every kind.
-5. A byte that's the same in every key costs no pass, and skipping it never changes the result. An
-   overlay's material never costs a pass.
-6. Sorting a frame that's within the sorter's capacity, or no larger than an earlier one, allocates
+3. A layer, a material or a depth that doesn't fit its part of the key is refused, and never changes
+   another part. Every value that fits is accepted, for every kind. Two keys are equal exactly when
+   their layers, kinds, materials and depths all are.
+4. A byte that's the same in every key costs no pass, and skipping it never changes the result. An
+   overlay's material never costs a pass, and nor does asking for batches.
+5. Sorting a frame that's within the sorter's capacity, or no larger than an earlier one, allocates
    nothing, whatever kinds and depths it has, and whether or not its batches are asked for.
-7. Two keys are equal exactly when their layers, kinds, materials and depths all are.
-8. Every sorted call is in exactly one batch, which has that call's kind and material, and drawing
-   the batches in turn draws the calls in sorted order.
-9. No batch is empty, and no two neighbouring batches share both kind and material.
-10. Asking for batches changes neither the order of the calls nor the number of passes.
-11. A frame's batches can be read until the sorter's next sort, whatever happens to the list. A
-    number that's out of range gives no batch.
-12. In an optimized native build, any frame can be sorted, and its batches found, on a thread with
-    64 KiB of stack.
-13. A program that says `must not panic` can use all of the package, and be released.
-14. What README.md tells a caller to write can be released, and skips no batch or call.
-
-## Other rules
-- If several parts are out of range, the error names the first of layer, material and depth.
-- A key's bytes, for rule 5, are the eight that README.md lists, and an overlay's last five are 0.
-  So one overlay among other calls may add passes, but the same ones whatever its material.
+6. Every sorted call is in exactly one batch, which has that call's kind and material, and drawing
+   the batches in turn draws the calls in sorted order. No batch is empty, and no two neighbours
+   share both kind and material.
+7. A frame's batches can be read until the sorter's next sort, whatever happens to the list. A
+   number that's out of range gives no batch.
+8. In an optimized native build, any frame can be sorted, and its batches found, on a thread with
+   64 KiB of stack.
+9. A program that says `must not panic` can use all of the package, and be released. What README.md
+   tells a caller to write can be released too, and skips no batch or call.
