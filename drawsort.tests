@@ -297,3 +297,57 @@ test "several tasks can read the batches at once" {
   found = tasks.map(numbers, number => sorter.batch(number))
   expect found.filter_map(it => it) == batches_for(sprites)
 }
+
+test "a copy of a sorter has the same batches, and can sort without changing the original's" {
+  var sorter = Sorter(), calls = numbered([Key(0, 5), Key(0, 2)])
+  sorter.sort_and_batch(edit calls)
+  var other = copy sorter
+  expected = [batch_of(:solid, 2, 0, 1), batch_of(:solid, 5, 1, 1)]
+  expect sorter.all_batches() == expected and other.all_batches() == expected
+
+  calls = numbered([Key.overlay(0, 9)])
+  other.sort_and_batch(edit calls)
+  expect other.all_batches() == [batch_of(:overlay, 9, 0, 1)]
+  expect sorter.all_batches() == expected
+}
+
+test "two translucent depths cost a second pass only if they're on either side of a byte's edge" {
+  (depth, passes) = each((255, 2), (254, 1))
+  var sorter = Sorter()
+  var calls = numbered([Key.translucent(2, 5, depth), Key.translucent(2, 5, depth + 1)])
+  expect sorter.sort_and_batch(edit calls) == passes
+  expect calls.map(call => call.id) == [1, 0]
+  expect sorter.all_batches() == [batch_of(:translucent, 5, 0, 2)]
+}
+
+test "the farthest translucent call differs from the nearest solid one in just the kind's byte" {
+  (depth, passes) = each((16_777_215, 1), (0, 4))
+  var sorter = Sorter(), calls = numbered([Key.translucent(0, 0, depth), Key.solid(0, 0, 0)])
+  expect sorter.sort_and_batch(edit calls) == passes
+  expect calls.map(call => call.id) == [1, 0]
+  expect sorter.all_batches() == [batch_of(:solid, 0, 0, 1), batch_of(:translucent, 0, 1, 1)]
+}
+
+test "a large frame that's sorted again takes the same passes, and stays as it was" {
+  sprites = List.filled_by(2500, i => Sprite { layer: u16(i % 200), material: u16(i % 100) })
+  var sorter = Sorter(), calls = calls_for(sprites)
+  for _ in 0..2 {
+    expect sorter.sort_and_batch(edit calls) == 2
+    expect calls == sorted_calls_for(sprites)
+    expect sorter.batch_count() == 200
+    expect sorter.batch(0) == batch_of(:solid, 0, 0, 13)
+    expect sorter.batch(199) == batch_of(:solid, 99, 2488, 12)
+  }
+}
+
+test "a large part of a list can be sorted and batched, with ids that use all 32 bits" {
+  sprites = List.filled_by(2502, i => Sprite { layer: u16(i % 200), material: u16(i % 100) })
+  var sorter = Sorter(), calls = calls_for(sprites)
+  for edit call in calls { call.id += 4_000_000_000 }
+  expect sorter.sort_and_batch(edit calls[1..2501]) == 2
+  expect calls.first_items(2).map(call => call.id) == [4_000_000_000, 4_000_000_200]
+  expect calls.last_items(2).map(call => call.id) == [4_000_002_399, 4_000_002_501]
+  expect sorter.batch_count() == 200
+  expect sorter.batch(0) == batch_of(:solid, 0, 0, 12)
+  expect sorter.batch(199) == batch_of(:solid, 99, 2488, 12)
+}
