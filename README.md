@@ -284,9 +284,7 @@ stable sort. Each real pass claims to give what the model's does, and a constant
 shown to change nothing. The other files in proofs/ have the lemmas for that. A `ProofOnly`
 parameter or field only serves a proof, and isn't in the built program.
 
-proofs/stored_batches.stet says what batch.stet leaves in the scratch space. The "batches" in
-narrow.stet, narrow/ and proofs/batches.stet are something else: groups of calls on their way from
-one pass to the next.
+proofs/stored_batches.stet says what batch.stet leaves in the scratch space.
 
 `stet prove` checks it all, in about a minute. A program that imports the package proves some of the
 claims again when it's released, since they're what rules out a panic. test/importer.sh tries that,

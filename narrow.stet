@@ -10,7 +10,7 @@
 // the bucket that a word is in.
 
 part narrow/layer_pass, narrow/tally
-part proofs/batches, proofs/ids, proofs/tally, proofs/words
+part proofs/chunks, proofs/ids, proofs/tally, proofs/words
 
 import ./call { DrawCall, words_per_call }
 import ./histogram {
@@ -42,9 +42,9 @@ pub const max_calls = 1 << layer_shift
 const wide_key_bits = ~u32(((layers - 1) << 16) | (materials - 1))
 
 // The last two passes hand on this many words at a time, which stay in the nearest cache.
-const batch_size = 1024
+const chunk_size = 1024
 
-type Batch = [u32; batch_size + row_size]
+type Chunk = [u32; chunk_size + row_size]
 
 // Reversing the base's bytes puts the low one on top, where the shift drops it.
 fn word_of(call: DrawCall) -> u32 { (call.key.base.swap_bytes() <<% (layer_shift - 8)) | call.id }
@@ -168,7 +168,7 @@ simd fn make_passes(
   // The second pass takes the high byte's few values in turn, and picks each one's words out of the
   // buckets, keeping their order. It hands them straight to the third, so it needs no space.
   var last_pass = LayerPass(histograms[layer_place], proof_only(second))
-  var picked: Batch = [0; batch_size + row_size], sweeps = 0
+  var picked: Chunk = [0; chunk_size + row_size], sweeps = 0
   for high in 0..materials / 256 {
     invariant last_pass.input == second and last_pass.has_filled(calls)
     invariant last_pass.done == bucket_start(first, high_place, high)
@@ -212,7 +212,7 @@ inline fn hand_on(
   originals: ProofOnly<List<DrawCall>>,
   material: Int,
   count: Int,
-  edit picked: Batch,
+  edit picked: Chunk,
   edit last_pass: LayerPass,
   edit calls: [DrawCall],
 ) {
@@ -235,14 +235,14 @@ inline fn hand_on(
       and last_pass.done == start + bucket_size(originals[..at], high_place, high)
     invariant last_pass.input == old last_pass.input and last_pass.has_filled(calls)
 
-    end = min(at + batch_size, words.size)
-    batch = words[at..end]
+    end = min(at + chunk_size, words.size)
+    chunk = words[at..end]
     spec wanted = bucket(originals[at..end], high_place, high)
-    proof batch_comes_next(originals, at, end, high, last_pass.input, start)
+    proof chunk_comes_next(originals, at, end, high, last_pass.input, start)
     matching = if count == words.size {
-      batch
+      chunk
     } else {
-      size = pick_high_byte(batch, u8(material / 256), edit picked)
+      size = pick_high_byte(chunk, u8(material / 256), edit picked)
       picked[..size]
     }
 
@@ -312,9 +312,9 @@ spec fn with_high_byte(words: [u32], high: Int) -> [u32] {
   words.filter(word => high_byte_of(word) == high)
 }
 
-// The second pass, on one batch. Returns how many words it picked.
-simd fn pick_high_byte(words: [u32], high: u8, edit picked: Batch) -> Size {
-  require words.size <= batch_size
+// The second pass, on one chunk. Returns how many words it picked.
+simd fn pick_high_byte(words: [u32], high: u8, edit picked: Chunk) -> Size {
+  require words.size <= chunk_size
   claim result <= words.size and picked[..result] == with_high_byte(words, high)
   claim never panics
 

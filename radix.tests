@@ -158,7 +158,7 @@ test "one id that's just small enough for a word, or just too large, may come an
   expect calls == expected
 }
 
-test "a bucket of small keys may end on either side of a batch's edge" {
+test "a bucket of small keys may end on either side of a chunk's edge" {
   high_bytes = each(1, 3)
   var sprites = small_sprites(each(1024, 1025, 1026, 2060), seed: 3)
   for i, edit sprite in sprites {

@@ -9,8 +9,8 @@ type LayerPass {
   done: ProofOnly<Int> = proof_only(0),  // How much of that it has had.
   next_slot: [Int; 257],
   busiest: u8,
-  on_busiest: Batch = [0; batch_size + row_size],
-  elsewhere: Batch = [0; batch_size + row_size],
+  on_busiest: Chunk = [0; chunk_size + row_size],
+  elsewhere: Chunk = [0; chunk_size + row_size],
 }
 
 spec fn LayerPass.has_filled(self, calls: [DrawCall]) -> Bool {
@@ -54,27 +54,27 @@ fn LayerPass.new(histogram: Histogram, input: ProofOnly<List<DrawCall>>) -> Laye
   LayerPass { input, next_slot, busiest: u8(busiest) }
 }
 
-// Takes a batch of words that have one material.
+// Takes a chunk of words that have one material.
 simd fn LayerPass.put(
   edit self,
   words: [u32],
-  batch: ProofOnly<List<DrawCall>>,
+  chunk: ProofOnly<List<DrawCall>>,
   material: u16,
   edit calls: [DrawCall],
 ) {
-  require words.size <= batch_size
-  proved require stand_for(words, batch, material), has_at(@input, @done, batch), @has_filled(calls)
+  require words.size <= chunk_size
+  proved require stand_for(words, chunk, material), has_at(@input, @done, chunk), @has_filled(calls)
   claim @input == old @input and @done == old @done + words.size and @has_filled(calls)
   claim never panics
 
   spec goal = after_pass(@input, layer_place)
-  spec run = bucket(batch, layer_place, @busiest)
-  spec rest = off_layer(batch, @busiest)
+  spec run = bucket(chunk, layer_place, @busiest)
+  spec rest = off_layer(chunk, @busiest)
   proof {
-    batch_goes_to_next_slots(@input, @done, batch, @next_slot)
-    splitting_words_splits_calls(batch, @busiest)
-    rest_keeps_other_layers(batch, @busiest)
-    parts_of_batch(words, batch, material, @busiest)
+    chunk_goes_to_next_slots(@input, @done, chunk, @next_slot)
+    splitting_words_splits_calls(chunk, @busiest)
+    rest_keeps_other_layers(chunk, @busiest)
+    parts_of_chunk(words, chunk, material, @busiest)
   }
 
   // Most materials are used either just on the ground or just above it, and need no splitting.
@@ -85,11 +85,11 @@ simd fn LayerPass.put(
   spec before = calls
   spec slots_before = @next_slot
   @next_slot[busiest] = start + run_size
-  proof rest_goes_next(batch, goal, slots_before, @next_slot, busiest)
+  proof rest_goes_next(chunk, goal, slots_before, @next_slot, busiest)
   if run_size == 0 {
-    scatter_by_layer(words, batch, material, edit calls, proof_only(goal), edit @next_slot)
+    scatter_by_layer(words, chunk, material, edit calls, proof_only(goal), edit @next_slot)
   } else if run_size == words.size {
-    copy_run(words, batch, busiest, material, edit calls[start..start + run_size])
+    copy_run(words, chunk, busiest, material, edit calls[start..start + run_size])
 
     // The run has filled the slots that its layer moved past.
     proof run_fills_its_slots(before, calls, goal, slots_before, @next_slot, busiest)
@@ -126,9 +126,9 @@ spec fn without_layer(words: [u32], layer: Int) -> [u32] {
   words.filter(word => layer_of(word) != layer)
 }
 
-simd fn split(words: [u32], layer: u8, edit on_layer: Batch, edit elsewhere: Batch) {
+simd fn split(words: [u32], layer: u8, edit on_layer: Chunk, edit elsewhere: Chunk) {
   spec run_size = with_layer(words, layer).size
-  require words.size <= batch_size
+  require words.size <= chunk_size
   claim on_layer[..run_size] == with_layer(words, layer)
   claim elsewhere[..words.size - run_size] == without_layer(words, layer)
   claim never panics
@@ -178,43 +178,43 @@ simd fn copy_run(
   for i in 0..words.size { calls[i] = call_of(words[i], layer, material) }
 }
 
-// On each layer, the batch's calls are the ones that belong in the next slots.
-spec fn go_next(batch: [DrawCall], goal: [DrawCall], next_slot: [Int; 257]) -> Bool {
+// On each layer, the chunk's calls are the ones that belong in the next slots.
+spec fn go_next(chunk: [DrawCall], goal: [DrawCall], next_slot: [Int; 257]) -> Bool {
   every layer in 0..layers {
-    has_at(goal, next_slot[layer], bucket(batch, layer_place, layer))
+    has_at(goal, next_slot[layer], bucket(chunk, layer_place, layer))
   }
 }
 
 simd fn scatter_by_layer(
   words: [u32],
-  batch: ProofOnly<List<DrawCall>>,
+  chunk: ProofOnly<List<DrawCall>>,
   material: u16,
   edit calls: [DrawCall],
   goal: ProofOnly<List<DrawCall>>,
   edit next_slot: [Int; 257],
 ) {
-  proved require stand_for(words, batch, material), go_next(batch, goal, next_slot)
+  proved require stand_for(words, chunk, material), go_next(chunk, goal, next_slot)
   proved require is_filled(calls, goal, next_slot)
   claim is_filled(calls, goal, next_slot)
   claim every layer in 0..layers {
-    next_slot[layer] == (old next_slot)[layer] + bucket_size(batch, layer_place, layer)
+    next_slot[layer] == (old next_slot)[layer] + bucket_size(chunk, layer_place, layer)
   }
 
   for i, word in words {
     invariant every each in 0..layers {
-      next_slot[each] == (old next_slot)[each] + bucket_size(batch[..i], layer_place, each)
+      next_slot[each] == (old next_slot)[each] + bucket_size(chunk[..i], layer_place, each)
     }
 
     proof {
-      word_has_the_call(batch[i])
-      model.call_is_in_its_bucket(batch, layer_place, i)
+      word_has_the_call(chunk[i])
+      model.call_is_in_its_bucket(chunk, layer_place, i)
     }
 
     layer = layer_of(word)
     slot = next_slot[layer]
 
     // Each call is written to its final slot, so no write can spoil an earlier one.
-    prove 0 <= slot < goal.size and goal[slot] == batch[i]
+    prove 0 <= slot < goal.size and goal[slot] == chunk[i]
     calls[slot] = call_of(word, layer, material)
     next_slot[layer] = slot + 1
     calls.prefetch(slot + 4)

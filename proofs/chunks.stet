@@ -1,4 +1,4 @@
-// Why the batches reach the third pass in the second's order, though that's never written out.
+// Why the chunks reach the third pass in the second's order, though that's never written out.
 
 part of narrow
 
@@ -35,7 +35,7 @@ proof fn material_comes_next(calls: [DrawCall], high: Int, low: Int) {
   if 0 < count < originals.size { mixed_bucket_varies(calls, high, low) }
 }
 
-proof fn batch_comes_next(
+proof fn chunk_comes_next(
   calls: [DrawCall],
   from: Int,
   to: Int,
@@ -55,7 +55,7 @@ proof fn batch_comes_next(
     words_for(calls)[from..to] == words_for(wanted)
   }
 
-  // The batch's share is a piece of the bucket's.
+  // The chunk's share is a piece of the bucket's.
   model.stretch_is_in_its_bucket(calls, high_place, from, to, high)
 
   // That in turn is a piece of the second pass.
@@ -113,39 +113,39 @@ proof fn mixed_bucket_varies(calls: [DrawCall], high: Int, low: Int) {
   claim byte_varies(calls, high_place)
 }
 
-proof fn batch_goes_to_next_slots(
+proof fn chunk_goes_to_next_slots(
   input: [DrawCall],
   done: Int,
-  batch: [DrawCall],
+  chunk: [DrawCall],
   next_slot: [Int; 257],
 ) {
-  require has_at(input, done, batch)
+  require has_at(input, done, chunk)
   require every layer in 0..layers {
     next_slot[layer] == slot_for(input, layer_place, done, layer)
   }
 
-  claim go_next(batch, after_pass(input, layer_place), next_slot)
+  claim go_next(chunk, after_pass(input, layer_place), next_slot)
   claim every layer in 0..layers {
-    slot_for(input, layer_place, done + batch.size, layer)
-      == next_slot[layer] + bucket_size(batch, layer_place, layer)
+    slot_for(input, layer_place, done + chunk.size, layer)
+      == next_slot[layer] + bucket_size(chunk, layer_place, layer)
   }
 
   prove every layer in 0..layers {
-    has_at(after_pass(input, layer_place), next_slot[layer], bucket(batch, layer_place, layer))
-      and slot_for(input, layer_place, done + batch.size, layer)
-        == next_slot[layer] + bucket_size(batch, layer_place, layer)
+    has_at(after_pass(input, layer_place), next_slot[layer], bucket(chunk, layer_place, layer))
+      and slot_for(input, layer_place, done + chunk.size, layer)
+        == next_slot[layer] + bucket_size(chunk, layer_place, layer)
   } by {
-    model.stretch_goes_to_its_slots(input, layer_place, done, done + batch.size, layer)
+    model.stretch_goes_to_its_slots(input, layer_place, done, done + chunk.size, layer)
   }
 }
 
-proof fn rest_keeps_other_layers(batch: [DrawCall], busiest: Int) {
+proof fn rest_keeps_other_layers(chunk: [DrawCall], busiest: Int) {
   claim every layer in 0..layers {
-    bucket(off_layer(batch, busiest), layer_place, layer)
-      == if layer == busiest { [] } else { bucket(batch, layer_place, layer) }
+    bucket(off_layer(chunk, busiest), layer_place, layer)
+      == if layer == busiest { [] } else { bucket(chunk, layer_place, layer) }
   }
 
-  claim off_layer(batch, busiest).size + bucket(batch, layer_place, busiest).size == batch.size
+  claim off_layer(chunk, busiest).size + bucket(chunk, layer_place, busiest).size == chunk.size
 }
 
 // How many values below the limit the material's high byte takes.
@@ -169,17 +169,17 @@ proof fn one_high_byte_is_constant(calls: [DrawCall]) {
   model.pass_is_a_permutation(calls, low_place)
 }
 
-proof fn parts_of_batch(words: [u32], batch: [DrawCall], material: Int, busiest: Int) {
-  require stand_for(words, batch, material)
+proof fn parts_of_chunk(words: [u32], chunk: [DrawCall], material: Int, busiest: Int) {
+  require stand_for(words, chunk, material)
 
-  spec run = bucket(batch, layer_place, busiest)
-  spec rest = off_layer(batch, busiest)
+  spec run = bucket(chunk, layer_place, busiest)
+  spec rest = off_layer(chunk, busiest)
   claim words.count(word => layer_of(word) == busiest) == run.size
   claim stand_for(words_for(run), run, material) and stand_for(words_for(rest), rest, material)
-  claim if run.size == 0 { rest == batch }
-  claim if run.size == words.size { run == batch }
+  claim if run.size == 0 { rest == chunk }
+  claim if run.size == words.size { run == chunk }
 
-  splitting_words_splits_calls(batch, busiest)
+  splitting_words_splits_calls(chunk, busiest)
 }
 
 // Only the busiest layer's next slot has changed.
@@ -188,17 +188,17 @@ spec fn moves_only(before: [Int; 257], after: [Int; 257], busiest: u8) -> Bool {
 }
 
 proof fn rest_goes_next(
-  batch: [DrawCall],
+  chunk: [DrawCall],
   goal: [DrawCall],
   before: [Int; 257],
   after: [Int; 257],
   busiest: u8,
 ) {
-  require go_next(batch, goal, before), moves_only(before, after, busiest)
-  require after[busiest] == before[busiest] + bucket_size(batch, layer_place, busiest)
-  claim go_next(off_layer(batch, busiest), goal, after)
+  require go_next(chunk, goal, before), moves_only(before, after, busiest)
+  require after[busiest] == before[busiest] + bucket_size(chunk, layer_place, busiest)
+  claim go_next(off_layer(chunk, busiest), goal, after)
 
-  rest_keeps_other_layers(batch, busiest)
+  rest_keeps_other_layers(chunk, busiest)
 }
 
 proof fn run_fills_its_slots(
