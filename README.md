@@ -59,7 +59,7 @@ fn main() {
 | `Sorter(capacity = 0)` | Makes a sorter with scratch space for that many calls. |
 | `sorter.sort(edit calls)` | Sorts a list or a slice in place, and returns how many passes it made, from 0 to 8. |
 | `sorter.sort_and_batch(edit calls)` | The same, with the same order and passes, and it finds the frame's batches too. |
-| `sorter.batch_count()` | How many batches the last sort found. It's 0 after a plain `sort`, and before any. |
+| `sorter.batch_count()` | How many batches the last sort found. It's 0 after `sort`, and before any. |
 | `sorter.batch(number)` | Gives one batch, in constant time, or none if the number is out of range. |
 | `Batch { kind, material, start, count }` | A batch. Its start counts from the first call of the list or slice that was sorted. |
 
@@ -186,7 +186,7 @@ compares each with the package as it was before keys had depths, with the two ru
     tmp/bench city 30 batches
 
 Finding them takes one more walk through the sorted calls, at 2 to 3 ns a call. These are the
-medians of 15 runs in turns, on a different day from the times above. In the same runs, a plain
+medians of 15 runs in turns, on a different day from the times above. In the same runs,
 `sort` took as long as it did before there were batches, within the noise.
 
 | Load | Batches | `sort` | `sort_and_batch` |

@@ -55,28 +55,29 @@ pub fn count_bytes(calls: [DrawCall], edit histograms: Histograms) {
 
   claim never panics
 
-  // Many frames only have solid calls at depth 0, and four of those keys' bytes are always 0.
+  // Many frames only have solid calls at depth 0. Those have no `extra`, so just `base` is counted
+  // until a call has some.
   spec before = histograms
-  var plain: Size = 0
-  while plain < calls.size and calls[plain].key.extra == 0 {
-    invariant plain <= calls.size and have_no_extra(calls[..plain])
+  var no_extra_end: Size = 0
+  while no_extra_end < calls.size and calls[no_extra_end].key.extra == 0 {
+    invariant no_extra_end <= calls.size and have_no_extra(calls[..no_extra_end])
     invariant every place in 0..key_bytes {
       every value in 0..256 {
         histograms[place][value]
           == before[place][value]
-            + if is_in_base(place) { bucket_size(calls[..plain], place, value) } else { 0 }
+            + if is_in_base(place) { bucket_size(calls[..no_extra_end], place, value) } else { 0 }
       }
     }
 
-    count_base(edit histograms, calls[plain])
-    plain += 1
+    count_base(edit histograms, calls[no_extra_end])
+    no_extra_end += 1
   }
 
   for place in 0..key_bytes {
-    if not is_in_base(place) { histograms[place][0] += plain }
+    if not is_in_base(place) { histograms[place][0] += no_extra_end }
   }
 
-  for i in plain..calls.size {
+  for i in no_extra_end..calls.size {
     invariant every place in 0..key_bytes {
       every value in 0..256 {
         histograms[place][value] == before[place][value] + bucket_size(calls[..i], place, value)
@@ -118,8 +119,8 @@ fn count_base(edit histograms: Histograms, call: DrawCall) {
   }
 }
 
-// Whether every call is solid at depth 0.
-pub fn are_all_plain(histograms: Histograms, calls: [DrawCall]) -> Bool {
+// Whether the counts show that no key has any `extra`, so that every call is solid at depth 0.
+pub fn show_no_extra(histograms: Histograms, calls: [DrawCall]) -> Bool {
   proved require are_histograms(histograms, calls)
   claim result == have_no_extra(calls)
 

@@ -39,6 +39,7 @@ pub spec fn byte_varies(calls: [DrawCall], place: Int) -> Bool {
   }
 }
 
+// Whether every call is solid at depth 0, which is when its key's `extra` is 0.
 pub spec fn have_no_extra(calls: [DrawCall]) -> Bool {
   every call in calls { call.key.extra == 0 }
 }

@@ -2,7 +2,7 @@
 
 import ./call { DrawCall, words_per_call }
 import ./histogram {
-  BytePlace, Histogram, Histograms, are_all_plain, are_histograms, bucket_starts, byte_in,
+  BytePlace, Histogram, Histograms, show_no_extra, are_histograms, bucket_starts, byte_in,
   is_histogram, is_in_base, key_bytes,
 }
 import ./key { is_key }
@@ -16,7 +16,8 @@ type Side = in_calls | in_scratch
 
 // Each of these gets its own copy of a pass's loop, which then has no choice to make.
 type Mode =
-  | plain    // Every call is solid at depth 0, so the scratch space needn't hold the keys' `extra`.
+  // Every call is solid at depth 0, so the scratch space needn't hold the keys' `extra`.
+  | no_extra
   | by_base  // The pass's byte is in the keys' `base`.
   | by_extra
 
@@ -34,7 +35,7 @@ pub fn sort(
   claim result == varying_bytes(old calls, key_bytes)
   claim never panics
 
-  is_plain = are_all_plain(histograms, calls)
+  has_no_extra = show_no_extra(histograms, calls)
 
   // After an odd number of passes, the calls are in the scratch space.
   var passes = 0
@@ -44,12 +45,12 @@ pub fn sort(
     // A byte that's skipped leaves the calls just as its pass would have.
     invariant passes == varying_bytes(old calls, place)
     invariant if passes % 2 == 1 {
-      stored(scratch, is_plain) == all_bits(so_far)
+      stored(scratch, has_no_extra) == all_bits(so_far)
     } else {
       calls == so_far
     }
 
-    invariant if is_plain { have_no_extra(so_far) }
+    invariant if has_no_extra { have_no_extra(so_far) }
     invariant are_histograms(histograms, so_far)
     invariant every other in 0..key_bytes { varies[other] == byte_varies(so_far, other) }
 
@@ -60,7 +61,14 @@ pub fn sort(
       continue
     }
 
-    mode: Mode = if is_plain { :plain } else if is_in_base(place) { :by_base } else { :by_extra }
+    mode: Mode = if has_no_extra {
+      :no_extra
+    } else if is_in_base(place) {
+      :by_base
+    } else {
+      :by_extra
+    }
+
     if passes % 2 == 1 {
       scatter_from_scratch(edit calls, edit scratch, mode, place, counts, proof_only(so_far))
     } else {
@@ -71,7 +79,7 @@ pub fn sort(
   }
 
   if passes % 2 == 1 {
-    copy_back(scratch, is_plain, edit calls, proof_only(after_passes(old calls, key_bytes)))
+    copy_back(scratch, has_no_extra, edit calls, proof_only(after_passes(old calls, key_bytes)))
   }
 
   passes
@@ -81,7 +89,7 @@ spec fn suits_a_pass(input: [DrawCall], mode: Mode, place: BytePlace, counts: Hi
   is_histogram(counts, input, place)
     and byte_varies(input, place)  // No pass is spent on a byte that every key shares.
     and (mode is :by_extra) != is_base_digit(place)
-    and (mode is not :plain or have_no_extra(input))
+    and (mode is not :no_extra or have_no_extra(input))
 }
 
 simd fn scatter_to_scratch(
@@ -94,10 +102,10 @@ simd fn scatter_to_scratch(
 ) {
   require scratch.size == words_per_call * calls.size
   proved require calls == input, suits_a_pass(input, mode, place, counts)
-  claim stored(scratch, mode is :plain) == all_bits(after_pass(input, place))
+  claim stored(scratch, mode is :no_extra) == all_bits(after_pass(input, place))
 
   match mode {
-    :plain => scatter(edit calls, edit scratch, :in_calls, :plain, place, counts, input)
+    :no_extra => scatter(edit calls, edit scratch, :in_calls, :no_extra, place, counts, input)
     :by_base => scatter(edit calls, edit scratch, :in_calls, :by_base, place, counts, input)
     :by_extra => scatter(edit calls, edit scratch, :in_calls, :by_extra, place, counts, input)
   }
@@ -112,12 +120,12 @@ simd fn scatter_from_scratch(
   input: ProofOnly<List<DrawCall>>,
 ) {
   require scratch.size == words_per_call * calls.size
-  proved require stored(scratch, mode is :plain) == all_bits(input)
+  proved require stored(scratch, mode is :no_extra) == all_bits(input)
   proved require suits_a_pass(input, mode, place, counts)
   claim calls == after_pass(input, place)
 
   match mode {
-    :plain => scatter(edit calls, edit scratch, :in_scratch, :plain, place, counts, input)
+    :no_extra => scatter(edit calls, edit scratch, :in_scratch, :no_extra, place, counts, input)
     :by_base => scatter(edit calls, edit scratch, :in_scratch, :by_base, place, counts, input)
     :by_extra => scatter(edit calls, edit scratch, :in_scratch, :by_extra, place, counts, input)
   }
@@ -136,11 +144,11 @@ inline fn scatter(
 ) {
   spec goal = after_pass(input, place)
   require scratch.size == words_per_call * calls.size
-  proved require source(calls, scratch, from, mode is :plain) == all_bits(input)
+  proved require source(calls, scratch, from, mode is :no_extra) == all_bits(input)
   proved require suits_a_pass(input, mode, place, counts)
-  claim target(calls, scratch, from, mode is :plain) == all_bits(goal)
+  claim target(calls, scratch, from, mode is :no_extra) == all_bits(goal)
 
-  is_plain = mode is :plain
+  has_no_extra = mode is :no_extra
   in_base = mode is not :by_extra
 
   // A call has to wait for the last one that went in its bucket. So the first half fills each
@@ -150,29 +158,29 @@ inline fn scatter(
   backs.copy_from(fronts[1..])
   proof model.buckets_cover_slots(input, place)
   for i in 0..size / 2 {
-    invariant source(calls, scratch, from, is_plain) == all_bits(input)
+    invariant source(calls, scratch, from, has_no_extra) == all_bits(input)
     invariant every value in 0..256 { fronts[value] == slot_for(input, place, i, value) }
     invariant every value in 0..256 { backs[value] == slot_for(input, place, size - i, value) }
-    invariant has_ends(target(calls, scratch, from, is_plain), goal, place, fronts, backs)
+    invariant has_ends(target(calls, scratch, from, has_no_extra), goal, place, fronts, backs)
 
     proof model.call_goes_to_its_slot(input, place, i)
-    early = get(calls, scratch, from, is_plain, i)
+    early = get(calls, scratch, from, has_no_extra, i)
     front = fronts[byte_in(early, place, in_base)]
-    put(edit calls, edit scratch, from, is_plain, early, front, ahead: 4)
+    put(edit calls, edit scratch, from, has_no_extra, early, front, ahead: 4)
     fronts[byte_in(early, place, in_base)] = front + 1
 
     proof model.call_goes_to_its_slot(input, place, size - 1 - i)
-    late = get(calls, scratch, from, is_plain, size - 1 - i)
+    late = get(calls, scratch, from, has_no_extra, size - 1 - i)
     back = backs[byte_in(late, place, in_base)] - 1
-    put(edit calls, edit scratch, from, is_plain, late, back, ahead: -4)
+    put(edit calls, edit scratch, from, has_no_extra, late, back, ahead: -4)
     backs[byte_in(late, place, in_base)] = back
   }
 
   if size % 2 == 1 {
     proof model.call_goes_to_its_slot(input, place, size / 2)
-    middle = get(calls, scratch, from, is_plain, size / 2)
+    middle = get(calls, scratch, from, has_no_extra, size / 2)
     slot = fronts[byte_in(middle, place, in_base)]
-    put(edit calls, edit scratch, from, is_plain, middle, slot, ahead: 0)
+    put(edit calls, edit scratch, from, has_no_extra, middle, slot, ahead: 0)
   }
 }
 
@@ -189,20 +197,26 @@ spec fn has_ends(
   }
 }
 
-spec fn source(calls: [DrawCall], scratch: [u32], from: Side, is_plain: Bool) -> [Bits] {
-  if from is :in_calls { all_bits(calls) } else { stored(scratch, is_plain) }
+spec fn source(calls: [DrawCall], scratch: [u32], from: Side, has_no_extra: Bool) -> [Bits] {
+  if from is :in_calls { all_bits(calls) } else { stored(scratch, has_no_extra) }
 }
 
-spec fn target(calls: [DrawCall], scratch: [u32], from: Side, is_plain: Bool) -> [Bits] {
-  if from is :in_calls { stored(scratch, is_plain) } else { all_bits(calls) }
+spec fn target(calls: [DrawCall], scratch: [u32], from: Side, has_no_extra: Bool) -> [Bits] {
+  if from is :in_calls { stored(scratch, has_no_extra) } else { all_bits(calls) }
 }
 
-inline fn get(calls: [DrawCall], scratch: [u32], from: Side, is_plain: Bool, at: Int) -> DrawCall {
+inline fn get(
+  calls: [DrawCall],
+  scratch: [u32],
+  from: Side,
+  has_no_extra: Bool,
+  at: Int,
+) -> DrawCall {
   require scratch.size == words_per_call * calls.size, 0 <= at < calls.size
-  proved require is_call(source(calls, scratch, from, is_plain)[at])
-  claim bits_of(result) == source(calls, scratch, from, is_plain)[at]
+  proved require is_call(source(calls, scratch, from, has_no_extra)[at])
+  claim bits_of(result) == source(calls, scratch, from, has_no_extra)[at]
 
-  if from is :in_calls { calls[at] } else { load(scratch, is_plain, at) }
+  if from is :in_calls { calls[at] } else { load(scratch, has_no_extra, at) }
 }
 
 // There are more buckets than the processor can follow, so this is told how far ahead to prefetch.
@@ -210,20 +224,21 @@ inline fn put(
   edit calls: [DrawCall],
   edit scratch: [u32],
   from: Side,
-  is_plain: Bool,
+  has_no_extra: Bool,
   call: DrawCall,
   slot: Int,
   ahead: i8,
 ) {
   require scratch.size == words_per_call * calls.size, 0 <= slot < calls.size
-  proved require not is_plain or call.key.extra == 0
-  claim source(calls, scratch, from, is_plain) == source(old calls, old scratch, from, is_plain)
-  claim target(calls, scratch, from, is_plain)
-    == target(old calls, old scratch, from, is_plain).with_item_at(slot, bits_of(call))
+  proved require not has_no_extra or call.key.extra == 0
+  claim source(calls, scratch, from, has_no_extra)
+    == source(old calls, old scratch, from, has_no_extra)
+  claim target(calls, scratch, from, has_no_extra)
+    == target(old calls, old scratch, from, has_no_extra).with_item_at(slot, bits_of(call))
 
   if from is :in_calls {
-    store(edit scratch, is_plain, slot, call)
-    scratch.prefetch(slot_size(is_plain) * (slot + ahead))
+    store(edit scratch, has_no_extra, slot, call)
+    scratch.prefetch(slot_size(has_no_extra) * (slot + ahead))
   } else {
     calls[slot] = call
     calls.prefetch(slot + ahead)
@@ -232,15 +247,15 @@ inline fn put(
 
 simd fn copy_back(
   scratch: [u32],
-  is_plain: Bool,
+  has_no_extra: Bool,
   edit calls: [DrawCall],
   sorted: ProofOnly<List<DrawCall>>,
 ) {
   require scratch.size == words_per_call * calls.size
-  proved require stored(scratch, is_plain) == all_bits(sorted)
+  proved require stored(scratch, has_no_extra) == all_bits(sorted)
   claim calls == sorted
 
-  for i in 0..calls.size { calls[i] = load(scratch, is_plain, i) }
+  for i in 0..calls.size { calls[i] = load(scratch, has_no_extra, i) }
 }
 
 // What a slot of the scratch space holds. Until a pass has written it, that may be no call at all.
@@ -254,43 +269,48 @@ spec fn bits_of(call: DrawCall) -> Bits {
 
 spec fn all_bits(calls: [DrawCall]) -> [Bits] { calls.map(call => bits_of(call)) }
 
-fn slot_size(is_plain: Bool) -> Int {
-  if is_plain { 2 } else { words_per_call }
+fn slot_size(has_no_extra: Bool) -> Int {
+  if has_no_extra { 2 } else { words_per_call }
 }
 
-spec fn bits_at(scratch: [u32], is_plain: Bool, slot: Int) -> Bits {
+spec fn bits_at(scratch: [u32], has_no_extra: Bool, slot: Int) -> Bits {
   require 0 <= slot < scratch.size / words_per_call
 
-  at = if is_plain { 2 * slot } else { words_per_call * slot }
-  Bits { base: scratch[at], id: scratch[at + 1], extra: if is_plain { 0 } else { scratch[at + 2] } }
+  at = if has_no_extra { 2 * slot } else { words_per_call * slot }
+  Bits {
+    base: scratch[at],
+    id: scratch[at + 1],
+    extra: if has_no_extra { 0 } else { scratch[at + 2] },
+  }
 }
 
-spec fn stored(scratch: [u32], is_plain: Bool) -> [Bits] {
+spec fn stored(scratch: [u32], has_no_extra: Bool) -> [Bits] {
   opaque
 
   claim result.size == scratch.size / words_per_call
-  claim every slot, bits in result { bits == bits_at(scratch, is_plain, slot) }
+  claim every slot, bits in result { bits == bits_at(scratch, has_no_extra, slot) }
 
-  range_list(0, scratch.size / words_per_call).map(slot => bits_at(scratch, is_plain, slot))
+  range_list(0, scratch.size / words_per_call).map(slot => bits_at(scratch, has_no_extra, slot))
 }
 
-inline fn store(edit scratch: [u32], is_plain: Bool, slot: Int, call: DrawCall) {
+inline fn store(edit scratch: [u32], has_no_extra: Bool, slot: Int, call: DrawCall) {
   require 0 <= slot < scratch.size / words_per_call
-  proved require not is_plain or call.key.extra == 0
-  claim stored(scratch, is_plain) == stored(old scratch, is_plain).with_item_at(slot, bits_of(call))
+  proved require not has_no_extra or call.key.extra == 0
+  claim stored(scratch, has_no_extra)
+    == stored(old scratch, has_no_extra).with_item_at(slot, bits_of(call))
 
-  at = slot_size(is_plain) * slot
+  at = slot_size(has_no_extra) * slot
   scratch[at] = call.key.base
   scratch[at + 1] = call.id
-  if not is_plain { scratch[at + 2] = call.key.extra }
+  if not has_no_extra { scratch[at + 2] = call.key.extra }
 }
 
-inline fn load(scratch: [u32], is_plain: Bool, slot: Int) -> DrawCall {
+inline fn load(scratch: [u32], has_no_extra: Bool, slot: Int) -> DrawCall {
   require 0 <= slot < scratch.size / words_per_call
-  proved require is_call(stored(scratch, is_plain)[slot])
-  claim bits_of(result) == stored(scratch, is_plain)[slot]
+  proved require is_call(stored(scratch, has_no_extra)[slot])
+  claim bits_of(result) == stored(scratch, has_no_extra)[slot]
 
-  at = slot_size(is_plain) * slot
-  extra = if is_plain { 0 } else { scratch[at + 2] }
+  at = slot_size(has_no_extra) * slot
+  extra = if has_no_extra { 0 } else { scratch[at + 2] }
   DrawCall { key: key.of_bits(scratch[at], extra), id: scratch[at + 1] }
 }

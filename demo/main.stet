@@ -1,4 +1,4 @@
-// Sorts 300 frames of a made-up city, and checks and times each against a plain comparison sort.
+// Sorts 300 frames of a made-up city, and checks and times each against a comparison sort.
 
 import drawsort { DrawCall, Key, Sorter }
 import ./city
@@ -10,7 +10,7 @@ data Totals {
   switches_after: Int = 0,
   batches: Int = 0,
   radix_time: Duration = 0s,
-  plain_time: Duration = 0s,
+  comparison_time: Duration = 0s,
 }
 
 fn main() {
@@ -23,7 +23,7 @@ fn main() {
   print_row("material switches, sorted", totals.switches_after / frames)
   print_row("batches", totals.batches / frames)
   print_row("radix sort, microseconds", totals.radix_time.micros() / frames)
-  print_row("comparison sort, microseconds", totals.plain_time.micros() / frames)
+  print_row("comparison sort, microseconds", totals.comparison_time.micros() / frames)
 }
 
 fn print_row(label: Str, value: Int) {
@@ -38,9 +38,9 @@ fn play(frames: Int) -> Totals {
     totals.calls += calls.size
     totals.switches_before += material_switches(calls)
 
-    plain_start = Clock.monotonic()
+    comparison_start = Clock.monotonic()
     expected = calls.sorted_by(call => drawing_order(call.key))
-    totals.plain_time += Clock.monotonic() - plain_start
+    totals.comparison_time += Clock.monotonic() - comparison_start
 
     radix_start = Clock.monotonic()
     totals.passes += sorter.sort_and_batch(edit calls)

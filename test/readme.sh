@@ -13,7 +13,7 @@ block() {
 # A new block needs a release below.
 test -z "$(block 3)"
 
-# The drawing loop takes the place of the example's plain sort and all that follows it.
+# The drawing loop takes the place of the example's `sort` and all that follows it.
 example_with_batches() {
   block 1 | sed '/sorter\.sort(/,$d'
   block 2 | sed 's/^./  &/'
