@@ -127,7 +127,7 @@ test "a city that grows a little in every frame seldom allocates" {
   expect allocating_frames <= 2
 }
 
-test "a frame for either kind of pass allocates nothing after a larger one for the other kind" {
+test "a frame for the narrow or wide passes allocates nothing after a larger one for the others" {
   (first, later) = each((20_001, 20_000), (20_000, 100))
   var sorter = Sorter(), calls = calls_for(random_sprites(first))
   if later > 100 { calls[0].key = Key(max_layer, max_material) }  // This rules out narrow passes.

@@ -31,12 +31,12 @@ test "any frame matches the plain sort" (sprites: List<Sprite>) {
 }
 
 test "every frame of up to four calls, on either side of a byte's edge, matches the plain sort" {
-  kinds = [255, 256].flat_map(layer => [255, 256].map(material => Sprite {
+  choices = [255, 256].flat_map(layer => [255, 256].map(material => Sprite {
     layer: u16(layer),
     material: u16(material),
   }))
 
-  sprites = List.filled_by(each(1..=4), _ => kinds[each(0..4)])
+  sprites = List.filled_by(each(1..=4), _ => choices[each(0..4)])
   expect radix_sorted(sprites) == sorted_calls_for(sprites)
 }
 
@@ -202,7 +202,7 @@ test "any ids come back unchanged, and have no effect on the order" (ids: List<u
   expect calls == expected
 }
 
-// Both kinds of pass give the same result, so no claim would notice a frame taking the slower kind.
+// Narrow and wide passes give the same result, so no claim would notice a frame taking the slower.
 // The wide passes write over most of the scratch space, and the narrow ones only its first third.
 test "a frame gets the narrow passes from 2,500 calls, if it has 20 for each material" {
   (size, materials, is_narrow) = each((2500, 125, true), (2499, 100, false), (2500, 126, false))

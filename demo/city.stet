@@ -24,14 +24,14 @@ const puffs_per_chimney = 6
 // A label's panel, icon and text, in the order that they have to be drawn.
 const label_materials = [990, 970, 960]
 
-// Each kind of thing has a run of material numbers.
-table Kind | first_material: Int | materials: Int {
-  terrain  | 0                   | 12
-  road     | 12                  | 4
-  tree     | 100                 | 8
-  building | 300                 | 40
-  car      | 900                 | 6
-  smoke    | 940                 | 4
+// Each thing in the city has a run of material numbers.
+table Thing | first_material: Int | materials: Int {
+  terrain   | 0                   | 12
+  road      | 12                  | 4
+  tree      | 100                 | 8
+  building  | 300                 | 40
+  car       | 900                 | 6
+  smoke     | 940                 | 4
 }
 
 // Replaces the calls with one frame's. They come a column at a time, which isn't drawing order.
@@ -49,9 +49,9 @@ pub fn emit_calls(frame: Int, edit calls: List<DrawCall>) {
       } else {
         emit(edit calls, ground_layer, depth, :terrain, edit land)
         if land.chance(0.78) {
-          kind: Kind = if land.chance(0.2) { :tree } else { :building }
-          emit(edit calls, standing_layer, depth, kind, edit land)
-          if kind is :building {
+          thing: Thing = if land.chance(0.2) { :tree } else { :building }
+          emit(edit calls, standing_layer, depth, thing, edit land)
+          if thing is :building {
             if land.chance(0.025) { emit_smoke(edit calls, depth, edit land) }
             if land.chance(0.01) { emit_label(edit calls) }
           }
@@ -61,8 +61,8 @@ pub fn emit_calls(frame: Int, edit calls: List<DrawCall>) {
   }
 }
 
-fn emit(edit calls: List<DrawCall>, layer: Int, depth: Int, kind: Kind, edit rng: random.Rng) {
-  submit(edit calls, Key.solid(layer, pick_material(kind, edit rng), depth))
+fn emit(edit calls: List<DrawCall>, layer: Int, depth: Int, thing: Thing, edit rng: random.Rng) {
+  submit(edit calls, Key.solid(layer, pick_material(thing, edit rng), depth))
 }
 
 // The puffs spread over the next few rows, so they mingle with those of other chimneys.
@@ -77,8 +77,8 @@ fn emit_label(edit calls: List<DrawCall>) {
   for material in label_materials { submit(edit calls, Key.overlay(sky_layer, material)) }
 }
 
-fn pick_material(kind: Kind, edit rng: random.Rng) -> Int {
-  kind.first_material + rng.below(kind.materials)
+fn pick_material(thing: Thing, edit rng: random.Rng) -> Int {
+  thing.first_material + rng.below(thing.materials)
 }
 
 // A real renderer would keep a list of meshes and positions, and the id would be an index into it.

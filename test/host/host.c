@@ -108,7 +108,7 @@ static void test_city_with_an_overlay(bool wants_batches) {
 
 #define ANY_OF(...) ((int[]){__VA_ARGS__})[rand() % (sizeof (int[]){__VA_ARGS__} / sizeof(int))]
 
-// These choices lead to each kind of pass. large_frames.stet checks the order of such frames.
+// These choices lead to the narrow and wide passes. large_frames.stet checks such frames' order.
 static void sort_any_frame(int size) {
   int layers = ANY_OF(1, 256, 65536), materials = ANY_OF(1, 40, 400, 2048, 65536);
   int kinds = ANY_OF(1, 1, 1, 3), depths = ANY_OF(1, 1, 1, 1 << 24), id_step = ANY_OF(1, 1 << 22);
