@@ -9,7 +9,8 @@ part proofs/pass, proofs/stability
 import ./call { DrawCall }
 import ./key { bits_give_drawing_order, drawing_order, rank }
 
-// One of the bytes that a call is sorted by, where place 0 is the least significant.
+// One of the bytes that a call is sorted by, where place 0 is the least significant. The code that
+// runs has `byte_of`, which is proved to agree, so this works out the layout for itself.
 pub spec fn digit(call: DrawCall, place: Int) -> Int {
   opaque
 

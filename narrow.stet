@@ -73,12 +73,13 @@ fn is_zero_place(place: Int) -> Bool { place is 0 | 1 | 2 | 5 or place == top_pl
 
 spec fn fits_a_word(call: DrawCall) -> Bool { has_small_key(call) and call.id < max_calls }
 
-// What `word_of` gives. A `proved require` can't call that, for the reason in model.stet.
-spec fn word_for(call: DrawCall) -> u32 {
+// What `word_of` should give. This never runs, and is here because a `proved require` can't call
+// `word_of`, for the reason in model.stet.
+spec fn model_word(call: DrawCall) -> u32 {
   (call.key.base.swap_bytes() <<% (layer_shift - 8)) | call.id
 }
 
-spec fn words_for(calls: [DrawCall]) -> [u32] { calls.map(call => word_for(call)) }
+spec fn model_words(calls: [DrawCall]) -> [u32] { calls.map(call => model_word(call)) }
 
 // Sorts calls that were all counted in the tally, and returns how many passes it made.
 pub simd fn sort(
@@ -219,7 +220,7 @@ inline fn hand_on(
   spec high = material / 256
   spec start = old last_pass.done
   require 0 <= material < materials
-  proved require words == words_for(originals)
+  proved require words == model_words(originals)
   proved require every call in originals {
     fits_a_word(call) and digit(call, low_place) == material % 256
   }
@@ -246,7 +247,7 @@ inline fn hand_on(
       picked[..size]
     }
 
-    prove matching == words_for(wanted)
+    prove matching == model_words(wanted)
     last_pass.put(matching, proof_only(wanted), u16(material), edit calls)
     at = end
   }
@@ -261,7 +262,7 @@ simd fn scatter_by_low_byte(calls: [DrawCall], edit words: [u32], starts: [Int; 
   require words.size == calls.size
   proved require every low in 0..256 { starts[low] == bucket_start(calls, low_place, low) }
   proved require byte_varies(calls, low_place)  // No pass is spent on a byte that every key shares.
-  claim words == words_for(after_pass(calls, low_place))
+  claim words == model_words(after_pass(calls, low_place))
   claim never panics
 
   proof model.slots_span_the_buckets(calls, low_place)
@@ -290,7 +291,7 @@ spec fn has_scattered(calls: [DrawCall], done: Int, words: [u32], next_slot: [In
     and words.size == calls.size
     and (every low in 0..256 { next_slot[low] == slot_for(calls, low_place, done, low) })
     and every slot, call in after_pass(calls, low_place) {
-      if slot < next_slot[digit(call, low_place)] { words[slot] == word_for(call) }
+      if slot < next_slot[digit(call, low_place)] { words[slot] == model_word(call) }
     }
 }
 

@@ -30,7 +30,7 @@ spec fn is_filled(calls: [DrawCall], goal: [DrawCall], next_slot: [Int; 257]) ->
 
 // The words stand for the calls, which all have this material.
 spec fn stand_for(words: [u32], calls: [DrawCall], material: Int) -> Bool {
-  words == words_for(calls) and every call in calls {
+  words == model_words(calls) and every call in calls {
     fits_a_word(call) and 256 * digit(call, high_place) + digit(call, low_place) == material
   }
 }

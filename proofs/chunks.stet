@@ -11,7 +11,7 @@ proof fn material_comes_next(calls: [DrawCall], high: Int, low: Int) {
   spec to = bucket_start(calls, low_place, low + 1)
   spec originals = bucket(calls, low_place, low)
   spec count = material_count(calls, high, low)
-  claim from <= to and words_for(first)[from..to] == words_for(originals)
+  claim from <= to and model_words(first)[from..to] == model_words(originals)
   claim every call in originals { fits_a_word(call) }
   claim count == bucket_size(originals, high_place, high)
   claim slot_for(first, high_place, to, high) == slot_for(first, high_place, from, high) + count
@@ -50,9 +50,9 @@ proof fn chunk_comes_next(
   claim bucket_size(calls[..to], high_place, high)
     == bucket_size(calls[..from], high_place, high) + wanted.size
   claim has_at(second, start + bucket_size(calls[..from], high_place, high), wanted)
-  claim with_high_byte(words_for(calls)[from..to], high) == words_for(wanted)
+  claim with_high_byte(model_words(calls)[from..to], high) == model_words(wanted)
   claim if bucket_size(calls, high_place, high) == calls.size {
-    words_for(calls)[from..to] == words_for(wanted)
+    model_words(calls)[from..to] == model_words(wanted)
   }
 
   // The chunk's share is a piece of the bucket's.
@@ -90,7 +90,7 @@ proof fn piece_of_piece(
 
 proof fn words_of_stretch(calls: [DrawCall], from: Int, to: Int) {
   require 0 <= from <= to <= calls.size
-  claim words_for(calls)[from..to] == words_for(calls[from..to])
+  claim model_words(calls)[from..to] == model_words(calls[from..to])
 }
 
 proof fn full_bucket_has_all(calls: [DrawCall], from: Int, to: Int, high: Int) {
@@ -175,7 +175,7 @@ proof fn parts_of_chunk(words: [u32], chunk: [DrawCall], material: Int, busiest:
   spec run = bucket(chunk, layer_place, busiest)
   spec rest = off_layer(chunk, busiest)
   claim words.count(word => layer_of(word) == busiest) == run.size
-  claim stand_for(words_for(run), run, material) and stand_for(words_for(rest), rest, material)
+  claim stand_for(model_words(run), run, material) and stand_for(model_words(rest), rest, material)
   claim if run.size == 0 { rest == chunk }
   claim if run.size == words.size { run == chunk }
 

@@ -4,11 +4,11 @@ part of narrow
 
 proof fn word_has_the_call(call: DrawCall) {
   require fits_a_word(call)
-  claim high_byte_of(word_for(call)) == digit(call, high_place)
-  claim layer_of(word_for(call)) == digit(call, layer_place)
+  claim high_byte_of(model_word(call)) == digit(call, high_place)
+  claim layer_of(model_word(call)) == digit(call, layer_place)
   claim call_of(
-    word_for(call),
-    layer_of(word_for(call)),
+    model_word(call),
+    layer_of(model_word(call)),
     u16(256 * digit(call, high_place) + digit(call, low_place)),
   ) == call
 }
@@ -16,13 +16,13 @@ proof fn word_has_the_call(call: DrawCall) {
 proof fn picking_words_picks_calls(calls: [DrawCall], high: Int) {
   require every call in calls { fits_a_word(call) }
   decreases calls.size
-  claim with_high_byte(words_for(calls), high) == words_for(bucket(calls, high_place, high))
+  claim with_high_byte(model_words(calls), high) == model_words(bucket(calls, high_place, high))
 
   if calls.last() is some(call) {
     earlier = calls[..calls.size - 1]
     picking_words_picks_calls(earlier, high)
     word_has_the_call(call)
-    prove words_for(calls) == words_for(earlier) + [word_for(call)]
+    prove model_words(calls) == model_words(earlier) + [model_word(call)]
   }
 }
 
@@ -33,14 +33,14 @@ spec fn off_layer(calls: [DrawCall], layer: Int) -> [DrawCall] {
 proof fn splitting_words_splits_calls(calls: [DrawCall], layer: Int) {
   require every call in calls { fits_a_word(call) }
   decreases calls.size
-  claim with_layer(words_for(calls), layer) == words_for(bucket(calls, layer_place, layer))
-  claim without_layer(words_for(calls), layer) == words_for(off_layer(calls, layer))
+  claim with_layer(model_words(calls), layer) == model_words(bucket(calls, layer_place, layer))
+  claim without_layer(model_words(calls), layer) == model_words(off_layer(calls, layer))
 
   if calls.last() is some(call) {
     earlier = calls[..calls.size - 1]
     splitting_words_splits_calls(earlier, layer)
     word_has_the_call(call)
-    prove words_for(calls) == words_for(earlier) + [word_for(call)]
+    prove model_words(calls) == model_words(earlier) + [model_word(call)]
   }
 }
 
