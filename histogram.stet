@@ -1,13 +1,8 @@
 // Counts how many keys have each value of each byte, which tells a pass where its buckets are.
 
 import ./call { DrawCall }
-import ./key { sorted_extra }
 import ./model { bucket_size, bucket_start, digit, have_no_extra, is_base_digit }
-
-pub const key_bytes = 8
-
-// Which of the bytes that a key is sorted by, where 0 is the least significant.
-pub type BytePlace = Int where 0 <= it < key_bytes
+import ./places { byte_of, key_bytes, word_at }
 
 // How many keys have each value of one byte.
 pub type Histogram = [Int; 256]
@@ -22,27 +17,6 @@ pub spec fn is_histogram(histogram: Histogram, calls: [DrawCall], place: Int) ->
 pub spec fn are_histograms(histograms: Histograms, calls: [DrawCall]) -> Bool {
   every place in 0..key_bytes { is_histogram(histograms[place], calls, place) }
 }
-
-pub fn byte_of(call: DrawCall, place: BytePlace) -> u8 {
-  claim result == digit(call, place)
-
-  byte_in(call, place, is_in_base(place))
-}
-
-// This is for a loop that's built for just one of a key's words.
-pub inline fn byte_in(call: DrawCall, place: BytePlace, in_base: Bool) -> u8 {
-  proved require in_base == is_base_digit(place)
-  claim result == digit(call, place)
-
-  u8.wrap((if in_base { call.key.base } else { sorted_extra(call.key) }) >> shifts[place])
-}
-
-// Which of a key's words has each byte, and where. key.stet has the layout.
-pub fn is_in_base(place: BytePlace) -> Bool { place is 3 | 4 | 6 | 7 }
-
-type Shift = Int where 0 <= it <= 24
-
-const shifts: [Shift; key_bytes] = [0, 8, 16, 0, 8, 24, 16, 24]
 
 // Adds all the bytes of the calls' keys to the histograms, in one pass.
 pub fn count_bytes(calls: [DrawCall], edit histograms: Histograms) {
@@ -65,7 +39,11 @@ pub fn count_bytes(calls: [DrawCall], edit histograms: Histograms) {
       every value in 0..256 {
         histograms[place][value]
           == before[place][value]
-            + if is_in_base(place) { bucket_size(calls[..no_extra_end], place, value) } else { 0 }
+            + if is_base_digit(place) {
+              bucket_size(calls[..no_extra_end], place, value)
+            } else {
+              0
+            }
       }
     }
 
@@ -74,7 +52,7 @@ pub fn count_bytes(calls: [DrawCall], edit histograms: Histograms) {
   }
 
   for place in 0..key_bytes {
-    if not is_in_base(place) { histograms[place][0] += no_extra_end }
+    if word_at(place) is :extra { histograms[place][0] += no_extra_end }
   }
 
   for i in no_extra_end..calls.size {
@@ -110,12 +88,13 @@ fn count_base(edit histograms: Histograms, call: DrawCall) {
   claim every place in 0..key_bytes {
     every value in 0..256 {
       histograms[place][value]
-        == (old histograms)[place][value] + Int(is_in_base(place) and digit(call, place) == value)
+        == (old histograms)[place][value]
+          + Int(is_base_digit(place) and digit(call, place) == value)
     }
   }
 
   for place in 0..key_bytes {
-    if is_in_base(place) { histograms[place][byte_of(call, place)] += 1 }
+    if word_at(place) is :base { histograms[place][byte_of(call, place)] += 1 }
   }
 }
 
@@ -125,10 +104,11 @@ pub fn show_no_extra(histograms: Histograms, calls: [DrawCall]) -> Bool {
   claim result == have_no_extra(calls)
 
   proof model.extra_is_four_digits(calls)
-  histograms[0][0] == calls.size
-    and histograms[1][0] == calls.size
-    and histograms[2][0] == calls.size
-    and histograms[5][0] == calls.size
+  for place in 0..key_bytes {
+    if word_at(place) is :extra and histograms[place][0] != calls.size { return false }
+  }
+
+  true
 }
 
 // The bucket for the value v goes from `starts[v]` up to `starts[v + 1]`.

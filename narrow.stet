@@ -13,24 +13,20 @@ part narrow/layer_pass, narrow/tally
 part proofs/chunks, proofs/ids, proofs/tally, proofs/words
 
 import ./call { DrawCall, words_per_call }
-import ./histogram {
-  Histogram, Histograms, are_histograms, bucket_starts, byte_of, is_histogram, key_bytes,
-}
+import ./histogram { Histogram, Histograms, are_histograms, bucket_starts, is_histogram }
 import ./key
 import ./model {
   after_pass, after_passes, bucket, bucket_size, bucket_start, byte_varies, digit, slot_for,
   varying_bytes,
 }
+import ./places {
+  BytePlace, byte_of, key_bytes, kind_place, layer_high_place, layer_low_place, material_high_place,
+  material_low_place, word_at,
+}
 import ./rows { row_size }
 
 const layers = 256
 const materials = 2048
-
-// Which bytes of a key hold its material and its layer.
-pub const low_place = 3    // The material's low byte.
-const high_place = 4       // The material's high byte.
-pub const layer_place = 6  // The layer's low byte.
-const top_place = 7        // The layer's high byte, which is 0 in a small key.
 
 const layer_shift = 21
 const high_byte_shift = 29
@@ -60,16 +56,13 @@ fn call_of(word: u32, layer: u32, material: u16) -> DrawCall {
 }
 
 spec fn has_small_key(call: DrawCall) -> Bool {
-  digit(call, high_place) < materials / 256
-    and digit(call, 0) == 0
-    and digit(call, 1) == 0
-    and digit(call, 2) == 0
-    and digit(call, 5) == 0
-    and digit(call, top_place) == 0
+  call.key.extra == 0
+    and digit(call, material_high_place) < materials / 256
+    and digit(call, layer_high_place) == 0
 }
 
 // These bytes are 0 in every small key.
-fn is_zero_place(place: Int) -> Bool { place is 0 | 1 | 2 | 5 or place == top_place }
+fn is_zero_place(place: BytePlace) -> Bool { word_at(place) is :extra or place == layer_high_place }
 
 spec fn fits_a_word(call: DrawCall) -> Bool { has_small_key(call) and call.id < max_calls }
 
@@ -90,7 +83,7 @@ pub simd fn sort(
 ) -> Int {
   require scratch.size == words_per_call * calls.size, tally.size == calls.size <= max_calls
   proved require tally.counted == calls, are_histograms(histograms, calls)
-  proved require byte_varies(calls, low_place), byte_varies(calls, layer_place)
+  proved require byte_varies(calls, material_low_place), byte_varies(calls, layer_low_place)
   claim calls == after_passes(old calls, key_bytes)
   claim result == varying_bytes(old calls, key_bytes)
   claim never panics
@@ -147,41 +140,45 @@ simd fn make_passes(
   require words.size == calls.size
   proved require tally.size == calls.size, have_same_materials(tally.counted, calls)
   proved require are_histograms(histograms, calls), every call in calls { fits_a_word(call) }
-  proved require byte_varies(calls, low_place), byte_varies(calls, layer_place)
-  claim calls == after_pass(after_pass(after_pass(old calls, low_place), high_place), layer_place)
-  claim result == 2 + Int(byte_varies(old calls, high_place))
-  claim before pick_high_byte(_) { byte_varies(old calls, high_place) }
+  proved require byte_varies(calls, material_low_place), byte_varies(calls, layer_low_place)
+  claim calls == after_pass(
+    after_pass(after_pass(old calls, material_low_place), material_high_place),
+    layer_low_place,
+  )
+  claim result == 2 + Int(byte_varies(old calls, material_high_place))
+  claim before pick_high_byte(_) { byte_varies(old calls, material_high_place) }
   claim never panics
 
   spec input = calls
-  spec first = after_pass(input, low_place)
-  spec second = after_pass(first, high_place)
-  starts = bucket_starts(histograms[low_place], proof_only(input), proof_only(low_place))
+  spec first = after_pass(input, material_low_place)
+  spec second = after_pass(first, material_high_place)
+  starts =
+    bucket_starts(histograms[material_low_place], proof_only(input), proof_only(material_low_place))
   scatter_by_low_byte(calls, edit words, starts)
   proof {
-    model.pass_keeps_counts(input, low_place)
-    model.pass_keeps_counts(first, high_place)
-    model.slots_span_the_buckets(first, high_place)
-    model.buckets_cover_slots(second, layer_place)
-    model.slots_span_the_buckets(second, layer_place)
+    model.pass_keeps_counts(input, material_low_place)
+    model.pass_keeps_counts(first, material_high_place)
+    model.slots_span_the_buckets(first, material_high_place)
+    model.buckets_cover_slots(second, layer_low_place)
+    model.slots_span_the_buckets(second, layer_low_place)
   }
 
   // The second pass takes the high byte's few values in turn, and picks each one's words out of the
   // buckets, keeping their order. It hands them straight to the third, so it needs no space.
-  var last_pass = LayerPass(histograms[layer_place], proof_only(second))
+  var last_pass = LayerPass(histograms[layer_low_place], proof_only(second))
   var picked: Chunk = [0; chunk_size + row_size], sweeps = 0
   for high in 0..materials / 256 {
     invariant last_pass.input == second and last_pass.has_filled(calls)
-    invariant last_pass.done == bucket_start(first, high_place, high)
+    invariant last_pass.done == bucket_start(first, material_high_place, high)
     invariant 0 <= sweeps <= high and sweeps == high_bytes_below(input, high)
 
-    proof model.starts_step(first, high_place, high)
-    if histograms[high_place][high] == 0 { continue }
+    proof model.starts_step(first, material_high_place, high)
+    if histograms[material_high_place][high] == 0 { continue }
     sweeps += 1
     for low in 0..256 {
       invariant last_pass.input == second and last_pass.has_filled(calls)
       invariant last_pass.done
-        == slot_for(first, high_place, bucket_start(input, low_place, low), high)
+        == slot_for(first, material_high_place, bucket_start(input, material_low_place, low), high)
 
       proof material_comes_next(input, high, low)
       material = 256 * high + low
@@ -190,7 +187,7 @@ simd fn make_passes(
       low_bucket = words[starts[low]..starts[low + 1]]
       hand_on(
         low_bucket,
-        proof_only(bucket(input, low_place, low)),
+        proof_only(bucket(input, material_low_place, low)),
         material,
         count,
         edit picked,
@@ -222,23 +219,24 @@ inline fn hand_on(
   require 0 <= material < materials
   proved require words == model_words(originals)
   proved require every call in originals {
-    fits_a_word(call) and digit(call, low_place) == material % 256
+    fits_a_word(call) and digit(call, material_low_place) == material % 256
   }
 
-  proved require count == bucket_size(originals, high_place, high), last_pass.has_filled(calls)
-  proved require has_at(last_pass.input, start, bucket(originals, high_place, high))
+  proved require count == bucket_size(originals, material_high_place, high),
+    last_pass.has_filled(calls)
+  proved require has_at(last_pass.input, start, bucket(originals, material_high_place, high))
   claim last_pass.input == old last_pass.input and last_pass.done == start + count
   claim last_pass.has_filled(calls)
 
   var at: Size = 0
   while at < words.size {
     invariant at <= words.size
-      and last_pass.done == start + bucket_size(originals[..at], high_place, high)
+      and last_pass.done == start + bucket_size(originals[..at], material_high_place, high)
     invariant last_pass.input == old last_pass.input and last_pass.has_filled(calls)
 
     end = min(at + chunk_size, words.size)
     chunk = words[at..end]
-    spec wanted = bucket(originals[at..end], high_place, high)
+    spec wanted = bucket(originals[at..end], material_high_place, high)
     proof chunk_comes_next(originals, at, end, high, last_pass.input, start)
     matching = if count == words.size {
       chunk
@@ -260,13 +258,15 @@ spec fn has_at(whole: [DrawCall], start: Int, piece: [DrawCall]) -> Bool {
 // The first pass.
 simd fn scatter_by_low_byte(calls: [DrawCall], edit words: [u32], starts: [Int; 257]) {
   require words.size == calls.size
-  proved require every low in 0..256 { starts[low] == bucket_start(calls, low_place, low) }
-  proved require byte_varies(calls, low_place)  // No pass is spent on a byte that every key shares.
-  claim words == model_words(after_pass(calls, low_place))
+  proved require every low in 0..256 { starts[low] == bucket_start(calls, material_low_place, low) }
+
+  // No pass is spent on a byte that every key shares.
+  proved require byte_varies(calls, material_low_place)
+  claim words == model_words(after_pass(calls, material_low_place))
   claim never panics
 
-  proof model.slots_span_the_buckets(calls, low_place)
-  proof model.buckets_cover_slots(calls, low_place)
+  proof model.slots_span_the_buckets(calls, material_low_place)
+  proof model.buckets_cover_slots(calls, material_low_place)
   var next_slot = starts, at: Size = 0
   while at + row_size <= calls.size {
     invariant at <= calls.size and has_scattered(calls, at, words, next_slot)
@@ -289,9 +289,11 @@ inline fn prefetch_ahead(calls: [DrawCall], at: Size) {
 spec fn has_scattered(calls: [DrawCall], done: Int, words: [u32], next_slot: [Int; 257]) -> Bool {
   0 <= done <= calls.size
     and words.size == calls.size
-    and (every low in 0..256 { next_slot[low] == slot_for(calls, low_place, done, low) })
-    and every slot, call in after_pass(calls, low_place) {
-      if slot < next_slot[digit(call, low_place)] { words[slot] == model_word(call) }
+    and (every low in 0..256 {
+      next_slot[low] == slot_for(calls, material_low_place, done, low)
+    })
+    and every slot, call in after_pass(calls, material_low_place) {
+      if slot < next_slot[digit(call, material_low_place)] { words[slot] == model_word(call) }
     }
 }
 
@@ -300,9 +302,9 @@ inline fn put_word(calls: [DrawCall], at: Size, edit words: [u32], edit next_slo
   proved require has_scattered(calls, at, words, next_slot)
   claim has_scattered(calls, at + 1, words, next_slot)
 
-  proof model.call_goes_to_its_slot(calls, low_place, at)
+  proof model.call_goes_to_its_slot(calls, material_low_place, at)
   call = calls[at]
-  low = byte_of(call, low_place)
+  low = byte_of(call, material_low_place)
   slot = next_slot[low]
   words[slot] = word_of(call)
   next_slot[low] = slot + 1

@@ -1,10 +1,11 @@
 // A stable radix sort of draw calls, which takes their keys a byte at a time, lowest byte first.
 
 import ./call { DrawCall, words_per_call }
-import ./histogram { Histograms, are_histograms, byte_of, count_bytes, key_bytes }
+import ./histogram { Histograms, are_histograms, count_bytes }
 import ./key { rank }
 import ./model { after_passes, byte_varies }
 import ./narrow
+import ./places { byte_of, key_bytes, layer_low_place, material_low_place }
 import ./wide
 
 // Below this size, the narrow passes spend more on their larger tables than they save.
@@ -64,7 +65,7 @@ fn sort_large(
 
   // The narrow passes can't skip either low byte.
   can_be_narrow =
-    tally.size == calls.size and varies[narrow.low_place] and varies[narrow.layer_place]
+    tally.size == calls.size and varies[material_low_place] and varies[layer_low_place]
   if can_be_narrow and (prefer_narrow or tally.is_worthwhile()) {
     narrow.sort(edit calls, edit scratch, tally, histograms)
   } else {

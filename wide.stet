@@ -2,14 +2,14 @@
 
 import ./call { DrawCall, words_per_call }
 import ./histogram {
-  BytePlace, Histogram, Histograms, show_no_extra, are_histograms, bucket_starts, byte_in,
-  is_histogram, is_in_base, key_bytes,
+  Histogram, Histograms, are_histograms, bucket_starts, is_histogram, show_no_extra,
 }
 import ./key { is_key }
 import ./model {
   after_pass, after_passes, byte_varies, digit, have_no_extra, is_base_digit, slot_for,
   varying_bytes,
 }
+import ./places { BytePlace, KeyWord, byte_in, key_bytes, word_at }
 
 // Where the calls are, between passes.
 type Side = in_calls | in_scratch
@@ -63,7 +63,7 @@ pub fn sort(
 
     mode: Mode = if has_no_extra {
       :no_extra
-    } else if is_in_base(place) {
+    } else if word_at(place) is :base {
       :by_base
     } else {
       :by_extra
@@ -149,7 +149,7 @@ inline fn scatter(
   claim target(calls, scratch, from, mode is :no_extra) == all_bits(goal)
 
   has_no_extra = mode is :no_extra
-  in_base = mode is not :by_extra
+  word: KeyWord = if mode is :by_extra { :extra } else { :base }
 
   // A call has to wait for the last one that went in its bucket. So the first half fills each
   // bucket from the front while the second half fills it from the back, and their waits overlap.
@@ -165,21 +165,21 @@ inline fn scatter(
 
     proof model.call_goes_to_its_slot(input, place, i)
     early = get(calls, scratch, from, has_no_extra, i)
-    front = fronts[byte_in(early, place, in_base)]
+    front = fronts[byte_in(early, place, word)]
     put(edit calls, edit scratch, from, has_no_extra, early, front, ahead: 4)
-    fronts[byte_in(early, place, in_base)] = front + 1
+    fronts[byte_in(early, place, word)] = front + 1
 
     proof model.call_goes_to_its_slot(input, place, size - 1 - i)
     late = get(calls, scratch, from, has_no_extra, size - 1 - i)
-    back = backs[byte_in(late, place, in_base)] - 1
+    back = backs[byte_in(late, place, word)] - 1
     put(edit calls, edit scratch, from, has_no_extra, late, back, ahead: -4)
-    backs[byte_in(late, place, in_base)] = back
+    backs[byte_in(late, place, word)] = back
   }
 
   if size % 2 == 1 {
     proof model.call_goes_to_its_slot(input, place, size / 2)
     middle = get(calls, scratch, from, has_no_extra, size / 2)
-    slot = fronts[byte_in(middle, place, in_base)]
+    slot = fronts[byte_in(middle, place, word)]
     put(edit calls, edit scratch, from, has_no_extra, middle, slot, ahead: 0)
   }
 }

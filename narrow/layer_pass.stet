@@ -16,33 +16,34 @@ type LayerPass {
 spec fn LayerPass.has_filled(self, calls: [DrawCall]) -> Bool {
   0 <= @done <= @input.size
     and (every layer in 0..layers {
-      @next_slot[layer] == slot_for(@input, layer_place, @done, layer)
+      @next_slot[layer] == slot_for(@input, layer_low_place, @done, layer)
     })
-    and is_filled(calls, after_pass(@input, layer_place), @next_slot)
+    and is_filled(calls, after_pass(@input, layer_low_place), @next_slot)
 }
 
 // Each layer has its final calls, up to its next slot.
 spec fn is_filled(calls: [DrawCall], goal: [DrawCall], next_slot: [Int; 257]) -> Bool {
   calls.size == goal.size and every slot, call in goal {
-    if slot < next_slot[digit(call, layer_place)] { calls[slot] == call }
+    if slot < next_slot[digit(call, layer_low_place)] { calls[slot] == call }
   }
 }
 
 // The words stand for the calls, which all have this material.
 spec fn stand_for(words: [u32], calls: [DrawCall], material: Int) -> Bool {
   words == model_words(calls) and every call in calls {
-    fits_a_word(call) and 256 * digit(call, high_place) + digit(call, low_place) == material
+    fits_a_word(call)
+      and 256 * digit(call, material_high_place) + digit(call, material_low_place) == material
   }
 }
 
 fn LayerPass.new(histogram: Histogram, input: ProofOnly<List<DrawCall>>) -> LayerPass {
-  proved require input.size <= max_calls, is_histogram(histogram, input, layer_place)
+  proved require input.size <= max_calls, is_histogram(histogram, input, layer_low_place)
 
   // No pass is spent on a byte that every key shares.
-  proved require byte_varies(input, layer_place)
+  proved require byte_varies(input, layer_low_place)
   claim result.input == input and result.done == 0
   claim every layer in 0..layers {
-    result.next_slot[layer] == bucket_start(input, layer_place, layer)
+    result.next_slot[layer] == bucket_start(input, layer_low_place, layer)
   }
 
   var busiest = 0
@@ -50,7 +51,7 @@ fn LayerPass.new(histogram: Histogram, input: ProofOnly<List<DrawCall>>) -> Laye
     if count > histogram[busiest] { busiest = layer }
   }
 
-  next_slot = bucket_starts(histogram, input, proof_only(layer_place))
+  next_slot = bucket_starts(histogram, input, proof_only(layer_low_place))
   LayerPass { input, next_slot, busiest: u8(busiest) }
 }
 
@@ -67,8 +68,8 @@ simd fn LayerPass.put(
   claim @input == old @input and @done == old @done + words.size and @has_filled(calls)
   claim never panics
 
-  spec goal = after_pass(@input, layer_place)
-  spec run = bucket(chunk, layer_place, @busiest)
+  spec goal = after_pass(@input, layer_low_place)
+  spec run = bucket(chunk, layer_low_place, @busiest)
   spec rest = off_layer(chunk, @busiest)
   proof {
     chunk_goes_to_next_slots(@input, @done, chunk, @next_slot)
@@ -172,7 +173,7 @@ simd fn copy_run(
 ) {
   require calls.size == words.size
   proved require stand_for(words, run, material),
-    every call in run { digit(call, layer_place) == layer }
+    every call in run { digit(call, layer_low_place) == layer }
   claim calls == run
 
   for i in 0..words.size { calls[i] = call_of(words[i], layer, material) }
@@ -181,7 +182,7 @@ simd fn copy_run(
 // On each layer, the chunk's calls are the ones that belong in the next slots.
 spec fn go_next(chunk: [DrawCall], goal: [DrawCall], next_slot: [Int; 257]) -> Bool {
   every layer in 0..layers {
-    has_at(goal, next_slot[layer], bucket(chunk, layer_place, layer))
+    has_at(goal, next_slot[layer], bucket(chunk, layer_low_place, layer))
   }
 }
 
@@ -197,17 +198,17 @@ simd fn scatter_by_layer(
   proved require is_filled(calls, goal, next_slot)
   claim is_filled(calls, goal, next_slot)
   claim every layer in 0..layers {
-    next_slot[layer] == (old next_slot)[layer] + bucket_size(chunk, layer_place, layer)
+    next_slot[layer] == (old next_slot)[layer] + bucket_size(chunk, layer_low_place, layer)
   }
 
   for i, word in words {
     invariant every each in 0..layers {
-      next_slot[each] == (old next_slot)[each] + bucket_size(chunk[..i], layer_place, each)
+      next_slot[each] == (old next_slot)[each] + bucket_size(chunk[..i], layer_low_place, each)
     }
 
     proof {
       word_has_the_call(chunk[i])
-      model.call_is_in_its_bucket(chunk, layer_place, i)
+      model.call_is_in_its_bucket(chunk, layer_low_place, i)
     }
 
     layer = layer_of(word)

@@ -3,7 +3,9 @@
 part of narrow
 
 spec fn material_count(calls: [DrawCall], high: Int, low: Int) -> Int {
-  calls.count(call => digit(call, high_place) == high and digit(call, low_place) == low)
+  calls.count(
+    call => digit(call, material_high_place) == high and digit(call, material_low_place) == low
+  )
 }
 
 // Neighbouring calls often share a layer or a material, and then each increment has to wait for the
@@ -21,7 +23,7 @@ spec fn Tables.have_counted(self, calls: [DrawCall]) -> Bool {
     })
     and every layer in 0..layers {
       @by_layer[0][layer] + @by_layer[1][layer] + @by_layer[2][layer] + @by_layer[3][layer]
-        == bucket_size(calls, layer_place, layer)
+        == bucket_size(calls, layer_low_place, layer)
     }
 }
 
@@ -30,7 +32,7 @@ inline fn Tables.count(edit self, call: DrawCall, turn: Size, earlier: ProofOnly
   claim @have_counted(earlier + [call])
 
   @by_material[turn % 2][call.key.base % materials] += 1
-  @by_layer[turn % 4][byte_of(call, layer_place)] += 1
+  @by_layer[turn % 4][byte_of(call, layer_low_place)] += 1
 }
 
 // The counts of a frame's first `size` calls. One count of a material serves both of its bytes.
@@ -127,7 +129,7 @@ pub simd fn Tally.fill_in(self, edit histograms: Histograms) {
   for high in 0..materials / 256 {
     invariant every v in 0..256 { lows[v] == count_of_highs_below(@counted, high, v) }
     invariant every v in 0..256 {
-      highs[v] == if v < high { bucket_size(@counted, high_place, v) } else { 0 }
+      highs[v] == if v < high { bucket_size(@counted, material_high_place, v) } else { 0 }
     }
 
     var total = 0
@@ -164,12 +166,12 @@ pub simd fn Tally.fill_in(self, edit histograms: Histograms) {
     if is_zero_place(place) { histograms[place][0] = @size }
   }
 
-  histograms[low_place] = lows
-  histograms[high_place] = highs
-  histograms[layer_place] = on_layers
-  prove is_histogram(lows, @counted, low_place)
-  prove is_histogram(highs, @counted, high_place)
-  prove is_histogram(on_layers, @counted, layer_place)
+  histograms[material_low_place] = lows
+  histograms[material_high_place] = highs
+  histograms[layer_low_place] = on_layers
+  prove is_histogram(lows, @counted, material_low_place)
+  prove is_histogram(highs, @counted, material_high_place)
+  prove is_histogram(on_layers, @counted, layer_low_place)
   prove every place in 0..key_bytes {
     not is_zero_place(place) or is_histogram(histograms[place], @counted, place)
   } by {

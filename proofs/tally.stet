@@ -8,11 +8,15 @@ proof fn mask_finds_wide_keys(bases: u32, extras: u32, call: DrawCall) {
 }
 
 spec fn count_of_highs_below(calls: [DrawCall], high: Int, low: Int) -> Int {
-  calls.count(call => digit(call, high_place) < high and digit(call, low_place) == low)
+  calls.count(
+    call => digit(call, material_high_place) < high and digit(call, material_low_place) == low
+  )
 }
 
 spec fn count_of_lows_below(calls: [DrawCall], high: Int, low: Int) -> Int {
-  calls.count(call => digit(call, high_place) == high and digit(call, low_place) < low)
+  calls.count(
+    call => digit(call, material_high_place) == high and digit(call, material_low_place) < low
+  )
 }
 
 proof fn material_counts_add_up(calls: [DrawCall], high: Int, low: Int) {
@@ -32,7 +36,7 @@ spec fn Tables.layer_count(self, turns: Int, layer: Int) -> Int {
     + (if turns > 3 { Int(@by_layer[3][layer]) } else { 0 })
 }
 
-proof fn zero_byte_has_one_bucket(calls: [DrawCall], place: Int) {
+proof fn zero_byte_has_one_bucket(calls: [DrawCall], place: BytePlace) {
   require is_zero_place(place), every call in calls { has_small_key(call) }
   claim every value in 0..256 {
     bucket_size(calls, place, value) == if value == 0 { calls.size } else { 0 }
