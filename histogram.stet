@@ -1,8 +1,8 @@
 // Counts how many keys have each value of each byte, which tells a pass where its buckets are.
 
 import ./call { DrawCall }
-import ./model { bucket_size, bucket_start, digit, have_no_extra, is_base_digit }
-import ./places { byte_of, key_bytes, word_at }
+import ./model { bucket_size, bucket_start, byte_varies, digit, have_no_extra, is_base_digit }
+import ./places { BytePlace, byte_of, key_bytes, word_at }
 
 // How many keys have each value of one byte.
 pub type Histogram = [Int; 256]
@@ -98,8 +98,17 @@ fn count_base(edit histograms: Histograms, call: DrawCall) {
   }
 }
 
+// A byte is the same in every key if they're all in the first one's bucket.
+pub fn is_varying(histograms: Histograms, calls: [DrawCall], place: BytePlace) -> Bool {
+  require not calls.is_empty()
+  proved require are_histograms(histograms, calls)
+  claim result == byte_varies(calls, place)
+
+  histograms[place][byte_of(calls[0], place)] != calls.size
+}
+
 // Whether the counts show that no key has any `extra`, so that every call is solid at depth 0.
-pub fn show_no_extra(histograms: Histograms, calls: [DrawCall]) -> Bool {
+pub fn counts_show_no_extra(histograms: Histograms, calls: [DrawCall]) -> Bool {
   proved require are_histograms(histograms, calls)
   claim result == have_no_extra(calls)
 

@@ -1,20 +1,29 @@
 // A stable radix sort of draw calls, which takes their keys a byte at a time, lowest byte first.
 
 import ./call { DrawCall, words_per_call }
-import ./histogram { Histograms, are_histograms, count_bytes }
+import ./histogram { is_varying, count_bytes }
 import ./key { rank }
-import ./model { after_passes, byte_varies }
+import ./model
 import ./narrow
-import ./places { byte_of, key_bytes, layer_low_place, material_low_place }
+import ./places { key_bytes, layer_low_place, material_low_place }
 import ./wide
 
-// Below this size, the narrow passes spend more on their larger tables than they save.
-const smallest_narrow_frame = 2500
+// What a frame needs for the narrow passes to be faster than the wide ones. Tests lower these.
+pub data BreakEven {
+  // Below this size, the narrow passes spend more on their larger tables than they save.
+  calls: Size = 2500,
+
+  // Their last two passes start afresh for each material, which costs what they save on this many.
+  calls_per_material: u8 = 20,
+}
 
 // Sorts the calls by key, and returns how many passes it made. What's in the scratch space
-// doesn't matter, before or after. With `prefer_narrow`, tests get the narrow passes even for a
-// frame that's too small to gain by them.
-pub fn sort(edit calls: [DrawCall], edit scratch: [u32], prefer_narrow: Bool = false) -> Int {
+// doesn't matter, before or after. The whole choice between the narrow and wide passes is here.
+pub fn sort(
+  edit calls: [DrawCall],
+  edit scratch: [u32],
+  break_even: BreakEven = BreakEven {},
+) -> Int {
   require scratch.size == words_per_call * calls.size
   claim calls == (old calls).sorted_by(call => rank(call.key))
   claim result == model.varying_bytes(old calls, key_bytes)
@@ -34,55 +43,24 @@ pub fn sort(edit calls: [DrawCall], edit scratch: [u32], prefer_narrow: Bool = f
   if calls.is_empty() { return 0 }
 
   // These take 16 KiB of stack whichever way a frame goes, and a second set wouldn't fit in 64 KiB.
-  var histograms = [[0; 256]; key_bytes]
-  if (prefer_narrow or calls.size >= smallest_narrow_frame) and calls.size <= narrow.max_calls {
-    return sort_large(edit calls, edit scratch, edit histograms, prefer_narrow)
+  var histograms = [[0; 256]; key_bytes], tallied: Size = 0
+
+  // The size is tested first, since a tally's tables are slow to clear and sum for a small frame.
+  if break_even.calls <= calls.size <= narrow.max_calls {
+    tally = narrow.Tally.of(calls)
+    tally.fill_in(edit histograms)
+    tallied = tally.size
+
+    // The narrow passes need every key to be small, and can't skip either low byte.
+    is_narrow = tallied == calls.size
+      and is_varying(histograms, calls, material_low_place)
+      and is_varying(histograms, calls, layer_low_place)
+      and calls.size >= break_even.calls_per_material * tally.materials_used()
+    if is_narrow {
+      return narrow.sort(edit calls, edit scratch, tally, histograms)
+    }
   }
 
-  count_bytes(calls, edit histograms)
-  varies = varying_places(calls, histograms)
-  wide.sort(edit calls, edit scratch, histograms, varies)
-}
-
-// Uses the narrow passes if the calls turn out to suit them.
-fn sort_large(
-  edit calls: [DrawCall],
-  edit scratch: [u32],
-  edit histograms: Histograms,
-  prefer_narrow: Bool,
-) -> Int {
-  require scratch.size == words_per_call * calls.size, 0 < calls.size <= narrow.max_calls
-  proved require are_histograms(histograms, [])
-  claim calls == after_passes(old calls, key_bytes)
-  claim result == model.varying_bytes(old calls, key_bytes)
-  claim narrow.Tally.of.calls.size <= 1 and count_bytes.calls.size <= 1
-
-  // There's still just one opening pass, since `count_bytes` goes on from where the tally stopped.
-  tally = narrow.Tally.of(calls)
-  tally.fill_in(edit histograms)
-  count_bytes(calls[tally.size..], edit histograms)
-  varies = varying_places(calls, histograms)
-
-  // The narrow passes can't skip either low byte.
-  can_be_narrow =
-    tally.size == calls.size and varies[material_low_place] and varies[layer_low_place]
-  if can_be_narrow and (prefer_narrow or tally.is_worthwhile()) {
-    narrow.sort(edit calls, edit scratch, tally, histograms)
-  } else {
-    wide.sort(edit calls, edit scratch, histograms, varies)
-  }
-}
-
-// A byte is the same in every key if they're all in the first one's bucket.
-fn varying_places(calls: [DrawCall], histograms: Histograms) -> [Bool; key_bytes] {
-  require not calls.is_empty()
-  proved require are_histograms(histograms, calls)
-  claim every place in 0..key_bytes { result[place] == byte_varies(calls, place) }
-
-  var varies = [false; key_bytes]
-  for place, histogram in histograms {
-    varies[place] = histogram[byte_of(calls[0], place)] != calls.size
-  }
-
-  varies
+  count_bytes(calls[tallied..], edit histograms)
+  wide.sort(edit calls, edit scratch, histograms)
 }

@@ -2,14 +2,19 @@ import random
 import ./key { Kind }
 import ./plain { Sprite, calls_for, sorted_calls_for, varying_bytes }
 
+const as_shipped = BreakEven {}
+
+// With this, the narrow passes take every frame that they can, however small.
+const prefer_narrow = BreakEven { calls: 0, calls_per_material: 0 }
+
 // Also checks that each byte that varies got a pass, and no other, and that the result is the same
 // if the narrow passes take frames of any size. The scratch space starts full of words that mustn't
 // turn up in the result.
 fn radix_sorted(sprites: [Sprite]) -> List<DrawCall> {
-  results = [true, false].map(prefer_narrow => {
+  results = [prefer_narrow, as_shipped].map(break_even => {
     var calls = calls_for(sprites)
     var scratch = List.filled(words_per_call * sprites.size, u32(0xffff_ffff))
-    expect sort(edit calls, edit scratch, prefer_narrow) == varying_bytes(sprites)
+    expect sort(edit calls, edit scratch, break_even) == varying_bytes(sprites)
     calls
   })
 
@@ -80,10 +85,10 @@ test "the result is the same whichever bytes are skipped" {
 
 // This looks for a pass's traces, and doesn't rely on the number that `sort` returns.
 test "a frame with just one key isn't moved at all" {
-  size = each(1, 30, smallest_narrow_frame)
+  size = each(1, 30, as_shipped.calls)
   var calls = calls_for(List.filled(size, Sprite { layer: each(u16(3), 300), material: 700 }))
   var scratch = List.filled(words_per_call * size, u32(0xffff_ffff))
-  _ = sort(edit calls, edit scratch, prefer_narrow: each(true, false))
+  _ = sort(edit calls, edit scratch, each(prefer_narrow, as_shipped))
   expect scratch.all(word => word == 0xffff_ffff)
 }
 
@@ -154,7 +159,7 @@ test "one id that's just small enough for a word, or just too large, may come an
   }
 
   var scratch = List.filled(words_per_call * calls.size, u32(0))
-  _ = sort(edit calls, edit scratch, prefer_narrow: true)
+  _ = sort(edit calls, edit scratch, prefer_narrow)
   expect calls == expected
 }
 
@@ -185,9 +190,10 @@ test "a material may be on the busiest layer in none, some or all of its calls" 
 
 test "a large frame matches the plain sort, with few materials or with too many to go narrow" {
   materials = u16(each(40, 2048))
-  var sprites = small_sprites(smallest_narrow_frame, seed: 5)
+  var sprites = small_sprites(as_shipped.calls, seed: 5)
   for edit sprite in sprites { sprite.material %= materials }
-  expect narrow.Tally.of(calls_for(sprites)).is_worthwhile() == (materials == 40)
+  used = narrow.Tally.of(calls_for(sprites)).materials_used()
+  expect (sprites.size >= as_shipped.calls_per_material * used) == (materials == 40)
   expect radix_sorted(sprites) == sorted_calls_for(sprites)
 }
 
@@ -198,7 +204,7 @@ test "any ids come back unchanged, and have no effect on the order" (ids: List<u
   for edit call in expected { call.id = ids[call.id] }
 
   var scratch = List.filled(words_per_call * calls.size, u32(0))
-  _ = sort(edit calls, edit scratch, prefer_narrow: true)
+  _ = sort(edit calls, edit scratch, prefer_narrow)
   expect calls == expected
 }
 

@@ -2,7 +2,8 @@
 
 import ./call { DrawCall, words_per_call }
 import ./histogram {
-  Histogram, Histograms, are_histograms, bucket_starts, is_histogram, show_no_extra,
+  Histogram, Histograms, are_histograms, bucket_starts, is_histogram, counts_show_no_extra,
+  is_varying,
 }
 import ./key { is_key }
 import ./model {
@@ -22,20 +23,15 @@ type Mode =
   | by_extra
 
 // Makes a pass for each byte that varies, and returns how many it made.
-pub fn sort(
-  edit calls: [DrawCall],
-  edit scratch: [u32],
-  histograms: Histograms,
-  varies: [Bool; key_bytes],
-) -> Int {
-  require scratch.size == words_per_call * calls.size
+pub fn sort(edit calls: [DrawCall], edit scratch: [u32], histograms: Histograms) -> Int {
+  require scratch.size == words_per_call * calls.size, not calls.is_empty()
   proved require are_histograms(histograms, calls)
-  proved require every place in 0..key_bytes { varies[place] == byte_varies(calls, place) }
   claim calls == after_passes(old calls, key_bytes)
   claim result == varying_bytes(old calls, key_bytes)
   claim never panics
 
-  has_no_extra = show_no_extra(histograms, calls)
+  varies = varying_places(histograms, calls)
+  has_no_extra = counts_show_no_extra(histograms, calls)
 
   // After an odd number of passes, the calls are in the scratch space.
   var passes = 0
@@ -83,6 +79,16 @@ pub fn sort(
   }
 
   passes
+}
+
+fn varying_places(histograms: Histograms, calls: [DrawCall]) -> [Bool; key_bytes] {
+  require not calls.is_empty()
+  proved require are_histograms(histograms, calls)
+  claim every place in 0..key_bytes { result[place] == byte_varies(calls, place) }
+
+  var varies = [false; key_bytes]
+  for place in 0..key_bytes { varies[place] = is_varying(histograms, calls, place) }
+  varies
 }
 
 spec fn suits_a_pass(input: [DrawCall], mode: Mode, place: BytePlace, counts: Histogram) -> Bool {

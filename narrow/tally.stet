@@ -112,11 +112,12 @@ fn Tally.calls_with(self, material: Int) -> Int {
   Int(@tables.by_material[0][material]) + @tables.by_material[1][material]
 }
 
-// The last two passes start afresh for each material, which costs what they save on about 20 calls.
-pub simd fn Tally.is_worthwhile(self) -> Bool {
-  var materials_used = 0
-  for material in 0..materials { materials_used += Int(@calls_with(material) > 0) }
-  @size >= 20 * materials_used
+pub simd fn Tally.materials_used(self) -> Int {
+  claim 0 <= result <= materials
+
+  var used = 0
+  for material in 0..materials { used += Int(@calls_with(material) > 0) }
+  used
 }
 
 // Puts the counts in histograms that have none yet.
