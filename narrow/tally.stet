@@ -126,6 +126,26 @@ pub simd fn Tally.fill_in(self, edit histograms: Histograms) {
   claim are_histograms(histograms, @counted)
   claim never panics
 
+  for place in 0..key_bytes {
+    if is_zero_place(place) { histograms[place][0] = @size }
+  }
+
+  (lows, highs) = @material_histograms()
+  histograms[material_low_place] = lows
+  histograms[material_high_place] = highs
+  histograms[layer_low_place] = @layer_histogram()
+  prove every place in 0..key_bytes {
+    not is_zero_place(place) or is_histogram(histograms[place], @counted, place)
+  } by {
+    if is_zero_place(place) { zero_byte_has_one_bucket(@counted, place) }
+  }
+}
+
+// The histograms of the material's low and high bytes.
+inline fn Tally.material_histograms(self) -> (Histogram, Histogram) {
+  claim is_histogram(result.0, @counted, material_low_place)
+  claim is_histogram(result.1, @counted, material_high_place)
+
   var lows = [0; 256], highs = [0; 256]
   for high in 0..materials / 256 {
     invariant every v in 0..256 { lows[v] == count_of_highs_below(@counted, high, v) }
@@ -150,6 +170,13 @@ pub simd fn Tally.fill_in(self, edit histograms: Histograms) {
     highs[high] = total
   }
 
+  (lows, highs)
+}
+
+// Adds up the tables that took turns to count the layers.
+inline fn Tally.layer_histogram(self) -> Histogram {
+  claim is_histogram(result, @counted, layer_low_place)
+
   var on_layers = [0; layers]
   for turn, counts in @tables.by_layer {
     invariant every v in 0..layers { on_layers[v] == @tables.layer_count(turn, v) }
@@ -163,19 +190,5 @@ pub simd fn Tally.fill_in(self, edit histograms: Histograms) {
     }
   }
 
-  for place in 0..key_bytes {
-    if is_zero_place(place) { histograms[place][0] = @size }
-  }
-
-  histograms[material_low_place] = lows
-  histograms[material_high_place] = highs
-  histograms[layer_low_place] = on_layers
-  prove is_histogram(lows, @counted, material_low_place)
-  prove is_histogram(highs, @counted, material_high_place)
-  prove is_histogram(on_layers, @counted, layer_low_place)
-  prove every place in 0..key_bytes {
-    not is_zero_place(place) or is_histogram(histograms[place], @counted, place)
-  } by {
-    if is_zero_place(place) { zero_byte_has_one_bucket(@counted, place) }
-  }
+  on_layers
 }
