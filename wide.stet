@@ -2,7 +2,7 @@
 
 import ./call { DrawCall, words_per_call }
 import ./histogram {
-  Histogram, Histograms, are_histograms, bucket_starts, is_histogram, counts_show_no_extra,
+  Histogram, Histograms, are_histograms, bucket_starts, counts_show_no_extra, is_histogram,
   is_varying,
 }
 import ./key { is_key }
@@ -15,12 +15,12 @@ import ./places { BytePlace, KeyWord, byte_in, key_bytes, word_at }
 // Where the calls are, between passes.
 type Side = in_calls | in_scratch
 
-// Each of these gets its own copy of a pass's loop, which then has no choice to make.
-type Mode =
-  // Every call is solid at depth 0, so the scratch space needn't hold the keys' `extra`.
-  | no_extra
-  | by_base  // The pass's byte is in the keys' `base`.
-  | by_extra
+// How a call is stored in the scratch space. A whole one takes three words: `base`, the id and
+// `extra`. If every call is solid at depth 0, the last is left out, so there's less to move.
+table Layout | slot_size: Int {
+  whole      | words_per_call
+  no_extra   | 2
+}
 
 // Makes a pass for each byte that varies, and returns how many it made.
 pub fn sort(edit calls: [DrawCall], edit scratch: [u32], histograms: Histograms) -> Int {
@@ -31,7 +31,7 @@ pub fn sort(edit calls: [DrawCall], edit scratch: [u32], histograms: Histograms)
   claim never panics
 
   varies = varying_places(histograms, calls)
-  has_no_extra = counts_show_no_extra(histograms, calls)
+  layout: Layout = if counts_show_no_extra(histograms, calls) { :no_extra } else { :whole }
 
   // After an odd number of passes, the calls are in the scratch space.
   var passes = 0
@@ -41,12 +41,12 @@ pub fn sort(edit calls: [DrawCall], edit scratch: [u32], histograms: Histograms)
     // A byte that's skipped leaves the calls just as its pass would have.
     invariant passes == varying_bytes(old calls, place)
     invariant if passes % 2 == 1 {
-      stored(scratch, has_no_extra) == all_bits(so_far)
+      stored(scratch, layout) == all_bits(so_far)
     } else {
       calls == so_far
     }
 
-    invariant if has_no_extra { have_no_extra(so_far) }
+    invariant if layout is :no_extra { have_no_extra(so_far) }
     invariant are_histograms(histograms, so_far)
     invariant every other in 0..key_bytes { varies[other] == byte_varies(so_far, other) }
 
@@ -57,25 +57,17 @@ pub fn sort(edit calls: [DrawCall], edit scratch: [u32], histograms: Histograms)
       continue
     }
 
-    mode: Mode = if has_no_extra {
-      :no_extra
-    } else if word_at(place) is :base {
-      :by_base
-    } else {
-      :by_extra
-    }
-
     if passes % 2 == 1 {
-      scatter_from_scratch(edit calls, edit scratch, mode, place, counts, proof_only(so_far))
+      scatter_from_scratch(edit calls, edit scratch, layout, place, counts, proof_only(so_far))
     } else {
-      scatter_to_scratch(edit calls, edit scratch, mode, place, counts, proof_only(so_far))
+      scatter_to_scratch(edit calls, edit scratch, layout, place, counts, proof_only(so_far))
     }
 
     passes += 1
   }
 
   if passes % 2 == 1 {
-    copy_back(scratch, has_no_extra, edit calls, proof_only(after_passes(old calls, key_bytes)))
+    copy_back(scratch, layout, edit calls, proof_only(after_passes(old calls, key_bytes)))
   }
 
   passes
@@ -91,49 +83,61 @@ fn varying_places(histograms: Histograms, calls: [DrawCall]) -> [Bool; key_bytes
   varies
 }
 
-spec fn suits_a_pass(input: [DrawCall], mode: Mode, place: BytePlace, counts: Histogram) -> Bool {
+spec fn suits_a_pass(
+  input: [DrawCall],
+  layout: Layout,
+  place: BytePlace,
+  counts: Histogram,
+) -> Bool {
   is_histogram(counts, input, place)
     and byte_varies(input, place)  // No pass is spent on a byte that every key shares.
-    and (mode is :by_extra) != is_base_digit(place)
-    and (mode is not :no_extra or have_no_extra(input))
+    and (layout is :whole or have_no_extra(input))
 }
 
+// Here and in `scatter_from_scratch`, each arm passes constants to get its own copy of the loop,
+// which then has no choice to make. If no key has any `extra`, only a byte of `base` can vary.
 simd fn scatter_to_scratch(
   edit calls: [DrawCall],
   edit scratch: [u32],
-  mode: Mode,
+  layout: Layout,
   place: BytePlace,
   counts: Histogram,
   input: ProofOnly<List<DrawCall>>,
 ) {
   require scratch.size == words_per_call * calls.size
-  proved require calls == input, suits_a_pass(input, mode, place, counts)
-  claim stored(scratch, mode is :no_extra) == all_bits(after_pass(input, place))
+  proved require calls == input, suits_a_pass(input, layout, place, counts)
+  claim stored(scratch, layout) == all_bits(after_pass(input, place))
 
-  match mode {
-    :no_extra => scatter(edit calls, edit scratch, :in_calls, :no_extra, place, counts, input)
-    :by_base => scatter(edit calls, edit scratch, :in_calls, :by_base, place, counts, input)
-    :by_extra => scatter(edit calls, edit scratch, :in_calls, :by_extra, place, counts, input)
+  match (layout, word_at(place)) {
+    (:no_extra, _) =>
+      scatter(edit calls, edit scratch, :in_calls, :no_extra, :base, place, counts, input)
+    (:whole, :base) =>
+      scatter(edit calls, edit scratch, :in_calls, :whole, :base, place, counts, input)
+    (:whole, :extra) =>
+      scatter(edit calls, edit scratch, :in_calls, :whole, :extra, place, counts, input)
   }
 }
 
 simd fn scatter_from_scratch(
   edit calls: [DrawCall],
   edit scratch: [u32],
-  mode: Mode,
+  layout: Layout,
   place: BytePlace,
   counts: Histogram,
   input: ProofOnly<List<DrawCall>>,
 ) {
   require scratch.size == words_per_call * calls.size
-  proved require stored(scratch, mode is :no_extra) == all_bits(input)
-  proved require suits_a_pass(input, mode, place, counts)
+  proved require stored(scratch, layout) == all_bits(input)
+  proved require suits_a_pass(input, layout, place, counts)
   claim calls == after_pass(input, place)
 
-  match mode {
-    :no_extra => scatter(edit calls, edit scratch, :in_scratch, :no_extra, place, counts, input)
-    :by_base => scatter(edit calls, edit scratch, :in_scratch, :by_base, place, counts, input)
-    :by_extra => scatter(edit calls, edit scratch, :in_scratch, :by_extra, place, counts, input)
+  match (layout, word_at(place)) {
+    (:no_extra, _) =>
+      scatter(edit calls, edit scratch, :in_scratch, :no_extra, :base, place, counts, input)
+    (:whole, :base) =>
+      scatter(edit calls, edit scratch, :in_scratch, :whole, :base, place, counts, input)
+    (:whole, :extra) =>
+      scatter(edit calls, edit scratch, :in_scratch, :whole, :extra, place, counts, input)
   }
 }
 
@@ -143,19 +147,17 @@ inline fn scatter(
   edit calls: [DrawCall],
   edit scratch: [u32],
   from: Side,
-  mode: Mode,
+  layout: Layout,
+  word: KeyWord,
   place: BytePlace,
   counts: Histogram,
   input: ProofOnly<List<DrawCall>>,
 ) {
   spec goal = after_pass(input, place)
   require scratch.size == words_per_call * calls.size
-  proved require source(calls, scratch, from, mode is :no_extra) == all_bits(input)
-  proved require suits_a_pass(input, mode, place, counts)
-  claim target(calls, scratch, from, mode is :no_extra) == all_bits(goal)
-
-  has_no_extra = mode is :no_extra
-  word: KeyWord = if mode is :by_extra { :extra } else { :base }
+  proved require source(calls, scratch, from, layout) == all_bits(input)
+  proved require suits_a_pass(input, layout, place, counts), (word is :base) == is_base_digit(place)
+  claim target(calls, scratch, from, layout) == all_bits(goal)
 
   // A call has to wait for the last one that went in its bucket. So the first half fills each
   // bucket from the front while the second half fills it from the back, and their waits overlap.
@@ -164,29 +166,29 @@ inline fn scatter(
   backs.copy_from(fronts[1..])
   proof model.buckets_cover_slots(input, place)
   for i in 0..size / 2 {
-    invariant source(calls, scratch, from, has_no_extra) == all_bits(input)
+    invariant source(calls, scratch, from, layout) == all_bits(input)
     invariant every value in 0..256 { fronts[value] == slot_for(input, place, i, value) }
     invariant every value in 0..256 { backs[value] == slot_for(input, place, size - i, value) }
-    invariant has_ends(target(calls, scratch, from, has_no_extra), goal, place, fronts, backs)
+    invariant has_ends(target(calls, scratch, from, layout), goal, place, fronts, backs)
 
     proof model.call_goes_to_its_slot(input, place, i)
-    early = get(calls, scratch, from, has_no_extra, i)
+    early = get(calls, scratch, from, layout, i)
     front = fronts[byte_in(early, place, word)]
-    put(edit calls, edit scratch, from, has_no_extra, early, front, ahead: 4)
+    put(edit calls, edit scratch, from, layout, early, front, ahead: 4)
     fronts[byte_in(early, place, word)] = front + 1
 
     proof model.call_goes_to_its_slot(input, place, size - 1 - i)
-    late = get(calls, scratch, from, has_no_extra, size - 1 - i)
+    late = get(calls, scratch, from, layout, size - 1 - i)
     back = backs[byte_in(late, place, word)] - 1
-    put(edit calls, edit scratch, from, has_no_extra, late, back, ahead: -4)
+    put(edit calls, edit scratch, from, layout, late, back, ahead: -4)
     backs[byte_in(late, place, word)] = back
   }
 
   if size % 2 == 1 {
     proof model.call_goes_to_its_slot(input, place, size / 2)
-    middle = get(calls, scratch, from, has_no_extra, size / 2)
+    middle = get(calls, scratch, from, layout, size / 2)
     slot = fronts[byte_in(middle, place, word)]
-    put(edit calls, edit scratch, from, has_no_extra, middle, slot, ahead: 0)
+    put(edit calls, edit scratch, from, layout, middle, slot, ahead: 0)
   }
 }
 
@@ -203,26 +205,20 @@ spec fn has_ends(
   }
 }
 
-spec fn source(calls: [DrawCall], scratch: [u32], from: Side, has_no_extra: Bool) -> [Bits] {
-  if from is :in_calls { all_bits(calls) } else { stored(scratch, has_no_extra) }
+spec fn source(calls: [DrawCall], scratch: [u32], from: Side, layout: Layout) -> [Bits] {
+  if from is :in_calls { all_bits(calls) } else { stored(scratch, layout) }
 }
 
-spec fn target(calls: [DrawCall], scratch: [u32], from: Side, has_no_extra: Bool) -> [Bits] {
-  if from is :in_calls { stored(scratch, has_no_extra) } else { all_bits(calls) }
+spec fn target(calls: [DrawCall], scratch: [u32], from: Side, layout: Layout) -> [Bits] {
+  if from is :in_calls { stored(scratch, layout) } else { all_bits(calls) }
 }
 
-inline fn get(
-  calls: [DrawCall],
-  scratch: [u32],
-  from: Side,
-  has_no_extra: Bool,
-  at: Int,
-) -> DrawCall {
+inline fn get(calls: [DrawCall], scratch: [u32], from: Side, layout: Layout, at: Int) -> DrawCall {
   require scratch.size == words_per_call * calls.size, 0 <= at < calls.size
-  proved require is_call(source(calls, scratch, from, has_no_extra)[at])
-  claim bits_of(result) == source(calls, scratch, from, has_no_extra)[at]
+  proved require is_call(source(calls, scratch, from, layout)[at])
+  claim bits_of(result) == source(calls, scratch, from, layout)[at]
 
-  if from is :in_calls { calls[at] } else { load(scratch, has_no_extra, at) }
+  if from is :in_calls { calls[at] } else { load(scratch, layout, at) }
 }
 
 // There are more buckets than the processor can follow, so this is told how far ahead to prefetch.
@@ -230,21 +226,20 @@ inline fn put(
   edit calls: [DrawCall],
   edit scratch: [u32],
   from: Side,
-  has_no_extra: Bool,
+  layout: Layout,
   call: DrawCall,
   slot: Int,
   ahead: i8,
 ) {
   require scratch.size == words_per_call * calls.size, 0 <= slot < calls.size
-  proved require not has_no_extra or call.key.extra == 0
-  claim source(calls, scratch, from, has_no_extra)
-    == source(old calls, old scratch, from, has_no_extra)
-  claim target(calls, scratch, from, has_no_extra)
-    == target(old calls, old scratch, from, has_no_extra).with_item_at(slot, bits_of(call))
+  proved require layout is :whole or call.key.extra == 0
+  claim source(calls, scratch, from, layout) == source(old calls, old scratch, from, layout)
+  claim target(calls, scratch, from, layout)
+    == target(old calls, old scratch, from, layout).with_item_at(slot, bits_of(call))
 
   if from is :in_calls {
-    store(edit scratch, has_no_extra, slot, call)
-    scratch.prefetch(slot_size(has_no_extra) * (slot + ahead))
+    store(edit scratch, layout, slot, call)
+    scratch.prefetch(layout.slot_size * (slot + ahead))
   } else {
     calls[slot] = call
     calls.prefetch(slot + ahead)
@@ -253,15 +248,15 @@ inline fn put(
 
 simd fn copy_back(
   scratch: [u32],
-  has_no_extra: Bool,
+  layout: Layout,
   edit calls: [DrawCall],
   sorted: ProofOnly<List<DrawCall>>,
 ) {
   require scratch.size == words_per_call * calls.size
-  proved require stored(scratch, has_no_extra) == all_bits(sorted)
+  proved require stored(scratch, layout) == all_bits(sorted)
   claim calls == sorted
 
-  for i in 0..calls.size { calls[i] = load(scratch, has_no_extra, i) }
+  for i in 0..calls.size { calls[i] = load(scratch, layout, i) }
 }
 
 // What a slot of the scratch space holds. Until a pass has written it, that may be no call at all.
@@ -275,48 +270,45 @@ spec fn bits_of(call: DrawCall) -> Bits {
 
 spec fn all_bits(calls: [DrawCall]) -> [Bits] { calls.map(call => bits_of(call)) }
 
-fn slot_size(has_no_extra: Bool) -> Int {
-  if has_no_extra { 2 } else { words_per_call }
-}
-
-spec fn bits_at(scratch: [u32], has_no_extra: Bool, slot: Int) -> Bits {
+// What `store` should write and `load` should read. This never runs, and it has its own slot sizes
+// so that a slip in `Layout`'s can't change the code and its claims together.
+spec fn bits_at(scratch: [u32], layout: Layout, slot: Int) -> Bits {
   require 0 <= slot < scratch.size / words_per_call
 
-  at = if has_no_extra { 2 * slot } else { words_per_call * slot }
+  at = if layout is :no_extra { 2 * slot } else { words_per_call * slot }
   Bits {
     base: scratch[at],
     id: scratch[at + 1],
-    extra: if has_no_extra { 0 } else { scratch[at + 2] },
+    extra: if layout is :no_extra { 0 } else { scratch[at + 2] },
   }
 }
 
-spec fn stored(scratch: [u32], has_no_extra: Bool) -> [Bits] {
+spec fn stored(scratch: [u32], layout: Layout) -> [Bits] {
   opaque
 
   claim result.size == scratch.size / words_per_call
-  claim every slot, bits in result { bits == bits_at(scratch, has_no_extra, slot) }
+  claim every slot, bits in result { bits == bits_at(scratch, layout, slot) }
 
-  range_list(0, scratch.size / words_per_call).map(slot => bits_at(scratch, has_no_extra, slot))
+  range_list(0, scratch.size / words_per_call).map(slot => bits_at(scratch, layout, slot))
 }
 
-inline fn store(edit scratch: [u32], has_no_extra: Bool, slot: Int, call: DrawCall) {
+inline fn store(edit scratch: [u32], layout: Layout, slot: Int, call: DrawCall) {
   require 0 <= slot < scratch.size / words_per_call
-  proved require not has_no_extra or call.key.extra == 0
-  claim stored(scratch, has_no_extra)
-    == stored(old scratch, has_no_extra).with_item_at(slot, bits_of(call))
+  proved require layout is :whole or call.key.extra == 0
+  claim stored(scratch, layout) == stored(old scratch, layout).with_item_at(slot, bits_of(call))
 
-  at = slot_size(has_no_extra) * slot
+  at = layout.slot_size * slot
   scratch[at] = call.key.base
   scratch[at + 1] = call.id
-  if not has_no_extra { scratch[at + 2] = call.key.extra }
+  if layout is :whole { scratch[at + 2] = call.key.extra }
 }
 
-inline fn load(scratch: [u32], has_no_extra: Bool, slot: Int) -> DrawCall {
+inline fn load(scratch: [u32], layout: Layout, slot: Int) -> DrawCall {
   require 0 <= slot < scratch.size / words_per_call
-  proved require is_call(stored(scratch, has_no_extra)[slot])
-  claim bits_of(result) == stored(scratch, has_no_extra)[slot]
+  proved require is_call(stored(scratch, layout)[slot])
+  claim bits_of(result) == stored(scratch, layout)[slot]
 
-  at = slot_size(has_no_extra) * slot
-  extra = if has_no_extra { 0 } else { scratch[at + 2] }
+  at = layout.slot_size * slot
+  extra = if layout is :no_extra { 0 } else { scratch[at + 2] }
   DrawCall { key: key.of_bits(scratch[at], extra), id: scratch[at + 1] }
 }
