@@ -214,8 +214,7 @@ Proved of `Sorter.sort`, for every frame and whatever the sorter did before (dra
   before a solid one or after a nearer translucent one, and overlays come last, in the order they
   arrived.
 - The number that it returns is the one from "Working out the number of passes". An overlay's
-  material never changes it. For solid calls that share a depth, it's how many bytes of layer and
-  material differ.
+  material never changes it.
 - The sorter's capacity starts as the one asked for, is at least the size of each frame that's been
   sorted, and only changes when a frame outgrows it. The counting and the passes never allocate.
 - It always ends, and leaves the sorter with no batches.

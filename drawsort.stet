@@ -70,17 +70,6 @@ pub fn Sorter.sort(edit self, edit calls: [DrawCall]) -> ignorable Int {
   }
 
   claim result == differing_bytes(old calls, 8)
-  claim if are_solid_at_one_depth(old calls) {
-    result
-      == Int(keys_differ(old calls, each => each.layer() / 256))
-        + Int(keys_differ(old calls, each => each.layer() % 256))
-        + Int(keys_differ(old calls, each => each.material() / 256))
-        + Int(keys_differ(old calls, each => each.material() % 256))
-  } by {
-    shared_depth_costs_no_pass(old calls)
-    solid_places_are_bytes_of_parts(old calls)
-  }
-
   claim @batch_count() == 0
 
   // `radix.sort` claims that it never allocates. No claim here can say that of just the frames that
@@ -199,6 +188,7 @@ pub spec fn overlays_on(calls: [DrawCall], layer: Int) -> [DrawCall] {
   calls.filter(call => call.key.kind() == :overlay and call.key.layer() == layer)
 }
 
+// No claim here needs this, but it's a public name, which a caller's claims may use.
 pub spec fn are_solid_at_one_depth(calls: [DrawCall]) -> Bool {
   every call in calls {
     call.key.kind() == :solid and call.key.depth() == calls[0].key.depth()

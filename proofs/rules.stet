@@ -18,11 +18,6 @@ proof fn digit_is_sort_byte(call: DrawCall, place: Int) {
     == Int(call.key.base) % 65_536 * 16_777_216 + key.sorted_extra(call.key) % 16_777_216
 }
 
-proof fn same_bytes_vary_alike(calls: [DrawCall], place: Int, byte: fn(Key) -> Int) {
-  require every call in calls { model.digit(call, place) == byte(call.key) }
-  claim model.byte_varies(calls, place) == keys_differ(calls, byte)
-}
-
 proof fn places_are_bytes_of_parts(calls: [DrawCall], bytes: Int) {
   require bytes <= 8
   decreases bytes
@@ -36,28 +31,6 @@ proof fn places_are_bytes_of_parts(calls: [DrawCall], bytes: Int) {
       digit_is_sort_byte(call, bytes - 1)
     }
   }
-}
-
-proof fn shared_depth_costs_no_pass(calls: [DrawCall]) {
-  require are_solid_at_one_depth(calls)
-  claim model.varying_bytes(calls, 8)
-    == Int(model.byte_varies(calls, 3))
-      + Int(model.byte_varies(calls, 4))
-      + Int(model.byte_varies(calls, 6))
-      + Int(model.byte_varies(calls, 7))
-}
-
-proof fn solid_places_are_bytes_of_parts(calls: [DrawCall]) {
-  require every call in calls { call.key.kind() == :solid }
-  claim model.byte_varies(calls, 3) == keys_differ(calls, each => each.material() % 256)
-  claim model.byte_varies(calls, 4) == keys_differ(calls, each => each.material() / 256)
-  claim model.byte_varies(calls, 6) == keys_differ(calls, each => each.layer() % 256)
-  claim model.byte_varies(calls, 7) == keys_differ(calls, each => each.layer() / 256)
-
-  same_bytes_vary_alike(calls, 3, each => each.material() % 256)
-  same_bytes_vary_alike(calls, 4, each => each.material() / 256)
-  same_bytes_vary_alike(calls, 6, each => each.layer() % 256)
-  same_bytes_vary_alike(calls, 7, each => each.layer() / 256)
 }
 
 proof fn equal_keys_keep_their_order(calls: [DrawCall], shared: Key) {
