@@ -56,11 +56,8 @@ KeyError is Shown {
 
 // A solid key at depth 0.
 pub fn Key.new(layer: Int, material: Int) -> Key fails KeyError {
-  claim succeeds == (0 <= layer <= 65_535 and 0 <= material <= 65_535)
-  claim if succeeds { result.layer() == layer and result.material() == material }
-  claim if succeeds { result.kind() == :solid and result.depth() == 0 }
-  claim if not (0 <= layer <= 65_535) { fails :layer_out_of_range(layer) }
-  claim if fails and 0 <= layer <= 65_535 { fails :material_out_of_range(material) }
+  claim if refusal(layer, material, 0) is some(error) { fails error } else { succeeds }
+  claim if succeeds { parts(result) == (layer, Kind.solid, material, 0) }
   claim never panics
   claim never allocates
 
