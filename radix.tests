@@ -7,19 +7,32 @@ const as_shipped = BreakEven {}
 // With this, the narrow passes take every frame that they can, however small.
 const prefer_narrow = BreakEven { calls: 0, calls_per_material: 0 }
 
-// Also checks that each byte that varies got a pass, and no other, and that the result is the same
-// if the narrow passes take frames of any size. The scratch space starts full of words that mustn't
-// turn up in the result.
-fn radix_sorted(sprites: [Sprite]) -> List<DrawCall> {
-  results = [prefer_narrow, as_shipped].map(break_even => {
-    var calls = calls_for(sprites)
-    var scratch = List.filled(words_per_call * sprites.size, u32(0xffff_ffff))
-    expect sort(edit calls, edit scratch, break_even) == varying_bytes(sprites)
-    calls
-  })
+data Outcome {
+  calls: List<DrawCall>,
+  passes: Int,
+  words_used: Int,  // The scratch space is as it was from here on.
+}
 
-  expect results[0] == results[1]
-  results[0]
+// The scratch space starts full of a word that mustn't turn up in the result.
+fn outcome_of(
+  take calls: List<DrawCall>,
+  break_even: BreakEven,
+  filler: u32 = 0xffff_ffff,
+) -> Outcome {
+  var scratch = List.filled(words_per_call * calls.size, filler)
+  passes = sort(edit calls, edit scratch, break_even)
+  words_used = if scratch.find_last_where(word => word != filler) is some(at) { at + 1 } else { 0 }
+  Outcome { calls, passes, words_used }
+}
+
+// Also checks that each byte that varies got a pass, and no other, and that the result is the same
+// if the narrow passes take frames of any size.
+fn radix_sorted(sprites: [Sprite]) -> List<DrawCall> {
+  outcomes =
+    [prefer_narrow, as_shipped].map(break_even => outcome_of(calls_for(sprites), break_even))
+  for outcome in outcomes { expect outcome.passes == varying_bytes(sprites) }
+  expect outcomes[0].calls == outcomes[1].calls
+  outcomes[0].calls
 }
 
 test "ground goes down before buildings, and ties keep their order" {
@@ -86,10 +99,8 @@ test "the result is the same whichever bytes are skipped" {
 // This looks for a pass's traces, and doesn't rely on the number that `sort` returns.
 test "a frame with just one key isn't moved at all" {
   size = each(1, 30, as_shipped.calls)
-  var calls = calls_for(List.filled(size, Sprite { layer: each(u16(3), 300), material: 700 }))
-  var scratch = List.filled(words_per_call * size, u32(0xffff_ffff))
-  _ = sort(edit calls, edit scratch, each(prefer_narrow, as_shipped))
-  expect scratch.all(word => word == 0xffff_ffff)
+  calls = calls_for(List.filled(size, Sprite { layer: each(u16(3), 300), material: 700 }))
+  expect outcome_of(calls, each(prefer_narrow, as_shipped)).words_used == 0
 }
 
 test "a frame of small keys gets no pass for a byte that they share" {
@@ -128,39 +139,40 @@ test "any frame of small keys matches the plain sort" (count: u8, seed: u16) {
   expect radix_sorted(sprites) == sorted_calls_for(sprites)
 }
 
-test "one key that's just small enough for a word, or just too large, may come anywhere" {
+// The narrow passes read 21 calls as two rows of eight and five more. These are the ends of each.
+const row_ends = [0, 7, 8, 15, 16, 20]
+
+test "one call that's just small enough for a word, or that isn't, may come anywhere" {
   var sprites = small_sprites(21, seed: 1)
-  (layer, material) = each((255, 2047), (256, 0), (0, 2048), (32_768, 0), (0, 32_768))
-  sprites[each(0, 7, 8, 15, 16, 20)] = Sprite { layer: u16(layer), material: u16(material) }
+  usual = sprites[19]
+  by_size = [(255, 2047), (256, 0), (0, 2048), (32_768, 0), (0, 32_768)].map(
+    ((layer, material)) => Sprite { layer: u16(layer), material: u16(material) }
+  )
+  by_depth = List.filled_by(24, bit => Sprite { ..usual, depth: 1 << bit })
+  by_kind = [Kind.translucent, Kind.overlay].flat_map(kind => {
+    [0, 16_777_215].map(depth => Sprite { ..usual, kind, depth })
+  })
+
+  sprites[each(row_ends)] = each(by_size + by_depth + by_kind)
   expect radix_sorted(sprites) == sorted_calls_for(sprites)
 }
 
-test "one call with a depth may come anywhere in a frame of small keys" {
-  var sprites = small_sprites(21, seed: 1)
-  sprites[each(0, 7, 8, 15, 16, 20)] = Sprite { ..sprites[19], depth: 1 << each(0..24) }
-  expect radix_sorted(sprites) == sorted_calls_for(sprites)
-}
-
-test "one call of another kind may come anywhere in a frame of small keys" {
-  var sprites = small_sprites(21, seed: 1)
-  kind = each(Kind.translucent, Kind.overlay)
-  sprites[each(0, 7, 8, 15, 16, 20)] = Sprite { ..sprites[19], kind, depth: each(0, 16_777_215) }
-  expect radix_sorted(sprites) == sorted_calls_for(sprites)
+// An id may be all ones, so here the scratch space starts as zeros.
+fn expect_to_keep_ids(sprites: [Sprite], ids: [u32]) {
+  var calls = calls_for(sprites), expected = sorted_calls_for(sprites)
+  for edit call in calls { call.id = ids[call.id] }
+  for edit call in expected { call.id = ids[call.id] }
+  expect outcome_of(calls, prefer_narrow, filler: 0).calls == expected
 }
 
 test "one id that's just small enough for a word, or just too large, may come anywhere" {
-  sprites = small_sprites(21, seed: 2)
-  position = each(0, 7, 8, 15, 16, 20)
-  id = u32(each((1 << 21) - 1, 1 << 21, 0xffff_ffff))
-  var calls = calls_for(sprites), expected = sorted_calls_for(sprites)
-  calls[position].id = id
-  for edit call in expected {
-    if call.id == position { call.id = id }
-  }
+  var ids = List.filled_by(21, position => u32(position))
+  ids[each(row_ends)] = u32(each((1 << 21) - 1, 1 << 21, 0xffff_ffff))
+  expect_to_keep_ids(small_sprites(21, seed: 2), ids)
+}
 
-  var scratch = List.filled(words_per_call * calls.size, u32(0))
-  _ = sort(edit calls, edit scratch, prefer_narrow)
-  expect calls == expected
+test "any ids come back unchanged, and have no effect on the order" (ids: List<u32>, seed: u16) {
+  expect_to_keep_ids(small_sprites(ids.size, seed), ids)
 }
 
 test "a bucket of small keys may end on either side of a chunk's edge" {
@@ -197,17 +209,6 @@ test "a large frame matches the plain sort, with few materials or with too many 
   expect radix_sorted(sprites) == sorted_calls_for(sprites)
 }
 
-test "any ids come back unchanged, and have no effect on the order" (ids: List<u32>, seed: u16) {
-  sprites = small_sprites(ids.size, seed)
-  var calls = calls_for(sprites), expected = sorted_calls_for(sprites)
-  for edit call in calls { call.id = ids[call.id] }
-  for edit call in expected { call.id = ids[call.id] }
-
-  var scratch = List.filled(words_per_call * calls.size, u32(0))
-  _ = sort(edit calls, edit scratch, prefer_narrow)
-  expect calls == expected
-}
-
 // Narrow and wide passes give the same result, so no claim would notice a frame taking the slower.
 // The wide passes write over most of the scratch space, and the narrow ones only its first third.
 test "a frame gets the narrow passes from 2,500 calls, if it has 20 for each material" {
@@ -217,16 +218,15 @@ test "a frame gets the narrow passes from 2,500 calls, if it has 20 for each mat
     material: u16(2047 - 15 * (i % materials)),
   })
 
-  var calls = calls_for(sprites), scratch = List.filled(words_per_call * size, u32(0xffff_ffff))
-  expect sort(edit calls, edit scratch) == 3
-  expect calls == sorted_calls_for(sprites)
-  expect scratch[size..].all(word => word == 0xffff_ffff) == is_narrow
+  outcome = outcome_of(calls_for(sprites), as_shipped)
+  expect outcome.passes == 3
+  expect outcome.calls == sorted_calls_for(sprites)
+  expect (outcome.words_used <= size) == is_narrow
 }
 
 test "the wide passes leave a third of the scratch space alone, unless a call has a depth" {
   var sprites = small_sprites(100, seed: 7)
   sprites[50].depth = each(0, 1)
-  var calls = calls_for(sprites), scratch = List.filled(words_per_call * 100, u32(0xffff_ffff))
-  _ = sort(edit calls, edit scratch)
-  expect scratch[200..].all(word => word == 0xffff_ffff) == (sprites[50].depth == 0)
+  words_used = outcome_of(calls_for(sprites), as_shipped).words_used
+  expect (words_used <= 200) == (sprites[50].depth == 0)
 }
