@@ -1,11 +1,22 @@
 import random
 import sim
 import tasks
-import ./plain { Sprite, batches_for, calls_for, sorted_calls_for, varying_bytes }
+import ./plain { Depth, Sprite, batches_for, calls_for, key_for, sorted_calls_for, varying_bytes }
+
+// A frame is written as sprites, and `calls_for` makes those into calls with ids from 0.
+fn solid(layer: u16, material: u16, depth: Depth = 0) -> Sprite {
+  Sprite { layer, material, depth }
+}
+
+fn translucent(layer: u16, material: u16, depth: Depth) -> Sprite {
+  Sprite { layer, material, depth, kind: :translucent }
+}
+
+fn overlay(layer: u16, material: u16) -> Sprite { Sprite { layer, material, kind: :overlay } }
 
 fn random_sprites(count: Size) -> List<Sprite> {
   var rng = random.new(count)
-  List.filled_by(count, _ => Sprite { layer: u16(rng.below(5)), material: u16(rng.below(700)) })
+  List.filled_by(count, _ => solid(u16(rng.below(5)), u16(rng.below(700))))
 }
 
 fn Sorter.bytes_allocated_to_sort(edit self, count: Size) -> Int {
@@ -13,53 +24,55 @@ fn Sorter.bytes_allocated_to_sort(edit self, count: Size) -> Int {
   sim.bytes_allocated(() => { @sort(edit calls) })
 }
 
-fn numbered(keys: [Key]) -> List<DrawCall> {
-  List.filled_by(keys.size, i => DrawCall { key: keys[i], id: u32(i) })
-}
+fn ids_of(calls: [DrawCall]) -> List<u32> { calls.map(call => call.id) }
 
 data Sorted { ids: List<u32>, passes: Int }
 
-// Gives the keys ids from 0 and sorts them. Also checks that each id still has its own key.
-fn sort_keys(keys: [Key]) -> Sorted {
-  var sorter = Sorter(), calls = numbered(keys)
+// Also checks that each id still has its own key.
+fn sort_sprites(sprites: [Sprite]) -> Sorted {
+  var sorter = Sorter(), calls = calls_for(sprites)
   passes = sorter.sort(edit calls)
-  expect calls.all(call => call.key == keys[call.id])
-  Sorted { ids: calls.map(call => call.id), passes }
+  expect calls.all(call => call.key == key_for(sprites[call.id]))
+  Sorted { ids: ids_of(calls), passes }
 }
 
 test "solid calls go by material, and then nearest first" {
-  near = Key.solid(1, 7, 20)
-  keys = [Key.solid(1, 7, 500), Key.solid(1, 3, 900), near, Key(1, 7), near]
-  expect sort_keys(keys).ids == [1, 3, 2, 4, 0]
+  near = solid(1, 7, 20)
+  sprites = [solid(1, 7, 500), solid(1, 3, 900), near, solid(1, 7), near]
+  expect sort_sprites(sprites).ids == [1, 3, 2, 4, 0]
 }
 
 test "translucent calls go farthest first, and then by material" {
   parts = [(5, 255), (9, 65_536), (1, 256), (4, 65_536), (9, 65_536), (0, 0)]
-  keys = parts.map(((material, depth)) => Key.translucent(2, material, depth))
-  expect sort_keys(keys).ids == [3, 1, 4, 2, 0, 5]
+  sprites = parts.map(((material, depth)) => translucent(2, u16(material), depth))
+  expect sort_sprites(sprites).ids == [3, 1, 4, 2, 0, 5]
 }
 
 test "overlays go in the order they arrived, and their materials cost no pass" {
-  keys = [40, 7, 65_535, 7].map(material => Key.overlay(9, material))
-  expect sort_keys(keys) == Sorted { ids: [0, 1, 2, 3], passes: 0 }
-  expect keys.map(overlay => overlay.material()) == [40, 7, 65_535, 7]
-  expect keys.all(overlay => overlay.depth() == 0)
+  sprites = [overlay(9, 40), overlay(9, 7), overlay(9, 65_535), overlay(9, 7)]
+  expect sort_sprites(sprites) == Sorted { ids: [0, 1, 2, 3], passes: 0 }
+
+  keys = sprites.map(key_for)
+  expect keys.map(made => made.material()) == [40, 7, 65_535, 7]
+  expect keys.all(made => made.depth() == 0)
   expect keys[1] == keys[3] and keys[0] != keys[1]
 }
 
 test "the layer comes first, and then the kind" {
-  keys = [
-    Key.overlay(0, 8),
-    Key.translucent(1, 0, 16_777_215),
-    Key.solid(1, 65_535, 16_777_215),
-    Key.translucent(0, 65_535, 0),
-    Key.overlay(0, 2),
-    Key.solid(0, 6, 3),
-    Key.overlay(65_535, 0),
-    Key.solid(1, 0, 0),
+  sprites = [
+    overlay(0, 8),
+    translucent(1, 0, 16_777_215),
+    solid(1, 65_535, 16_777_215),
+    translucent(0, 65_535, 0),
+    overlay(0, 2),
+    solid(0, 6, 3),
+    overlay(65_535, 0),
+    solid(1, 0, 0),
   ]
 
-  expect sort_keys(keys).ids == [5, 3, 0, 4, 7, 2, 1, 6]
+  expect sort_sprites(sprites).ids == [5, 3, 0, 4, 7, 2, 1, 6]
+
+  keys = sprites.map(key_for)
   expect keys.map(made => made.layer()) == [0, 1, 1, 0, 0, 0, 65_535, 1]
   expect keys.map(made => made.material()) == [8, 0, 65_535, 65_535, 2, 6, 0, 0]
   expect keys.map(made => made.depth()) == [0, 16_777_215, 16_777_215, 0, 0, 3, 0, 0]
@@ -68,9 +81,8 @@ test "the layer comes first, and then the kind" {
 }
 
 test "a depth that every solid call shares costs no pass" {
-  parts = [(1, 300), (0, 12), (0, 3), (0, 3)]
-  keys = parts.map(((layer, material)) => Key.solid(layer, material, 70_000))
-  expect sort_keys(keys) == Sorted { ids: [2, 3, 1, 0], passes: 3 }
+  sprites = [solid(1, 300, 70_000), solid(0, 12, 70_000), solid(0, 3, 70_000), solid(0, 3, 70_000)]
+  expect sort_sprites(sprites) == Sorted { ids: [2, 3, 1, 0], passes: 3 }
 }
 
 test "one frame leaves nothing behind in the next" (capacity: u8, frames: List<List<Sprite>>) {
@@ -84,9 +96,9 @@ test "one frame leaves nothing behind in the next" (capacity: u8, frames: List<L
 
 test "part of a list can be sorted, and the rest is left alone" {
   var sorter = Sorter()
-  var calls = calls_for([4, 3, 2, 1].map(layer => Sprite { layer: u16(layer), material: 0 }))
+  var calls = calls_for([4, 3, 2, 1].map(layer => solid(u16(layer), 0)))
   sorter.sort(edit calls[1..3])
-  expect calls.map(call => call.id) == [0, 2, 1, 3]
+  expect ids_of(calls) == [0, 2, 1, 3]
 }
 
 // A count that was kept in 16 bits would go wrong here.
@@ -184,14 +196,11 @@ fn batch_of(kind: Kind, material: Int, start: Int, count: Int) -> Batch {
   Batch { kind, material, start, count }
 }
 
-fn solid_calls(parts: [(Int, Int, Int)]) -> List<DrawCall> {
-  numbered(parts.map(((layer, material, depth)) => Key.solid(layer, material, depth)))
-}
-
 test "batches are numbered in drawing order, and a number that's out of range gives none" {
-  var sorter = Sorter(), calls = solid_calls([(1, 300, 0), (0, 12, 0), (0, 3, 900), (0, 3, 20)])
+  var sorter = Sorter()
+  var calls = calls_for([solid(1, 300), solid(0, 12), solid(0, 3, 900), solid(0, 3, 20)])
   expect sorter.sort_and_batch(edit calls) == 5
-  expect calls.map(call => call.id) == [3, 2, 1, 0]
+  expect ids_of(calls) == [3, 2, 1, 0]
   expect sorter.all_batches()
     == [batch_of(:solid, 3, 0, 2), batch_of(:solid, 12, 2, 1), batch_of(:solid, 300, 3, 1)]
   for number in [-1, 3, Int.min_value(), Int.max_value()] { expect sorter.batch(number) is none }
@@ -199,10 +208,10 @@ test "batches are numbered in drawing order, and a number that's out of range gi
 
 test "a batch goes on across layers and depths, and outlasts the list until the next sort" {
   var sorter = Sorter()
-  var calls = solid_calls([(2, 7, 0), (0, 7, 0), (1, 7, 5), (0, 4, 0), (3, 4, 0)])
+  var calls = calls_for([solid(2, 7), solid(0, 7), solid(1, 7, 5), solid(0, 4), solid(3, 4)])
   sorter.sort_and_batch(edit calls)
   expected = [batch_of(:solid, 4, 0, 1), batch_of(:solid, 7, 1, 3), batch_of(:solid, 4, 4, 1)]
-  expect calls.map(call => call.id) == [3, 1, 2, 0, 4]
+  expect ids_of(calls) == [3, 1, 2, 0, 4]
   expect sorter.all_batches() == expected
 
   calls.clear()
@@ -215,9 +224,9 @@ test "a batch goes on across layers and depths, and outlasts the list until the 
 test "translucent calls of one material are split by another that's between them" {
   parts = [(5, 10), (9, 20), (5, 30), (5, 65_536)]
   var sorter = Sorter()
-  var calls = numbered(parts.map(((material, depth)) => Key.translucent(2, material, depth)))
+  var calls = calls_for(parts.map(((material, depth)) => translucent(2, u16(material), depth)))
   sorter.sort_and_batch(edit calls)
-  expect calls.map(call => call.id) == [3, 2, 1, 0]
+  expect ids_of(calls) == [3, 2, 1, 0]
   expect sorter.all_batches() == [
     batch_of(:translucent, 5, 0, 2),
     batch_of(:translucent, 9, 2, 1),
@@ -227,17 +236,17 @@ test "translucent calls of one material are split by another that's between them
 
 test "a change of kind ends a batch, and so does a change of an overlay's material" {
   var sorter = Sorter()
-  var calls = numbered([
-    Key.overlay(0, 65_535),
-    Key.translucent(0, 65_535, 16_777_215),
-    Key.solid(0, 65_535, 0),
-    Key.overlay(0, 255),
-    Key.overlay(0, 255),
-    Key.overlay(0, 65_535),
+  var calls = calls_for([
+    overlay(0, 65_535),
+    translucent(0, 65_535, 16_777_215),
+    solid(0, 65_535, 0),
+    overlay(0, 255),
+    overlay(0, 255),
+    overlay(0, 65_535),
   ])
 
   sorter.sort_and_batch(edit calls)
-  expect calls.map(call => call.id) == [2, 1, 0, 3, 4, 5]
+  expect ids_of(calls) == [2, 1, 0, 3, 4, 5]
   expect sorter.all_batches() == [
     batch_of(:solid, 65_535, 0, 1),
     batch_of(:translucent, 65_535, 1, 1),
@@ -248,14 +257,14 @@ test "a change of kind ends a batch, and so does a change of an overlay's materi
 }
 
 test "the batches of part of a list count from that part's first call" {
-  var sorter = Sorter(), calls = numbered([2, 8, 2, 8, 8].map(material => Key(0, material)))
+  var sorter = Sorter(), calls = calls_for([2, 8, 2, 8, 8].map(material => solid(0, u16(material))))
   sorter.sort_and_batch(edit calls[1..4])
-  expect calls.map(call => call.id) == [0, 2, 1, 3, 4]
+  expect ids_of(calls) == [0, 2, 1, 3, 4]
   expect sorter.all_batches() == [batch_of(:solid, 2, 0, 1), batch_of(:solid, 8, 1, 2)]
 }
 
 test "a batch's start and count can be over 65,535" {
-  var sorter = Sorter(), calls = numbered(List.filled(70_000, Key(0, 1)) + [Key(0, 2)])
+  var sorter = Sorter(), calls = calls_for(List.filled(70_000, solid(0, 1)) + [solid(0, 2)])
   sorter.sort_and_batch(edit calls)
   expect sorter.all_batches() == [batch_of(:solid, 1, 0, 70_000), batch_of(:solid, 2, 70_000, 1)]
 }
@@ -282,7 +291,7 @@ test "the first frame to ask for batches allocates nothing, even with a batch fo
   var sorter = Sorter(capacity: each(0, 3000))
   if sorter.scratch.is_empty() { expect sorter.bytes_allocated_to_sort(3000) > 0 }
 
-  sprites = List.filled_by(3000, i => Sprite { layer: 0, material: u16(i % 2), kind: :overlay })
+  sprites = List.filled_by(3000, i => overlay(0, u16(i % 2)))
   var calls = calls_for(sprites)
   expect sim.bytes_allocated(() => { sorter.sort_and_batch(edit calls) }) == 0
   expect sorter.batch_count() == 3000
@@ -299,13 +308,13 @@ test "several tasks can read the batches at once" {
 }
 
 test "a copy of a sorter has the same batches, and can sort without changing the original's" {
-  var sorter = Sorter(), calls = numbered([Key(0, 5), Key(0, 2)])
+  var sorter = Sorter(), calls = calls_for([solid(0, 5), solid(0, 2)])
   sorter.sort_and_batch(edit calls)
   var other = copy sorter
   expected = [batch_of(:solid, 2, 0, 1), batch_of(:solid, 5, 1, 1)]
   expect sorter.all_batches() == expected and other.all_batches() == expected
 
-  calls = numbered([Key.overlay(0, 9)])
+  calls = calls_for([overlay(0, 9)])
   other.sort_and_batch(edit calls)
   expect other.all_batches() == [batch_of(:overlay, 9, 0, 1)]
   expect sorter.all_batches() == expected
@@ -314,22 +323,22 @@ test "a copy of a sorter has the same batches, and can sort without changing the
 test "two translucent depths cost a second pass only if they're on either side of a byte's edge" {
   (depth, passes) = each((255, 2), (254, 1))
   var sorter = Sorter()
-  var calls = numbered([Key.translucent(2, 5, depth), Key.translucent(2, 5, depth + 1)])
+  var calls = calls_for([translucent(2, 5, depth), translucent(2, 5, depth + 1)])
   expect sorter.sort_and_batch(edit calls) == passes
-  expect calls.map(call => call.id) == [1, 0]
+  expect ids_of(calls) == [1, 0]
   expect sorter.all_batches() == [batch_of(:translucent, 5, 0, 2)]
 }
 
 test "the farthest translucent call differs from the nearest solid one in just the kind's byte" {
   (depth, passes) = each((16_777_215, 1), (0, 4))
-  var sorter = Sorter(), calls = numbered([Key.translucent(0, 0, depth), Key.solid(0, 0, 0)])
+  var sorter = Sorter(), calls = calls_for([translucent(0, 0, depth), solid(0, 0, 0)])
   expect sorter.sort_and_batch(edit calls) == passes
-  expect calls.map(call => call.id) == [1, 0]
+  expect ids_of(calls) == [1, 0]
   expect sorter.all_batches() == [batch_of(:solid, 0, 0, 1), batch_of(:translucent, 0, 1, 1)]
 }
 
 test "a large frame that's sorted again takes the same passes, and stays as it was" {
-  sprites = List.filled_by(2500, i => Sprite { layer: u16(i % 200), material: u16(i % 100) })
+  sprites = List.filled_by(2500, i => solid(u16(i % 200), u16(i % 100)))
   var sorter = Sorter(), calls = calls_for(sprites)
   for _ in 0..2 {
     expect sorter.sort_and_batch(edit calls) == 2
@@ -341,12 +350,12 @@ test "a large frame that's sorted again takes the same passes, and stays as it w
 }
 
 test "a large part of a list can be sorted and batched, with ids that use all 32 bits" {
-  sprites = List.filled_by(2502, i => Sprite { layer: u16(i % 200), material: u16(i % 100) })
+  sprites = List.filled_by(2502, i => solid(u16(i % 200), u16(i % 100)))
   var sorter = Sorter(), calls = calls_for(sprites)
   for edit call in calls { call.id += 4_000_000_000 }
   expect sorter.sort_and_batch(edit calls[1..2501]) == 2
-  expect calls.first_items(2).map(call => call.id) == [4_000_000_000, 4_000_000_200]
-  expect calls.last_items(2).map(call => call.id) == [4_000_002_399, 4_000_002_501]
+  expect ids_of(calls.first_items(2)) == [4_000_000_000, 4_000_000_200]
+  expect ids_of(calls.last_items(2)) == [4_000_002_399, 4_000_002_501]
   expect sorter.batch_count() == 200
   expect sorter.batch(0) == batch_of(:solid, 0, 0, 12)
   expect sorter.batch(199) == batch_of(:solid, 99, 2488, 12)
