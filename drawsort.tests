@@ -1,3 +1,5 @@
+// Tests the public interface, in four groups: order, passes, batches and allocation.
+
 import random
 import sim
 import tasks
@@ -19,11 +21,6 @@ fn random_sprites(count: Size) -> List<Sprite> {
   List.filled_by(count, _ => solid(u16(rng.below(5)), u16(rng.below(700))))
 }
 
-fn Sorter.bytes_allocated_to_sort(edit self, count: Size) -> Int {
-  var calls = calls_for(random_sprites(count))
-  sim.bytes_allocated(() => { @sort(edit calls) })
-}
-
 fn ids_of(calls: [DrawCall]) -> List<u32> { calls.map(call => call.id) }
 
 data Sorted { ids: List<u32>, passes: Int }
@@ -35,6 +32,16 @@ fn sort_sprites(sprites: [Sprite]) -> Sorted {
   expect calls.all(call => call.key == key_for(sprites[call.id]))
   Sorted { ids: ids_of(calls), passes }
 }
+
+fn Sorter.all_batches(self) -> List<Batch> {
+  List.filled_by(@batch_count(), number => @batch(number) else panic("no batch {number}"))
+}
+
+fn batch_of(kind: Kind, material: Int, start: Int, count: Int) -> Batch {
+  Batch { kind, material, start, count }
+}
+
+// ---- Order
 
 test "solid calls go by material, and then nearest first" {
   near = solid(1, 7, 20)
@@ -80,11 +87,6 @@ test "the layer comes first, and then the kind" {
     == [:overlay, :translucent, :solid, :translucent, :overlay, :solid, :overlay, :solid]
 }
 
-test "a depth that every solid call shares costs no pass" {
-  sprites = [solid(1, 300, 70_000), solid(0, 12, 70_000), solid(0, 3, 70_000), solid(0, 3, 70_000)]
-  expect sort_sprites(sprites) == Sorted { ids: [2, 3, 1, 0], passes: 3 }
-}
-
 test "one frame leaves nothing behind in the next" (capacity: u8, frames: List<List<Sprite>>) {
   var sorter = Sorter(capacity)
   for sprites in frames {
@@ -113,88 +115,43 @@ test "a frame of 100,000 calls, most of them in one bucket, matches the plain so
   expect calls == sorted_calls_for(sprites)
 }
 
-test "a frame that's no larger than an earlier one allocates nothing" {
+// ---- Passes
+
+test "a depth that every solid call shares costs no pass" {
+  sprites = [solid(1, 300, 70_000), solid(0, 12, 70_000), solid(0, 3, 70_000), solid(0, 3, 70_000)]
+  expect sort_sprites(sprites) == Sorted { ids: [2, 3, 1, 0], passes: 3 }
+}
+
+test "two translucent depths cost a second pass only if they're on either side of a byte's edge" {
+  (depth, passes) = each((255, 2), (254, 1))
   var sorter = Sorter()
-  expect sorter.bytes_allocated_to_sort(1000) > 0
-  for count in [1000, 10, 0, 999, 1000] { expect sorter.bytes_allocated_to_sort(count) == 0 }
+  var calls = calls_for([translucent(2, 5, depth), translucent(2, 5, depth + 1)])
+  expect sorter.sort_and_batch(edit calls) == passes
+  expect ids_of(calls) == [1, 0]
+  expect sorter.all_batches() == [batch_of(:translucent, 5, 0, 2)]
 }
 
-test "a frame that's up to half again as large as the first allocates nothing" {
-  var sorter = Sorter()
-  expect sorter.bytes_allocated_to_sort(1000) > 0
-  for count in [1001, 1500] { expect sorter.bytes_allocated_to_sort(count) == 0 }
+test "the farthest translucent call differs from the nearest solid one in just the kind's byte" {
+  (depth, passes) = each((16_777_215, 1), (0, 4))
+  var sorter = Sorter(), calls = calls_for([translucent(0, 0, depth), solid(0, 0, 0)])
+  expect sorter.sort_and_batch(edit calls) == passes
+  expect ids_of(calls) == [1, 0]
+  expect sorter.all_batches() == [batch_of(:solid, 0, 0, 1), batch_of(:translucent, 0, 1, 1)]
 }
 
-test "a frame within the capacity allocates nothing, even the first" {
-  var sorter = Sorter(capacity: 1000)
-  for count in [1, 500, 1000] { expect sorter.bytes_allocated_to_sort(count) == 0 }
-}
-
-test "a city that grows a little in every frame seldom allocates" {
-  var sorter = Sorter(), allocating_frames = 0
-  for count in 500..800 {
-    if sorter.bytes_allocated_to_sort(count) > 0 { allocating_frames += 1 }
-  }
-
-  expect allocating_frames <= 2
-}
-
-test "a frame for the narrow or wide passes allocates nothing after a larger one for the others" {
-  (first, later) = each((20_001, 20_000), (20_000, 100))
-  var sorter = Sorter(), calls = calls_for(random_sprites(first))
-  if later > 100 { calls[0].key = Key(max_layer, max_material) }  // This rules out narrow passes.
-  sorter.sort(edit calls)
-  expect sorter.bytes_allocated_to_sort(later) == 0
-}
-
-test "the first frame to have depths and other kinds allocates nothing" {
-  var sorter = Sorter(), rng = random.new(7), sprites = random_sprites(100_000)
-  expect sorter.bytes_allocated_to_sort(100_000) > 0
-  for edit sprite in sprites {
-    sprite.kind = Kind.all[rng.below(3)]
-    sprite.depth = rng.below(max_depth + 1)
-  }
-
-  var calls = calls_for(sprites)
-  expect sim.bytes_allocated(() => { sorter.sort(edit calls) }) == 0
-  expect calls == sorted_calls_for(sprites)
-}
-
-test "part of any list is sorted alone, and within the capacity allocates nothing" (
-  sprites: List<Sprite>,
-) {
-  first = DrawCall { key: Key.overlay(max_layer, 1), id: 7 }
-  last = DrawCall { key: Key(0, 0), id: 8 }
-  var sorter = Sorter(sprites.size), calls = [first] + calls_for(sprites) + [last]
-  expect sim.bytes_allocated(() => { sorter.sort(edit calls[1..1 + sprites.size]) }) == 0
-  expect calls == [first] + sorted_calls_for(sprites) + [last]
-}
-
-test "no frame allocates unless it's the largest so far" (counts: List<u8>) {
-  var sorter = Sorter(), largest = 0
-  for count in counts {
-    allocated = sorter.bytes_allocated_to_sort(count)
-    expect allocated == 0 or count > largest
-    largest = max(largest, Int(count))
+test "a large frame that's sorted again takes the same passes, and stays as it was" {
+  sprites = List.filled_by(2500, i => solid(u16(i % 200), u16(i % 100)))
+  var sorter = Sorter(), calls = calls_for(sprites)
+  for _ in 0..2 {
+    expect sorter.sort_and_batch(edit calls) == 2
+    expect calls == sorted_calls_for(sprites)
+    expect sorter.batch_count() == 200
+    expect sorter.batch(0) == batch_of(:solid, 0, 0, 13)
+    expect sorter.batch(199) == batch_of(:solid, 99, 2488, 12)
   }
 }
 
-test "a very large frame allocates nothing the second time, and nor does a small one after it" {
-  var sorter = Sorter()
-  var calls = List.filled(each(200_000, (1 << 21) + 1), DrawCall { key: Key(0, 0), id: 0 })
-  calls[0].key = Key(1, 1)
-  expect sim.bytes_allocated(() => { sorter.sort(edit calls) }) > 0
-  expect sim.bytes_allocated(() => { sorter.sort(edit calls) }) == 0
-  expect sorter.bytes_allocated_to_sort(10) == 0
-}
-
-fn Sorter.all_batches(self) -> List<Batch> {
-  List.filled_by(@batch_count(), number => @batch(number) else panic("no batch {number}"))
-}
-
-fn batch_of(kind: Kind, material: Int, start: Int, count: Int) -> Batch {
-  Batch { kind, material, start, count }
-}
+// ---- Batches
 
 test "batches are numbered in drawing order, and a number that's out of range gives none" {
   var sorter = Sorter()
@@ -287,17 +244,6 @@ test "a sorter has just its last frame's batches, and only if they were asked fo
   }
 }
 
-test "the first frame to ask for batches allocates nothing, even with a batch for each call" {
-  var sorter = Sorter(capacity: each(0, 3000))
-  if sorter.scratch.is_empty() { expect sorter.bytes_allocated_to_sort(3000) > 0 }
-
-  sprites = List.filled_by(3000, i => overlay(0, u16(i % 2)))
-  var calls = calls_for(sprites)
-  expect sim.bytes_allocated(() => { sorter.sort_and_batch(edit calls) }) == 0
-  expect sorter.batch_count() == 3000
-  expect sorter.all_batches() == batches_for(sprites)
-}
-
 test "several tasks can read the batches at once" {
   sprites = random_sprites(20)
   var sorter = Sorter(), calls = calls_for(sprites)
@@ -320,35 +266,6 @@ test "a copy of a sorter has the same batches, and can sort without changing the
   expect sorter.all_batches() == expected
 }
 
-test "two translucent depths cost a second pass only if they're on either side of a byte's edge" {
-  (depth, passes) = each((255, 2), (254, 1))
-  var sorter = Sorter()
-  var calls = calls_for([translucent(2, 5, depth), translucent(2, 5, depth + 1)])
-  expect sorter.sort_and_batch(edit calls) == passes
-  expect ids_of(calls) == [1, 0]
-  expect sorter.all_batches() == [batch_of(:translucent, 5, 0, 2)]
-}
-
-test "the farthest translucent call differs from the nearest solid one in just the kind's byte" {
-  (depth, passes) = each((16_777_215, 1), (0, 4))
-  var sorter = Sorter(), calls = calls_for([translucent(0, 0, depth), solid(0, 0, 0)])
-  expect sorter.sort_and_batch(edit calls) == passes
-  expect ids_of(calls) == [1, 0]
-  expect sorter.all_batches() == [batch_of(:solid, 0, 0, 1), batch_of(:translucent, 0, 1, 1)]
-}
-
-test "a large frame that's sorted again takes the same passes, and stays as it was" {
-  sprites = List.filled_by(2500, i => solid(u16(i % 200), u16(i % 100)))
-  var sorter = Sorter(), calls = calls_for(sprites)
-  for _ in 0..2 {
-    expect sorter.sort_and_batch(edit calls) == 2
-    expect calls == sorted_calls_for(sprites)
-    expect sorter.batch_count() == 200
-    expect sorter.batch(0) == batch_of(:solid, 0, 0, 13)
-    expect sorter.batch(199) == batch_of(:solid, 99, 2488, 12)
-  }
-}
-
 test "a large part of a list can be sorted and batched, with ids that use all 32 bits" {
   sprites = List.filled_by(2502, i => solid(u16(i % 200), u16(i % 100)))
   var sorter = Sorter(), calls = calls_for(sprites)
@@ -359,4 +276,97 @@ test "a large part of a list can be sorted and batched, with ids that use all 32
   expect sorter.batch_count() == 200
   expect sorter.batch(0) == batch_of(:solid, 0, 0, 12)
   expect sorter.batch(199) == batch_of(:solid, 99, 2488, 12)
+}
+
+// ---- Allocation
+
+fn Sorter.bytes_allocated_to_sort(edit self, count: Size) -> Int {
+  var calls = calls_for(random_sprites(count))
+  sim.bytes_allocated(() => { @sort(edit calls) })
+}
+
+test "a frame that's no larger than an earlier one allocates nothing" {
+  var sorter = Sorter()
+  expect sorter.bytes_allocated_to_sort(1000) > 0
+  for count in [1000, 10, 0, 999, 1000] { expect sorter.bytes_allocated_to_sort(count) == 0 }
+}
+
+test "a frame that's up to half again as large as the first allocates nothing" {
+  var sorter = Sorter()
+  expect sorter.bytes_allocated_to_sort(1000) > 0
+  for count in [1001, 1500] { expect sorter.bytes_allocated_to_sort(count) == 0 }
+}
+
+test "a frame within the capacity allocates nothing, even the first" {
+  var sorter = Sorter(capacity: 1000)
+  for count in [1, 500, 1000] { expect sorter.bytes_allocated_to_sort(count) == 0 }
+}
+
+test "a city that grows a little in every frame seldom allocates" {
+  var sorter = Sorter(), allocating_frames = 0
+  for count in 500..800 {
+    if sorter.bytes_allocated_to_sort(count) > 0 { allocating_frames += 1 }
+  }
+
+  expect allocating_frames <= 2
+}
+
+test "a frame for the narrow or wide passes allocates nothing after a larger one for the others" {
+  (first, later) = each((20_001, 20_000), (20_000, 100))
+  var sorter = Sorter(), calls = calls_for(random_sprites(first))
+  if later > 100 { calls[0].key = Key(max_layer, max_material) }  // This rules out narrow passes.
+  sorter.sort(edit calls)
+  expect sorter.bytes_allocated_to_sort(later) == 0
+}
+
+test "the first frame to have depths and other kinds allocates nothing" {
+  var sorter = Sorter(), rng = random.new(7), sprites = random_sprites(100_000)
+  expect sorter.bytes_allocated_to_sort(100_000) > 0
+  for edit sprite in sprites {
+    sprite.kind = Kind.all[rng.below(3)]
+    sprite.depth = rng.below(max_depth + 1)
+  }
+
+  var calls = calls_for(sprites)
+  expect sim.bytes_allocated(() => { sorter.sort(edit calls) }) == 0
+  expect calls == sorted_calls_for(sprites)
+}
+
+test "the first frame to ask for batches allocates nothing, even with a batch for each call" {
+  var sorter = Sorter(capacity: each(0, 3000))
+  if sorter.scratch.is_empty() { expect sorter.bytes_allocated_to_sort(3000) > 0 }
+
+  sprites = List.filled_by(3000, i => overlay(0, u16(i % 2)))
+  var calls = calls_for(sprites)
+  expect sim.bytes_allocated(() => { sorter.sort_and_batch(edit calls) }) == 0
+  expect sorter.batch_count() == 3000
+  expect sorter.all_batches() == batches_for(sprites)
+}
+
+test "part of any list is sorted alone, and within the capacity allocates nothing" (
+  sprites: List<Sprite>,
+) {
+  first = DrawCall { key: Key.overlay(max_layer, 1), id: 7 }
+  last = DrawCall { key: Key(0, 0), id: 8 }
+  var sorter = Sorter(sprites.size), calls = [first] + calls_for(sprites) + [last]
+  expect sim.bytes_allocated(() => { sorter.sort(edit calls[1..1 + sprites.size]) }) == 0
+  expect calls == [first] + sorted_calls_for(sprites) + [last]
+}
+
+test "no frame allocates unless it's the largest so far" (counts: List<u8>) {
+  var sorter = Sorter(), largest = 0
+  for count in counts {
+    allocated = sorter.bytes_allocated_to_sort(count)
+    expect allocated == 0 or count > largest
+    largest = max(largest, Int(count))
+  }
+}
+
+test "a very large frame allocates nothing the second time, and nor does a small one after it" {
+  var sorter = Sorter()
+  var calls = List.filled(each(200_000, (1 << 21) + 1), DrawCall { key: Key(0, 0), id: 0 })
+  calls[0].key = Key(1, 1)
+  expect sim.bytes_allocated(() => { sorter.sort(edit calls) }) > 0
+  expect sim.bytes_allocated(() => { sorter.sort(edit calls) }) == 0
+  expect sorter.bytes_allocated_to_sort(10) == 0
 }
