@@ -10,6 +10,12 @@ rm -f src/main.tests
 report=$(stet add "$package" city/drawsort 2>&1)
 echo "$report"
 
+# `stet add` warns a user of each guard that a package hasn't proved, and this one should have none.
+if echo "$report" | grep -q 'guard'; then
+  echo "stet add reports guards that may panic, above, but README.md says that nothing can" >&2
+  exit 1
+fi
+
 # Releases the program that's on standard input, and checks that it prints the argument.
 releases_and_prints() {
   cat > src/main.stet
