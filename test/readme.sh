@@ -38,6 +38,8 @@ bind solid material 12
 bind solid material 300
   draw bakery"
 
+block 1 | releases_and_prints "$drawn_in_order"
+
 releases_and_prints "$drawn_in_batches" <<END
 must only panic explicitly
 
