@@ -149,6 +149,8 @@ inline fn Tally.material_histograms(self) -> (Histogram, Histogram) {
   var lows = [0; 256], highs = [0; 256]
   for high in 0..materials / 256 {
     invariant every v in 0..256 { lows[v] == count_of_highs_below(@counted, high, v) }
+
+    // Each high byte's count is finished in its own turn.
     invariant every v in 0..256 {
       highs[v] == if v < high { bucket_size(@counted, material_high_place, v) } else { 0 }
     }
@@ -181,13 +183,7 @@ inline fn Tally.layer_histogram(self) -> Histogram {
   for turn, counts in @tables.by_layer {
     invariant every v in 0..layers { on_layers[v] == @tables.layer_count(turn, v) }
 
-    for layer in 0..layers {
-      invariant every v in 0..layers {
-        on_layers[v] == @tables.layer_count(turn + Int(v < layer), v)
-      }
-
-      on_layers[layer] += counts[layer]
-    }
+    for layer in 0..layers { on_layers[layer] += counts[layer] }
   }
 
   on_layers

@@ -68,6 +68,8 @@ proof fn three_passes_are_enough(calls: [DrawCall]) {
   prove after_passes(calls, 3) == calls and varying_bytes(calls, 3) == 0
   zero_byte_needs_no_pass(calls, kind_place)
   zero_byte_needs_no_pass(second, kind_place)
+
+  // The layer's high byte comes last, and it neither counts as a pass nor changes anything.
   zero_byte_needs_no_pass(calls, layer_high_place)
   zero_byte_needs_no_pass(after_pass(second, layer_low_place), layer_high_place)
 }
